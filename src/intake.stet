@@ -1,0 +1,49 @@
+// Receives snapshots over UDP, and answers each with one line.
+import net
+import shared_state
+import tasks
+import ./collector { Shared }
+import ./snapshot
+
+const max_datagram_size = 65_535  // UDP carries no more.
+
+data Datagram { sender: net.Peer, bytes: List<u8> }
+
+// Returns when it's canceled, or if the socket fails.
+pub fn serve(socket: net.Socket) {
+  // With one task, snapshots are taken in the order of their arrival.
+  tasks.workers<Datagram>(
+    max_tasks: 1,
+    limits: tasks.request_limits,
+    () => next_datagram(socket),
+    datagram => handle_datagram(socket, datagram),
+  )
+}
+
+fn next_datagram(socket: net.Socket) -> tasks.Next<Datagram> {
+  var bytes = List<u8>()
+  match Udp.receive(socket, edit bytes, max_datagram_size) {
+    :ok(_, sender) => :ok(Datagram { sender, bytes })
+    :refused | :timed_out => :not_yet
+    :closed | :canceled | :malformed => :done
+  }
+}
+
+// A sender's address can be forged. So an answer is never longer than its datagram, and anything
+// that isn't a JSON object, such as another collector's answer, gets none.
+fn handle_datagram(socket: net.Socket, datagram: Datagram) {
+  if not datagram.bytes.trim_start().starts_with("\{") { return }
+  answer = take_snapshot(datagram.bytes)
+  line = "{answer.first_bytes(datagram.bytes.size - 1)}\n"
+  _ = Udp.reply(socket, datagram.sender, line)  // Services have to expect lost answers anyway.
+}
+
+fn take_snapshot(bytes: [u8]) -> Text {
+  parsed = snapshot.parse(bytes) catch invalid { return "bad {invalid.reason}" }
+  now = Clock.monotonic()
+  shared_state.change(Shared, (state, _) => state.accept(parsed, now)) catch refusal {
+    return refusal.name
+  }
+
+  "ok"
+}

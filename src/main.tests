@@ -1,0 +1,96 @@
+// These tests run the real main on a simulated network and clock.
+import tasks
+import server/scenarios { checkpoint, send_sigterm, udp_connect_to, wait, write_bytes }
+
+with scenarios
+
+fn with_server(scenario: fn()) {
+  scenarios.run(
+    main,
+    settings: ["--snapshots", "127.0.0.1:8091", "--operators", "127.0.0.1:8090"],
+    scenario,
+  )
+}
+
+// Sends a datagram from the named socket, and returns the answer.
+fn send(sender: Str, datagram: Str) -> Text {
+  udp_connect_to(sender, 8091)
+  write_bytes(sender, datagram, 100ms).bytes().utf8_lossy()
+}
+
+fn report(service: Str, seq: Int, task_list: Str = "", boot: Int = 1) -> Text {
+  send(
+    service,
+    `{"service":"` + "{service}\",\"boot\":{boot},\"seq\":{seq},\"tasks\":[{task_list}]}",
+  )
+}
+
+fn ask(command: Str) -> Text {
+  write_bytes("operator", "{command}\n", 1s).bytes().utf8_lossy()
+}
+
+const a_awaits_y = `{"name":"a","holds":["x"],"awaits":{"id":1,"needs":"all","of":["y"]}}`
+
+test "operators see the latest snapshot from each service" {
+  with_server(() => {
+    expect ask("services") == "end\n"
+    expect report("shop", 1) == "ok\n"
+    expect report("bank", 8) == "ok\n"
+    wait(2s)
+    expect report("shop", 2, a_awaits_y + `,{"name":"b"}`) == "ok\n"
+    expect ask("services") == """
+      bank: 0 tasks, 0 waiting, in snapshot 8 (2s ago)
+      shop: 2 tasks, 1 waiting, in snapshot 2 (0s ago)
+      end
+
+      """
+  })
+}
+
+test "a late or repeated snapshot is refused, and a restarted service begins again" {
+  with_server(() => {
+    expect report("shop", 5) == "ok\n"
+    expect report("shop", 5, a_awaits_y) == "stale\n"
+    expect report("shop", 4, a_awaits_y) == "stale\n"
+    expect report("shop", 0, boot: 2) == "ok\n"
+    expect report("shop", 6, a_awaits_y, boot: 1) == "stale\n"
+    expect ask("services").starts_with("shop: 0 tasks, 0 waiting, in snapshot 0 ")
+  })
+}
+
+test "of snapshots that arrive together, the newest is kept" {
+  with_server(() => {
+    datagram = `{"service":"shop","boot":1,"seq":SEQ,"tasks":[]}`
+    _ = simulate(
+      only: [],
+      () => tasks.map_index(3, i => send("sender-{i}", datagram.replace("SEQ", "{i}"))),
+    )
+    expect ask("services").starts_with("shop: 0 tasks, 0 waiting, in snapshot 2 ")
+  })
+}
+
+test "a bad snapshot changes nothing, and its answer is no longer than it was" {
+  with_server(() => {
+    expect report("shop", 1, a_awaits_y) == "ok\n"
+    expect report("shop", 2, "{a_awaits_y},{a_awaits_y}") == "bad two tasks are named a\n"
+    expect send("stranger", "\{   }") == "bad \n"
+    expect send("stranger", "ok\n") == ""
+    expect ask("services").starts_with("shop: 1 task, 1 waiting, in snapshot 1 ")
+  })
+}
+
+test "an unknown command closes the connection" {
+  with_server(() => {
+    reply = write_bytes("operator", "hello\nservices\n", 1s)
+    expect reply.bytes() == "error: try services\n" and reply.is_closed()
+  })
+}
+
+test "a shutdown doesn't wait for an idle operator" {
+  with_server(() => {
+    expect ask("services") == "end\n"
+    since = checkpoint()
+    send_sigterm()
+    expect since.exit_codes() == [0] and checkpoint().at - since.at < 1000
+  })
+}

@@ -1,0 +1,41 @@
+// What a service sends: one JSON object in one datagram, which lists all of its tasks that hold or
+// await something.
+import json { Json }
+
+// Operators read names in a terminal, so a name has no spaces or control characters.
+pub type Name = Text where is_name(it), "must be 1 to 200 visible ASCII characters"
+
+// A task is shown as service/task, which mustn't be ambiguous.
+pub type ServiceName = Text
+  where is_name(it) and not it.has('/'), "must be 1 to 200 visible ASCII characters, with no slash"
+
+pub type Counter = Int where it >= 0
+
+pub type Needs = all | any
+
+// A task has the same `id` in two snapshots only if it waited, and let go of nothing, for the whole
+// time between them.
+pub data Wait { id: Counter, needs: Needs, of: Set<Name> }
+  where not of.is_empty(), "must await at least one thing"
+
+pub data Task { name: Name, holds: Set<Name> = Set(), awaits: Wait? = none }
+
+// `boot` grows each time that the service starts, and `seq` with each snapshot after that.
+pub data Snapshot is Json { service: ServiceName, boot: Counter, seq: Counter, tasks: List<Task> }
+
+pub data Invalid { reason: Text }
+
+fn is_name(text: Str) -> Bool {
+  1 <= text.size <= 200 and text.bytes.all(b => b is '!'..='~')
+}
+
+// An unknown field is refused, since a misspelled "awaits" would hide a wait.
+pub fn parse(datagram: [u8]) -> Snapshot fails Invalid {
+  snapshot = json.decode_strict<Snapshot>(datagram) catch e { fail Invalid { reason: "{e}" } }
+  var names = Set<Text>()
+  for task in snapshot.tasks {
+    if not names.add(task.name) { fail Invalid { reason: "two tasks are named {task.name}" } }
+  }
+
+  snapshot
+}

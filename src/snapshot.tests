@@ -1,0 +1,37 @@
+fn with_tasks(tasks: Str) -> Text {
+  `{"service":"shop","boot":1,"seq":2,"tasks":[` + tasks + "]}"
+}
+
+test "a snapshot says what each task holds and awaits" {
+  text = with_tasks(`{"name":"a","holds":["x"],"awaits":{"id":7,"needs":"any","of":["y","z"]}}`)
+  awaits = Wait { id: 7, needs: :any, of: Set.of<Name>(["z", "y"]) }
+  task = Task { name: "a", holds: Set.of<Name>(["x"]), awaits }
+  expect parse(text) == Snapshot { service: "shop", boot: 1, seq: 2, tasks: [task] }
+}
+
+test "one bad task spoils the snapshot" {
+  tasks = each(
+    `{"name":"a"},{"name":"a"}`,
+    `{"name":""}`,
+    `{"name":"a b"}`,
+    `{"name":"a","holds":["\u001b[2J"]}`,
+    `{"name":"a","await":{"id":1,"needs":"all","of":["x"]}}`,
+    `{"name":"a","awaits":{"needs":"all","of":["x"]}}`,
+    `{"name":"a","awaits":{"id":-1,"needs":"all","of":["x"]}}`,
+    `{"name":"a","awaits":{"id":1,"needs":"most","of":["x"]}}`,
+    `{"name":"a","awaits":{"id":1,"needs":"any","of":[]}}`,
+  )
+  expect parse(with_tasks(tasks)) fails Invalid { .. }
+}
+
+test "a name has at most 200 characters" {
+  expect parse(with_tasks("\{\"name\":\"{"a".repeat(200)}\"}")).tasks.size == 1
+  expect parse(with_tasks("\{\"name\":\"{"a".repeat(201)}\"}")) fails Invalid { .. }
+}
+
+expect parse(with_tasks("").replace("shop", "shop/1")) fails Invalid { .. }
+
+test "a snapshot that was cut short is refused" {
+  text = with_tasks(`{"name":"a","holds":["x"]}`)
+  for size in 0..text.size { expect parse(text[..size]) fails Invalid { .. } }
+}
