@@ -1,9 +1,10 @@
-// waiting --snapshots HOST:PORT --operators HOST:PORT
+// waiting --snapshots HOST:PORT --operators HOST:PORT [--expiry 30s]
 //
 // Collects snapshots of what tasks hold and await, and tells operators who is waiting on whom.
 
 import cli
 import net
+import shared_state
 import tasks
 import server/listener
 import ./collector { Shared }
@@ -13,11 +14,13 @@ import ./intake
 data Options is cli.Cli {
   snapshots: net.Address,  // where services send snapshots, over UDP
   operators: net.Address,  // where operators connect, over TCP
+  expiry: Duration = 30s,  // how long a silent service is remembered
 }
 
 // The exit code is 2 for a bad option, and 1 for any other failure.
 fn main() {
-  Options { snapshots, operators } = cli.read<Options>("waiting")
+  Options { snapshots, operators, expiry } = cli.read<Options>("waiting")
+  if expiry < 1s { fail cli.invalid("waiting", "--expiry must be at least 1s") }
   socket = net.listen_udp(snapshots.host, snapshots.port)
   with Shared = collector.new() {
     has_listened = listener.serve(
@@ -27,7 +30,7 @@ fn main() {
       port => Console.line("listening on {operators.line_with_port(port)}"),
       connection => console.handle_connection(edit connection),
       console.send_goodbye,
-      background: () => collect(socket),
+      background: () => tasks.cancel_when(() => collect(socket), () => expire(expiry)),
     )
     if not has_listened { tasks.quit(1) }
   }
@@ -39,5 +42,12 @@ fn collect(socket: net.Socket) {
   if not tasks.is_canceled() {
     Log.line("the socket for snapshots failed")
     tasks.quit(1)
+  }
+}
+
+fn expire(expiry: Duration) {
+  while tasks.sleep(1s) is :woke {
+    now = Clock.monotonic()
+    shared_state.change(Shared, (state, _) => state.forget_silent(now, expiry))
   }
 }

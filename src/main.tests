@@ -58,6 +58,20 @@ test "a late or repeated snapshot is refused, and a restarted service begins aga
   })
 }
 
+test "a silent service is forgotten, and stale snapshots don't keep it alive" {
+  with_server(() => {
+    expect report("shop", 5) == "ok\n"
+    wait(28s)
+    expect report("shop", 5) == "stale\n"
+    expect ask("services").starts_with("shop: ")
+    wait(3s)
+    expect ask("services") == "end\n"
+
+    // So a service whose clock went back gets in again.
+    expect report("shop", 1, boot: 0) == "ok\n"
+  })
+}
+
 test "of snapshots that arrive together, the newest is kept" {
   with_server(() => {
     datagram = `{"service":"shop","boot":1,"seq":SEQ,"tasks":[]}`
