@@ -1,0 +1,91 @@
+// Joins tasks into a graph of who waits on whom, and finds the knots in it.
+//
+// A *knot* is a group of tasks that all wait on each other, directly or not, so that none of them
+// could go on even if every task outside the group let go of all that it holds. Whether a knot is
+// a real deadlock depends on when its tasks were seen, which this module doesn't know.
+import graph { Graph }
+import ./snapshot { Task }
+
+// The first `task_count` nodes are tasks, and the rest are the things that they await. An edge
+// leads from a task to each thing that it awaits, and from a thing to each of its holders.
+pub type WaitGraph {
+  pub readonly edges: Graph,
+  pub readonly task_count: Size,
+  pub readonly things: List<Text>,
+  needs_any: List<Bool>,  // for each task
+}
+
+// Node i of the result is `tasks[group[i]]`. Tasks outside the group are left out.
+pub fn WaitGraph.of(tasks: [Task], group: [Int]) -> WaitGraph {
+  var things = Map<Text, ()>(), pairs = List<(Int, Int)>()
+  for node, index in group {
+    if tasks[index].awaits is some(wait) {
+      for thing in wait.of {
+        pairs.push((node, group.size + things.position_or_insert(thing, ())))
+      }
+    }
+  }
+
+  for node, index in group {
+    for thing in tasks[index].holds {
+      if things.position(thing) is some(position) { pairs.push((group.size + position, node)) }
+    }
+  }
+
+  edges = Graph.from_edges(group.size + things.size, pairs) else panic("the quota bounds a graph")
+  needs_any = group.map(index => tasks[index].awaits?.needs == :any)
+  WaitGraph { edges, task_count: group.size, things: things.keys(), needs_any }
+}
+
+// Whether one free successor is enough for this node. A thing needs all of its holders to let go.
+pub fn WaitGraph.has_choice(self, node: Size) -> Bool { node < @task_count and @needs_any[node] }
+
+// Flags the nodes that would still be stuck if every task that can go on did so, and let go.
+fn WaitGraph.stuck_nodes(self) -> List<Bool> {
+  var missing = List.filled_by(@edges.node_count, node => if @has_choice(node) {
+    1
+  } else {
+    @edges.successors(node).size
+  })
+
+  var freed = List<Int>()
+  for node, count in missing {
+    if count == 0 { freed.push(node) }
+  }
+
+  waiters = @edges.reversed()
+  while freed.pop() is some(node) {
+    for waiter in waiters.successors(node) {
+      missing[waiter] -= 1
+      if missing[waiter] == 0 { freed.push(waiter) }
+    }
+  }
+
+  missing.map(count => count > 0)
+}
+
+// Returns the tasks of each strongly connected component of stuck nodes that has a cycle.
+fn WaitGraph.stuck_cycles(self) -> List<List<Int>> {
+  is_stuck = @stuck_nodes()
+  stuck_edges = @edges.filter_edges((source, edge) => is_stuck[source] and is_stuck[edge.target])
+
+  // A cycle has at least a task and a thing.
+  cycles = stuck_edges.strongly_connected_components().to_lists().filter(nodes => nodes.size > 1)
+  cycles.map(nodes => nodes.filter(node => node < @task_count))
+}
+
+// Returns the largest knots among the tasks in `group`, each as sorted indexes into `tasks`.
+pub fn knots(tasks: [Task], group: [Int]) -> List<List<Int>> {
+  var found = List<List<Int>>(), pending: List<List<Int>> = [copy group]
+  while pending.pop() is some(suspects) {
+    for cycle in WaitGraph.of(tasks, suspects).stuck_cycles() {
+      members = cycle.map(node => suspects[node]).sorted()
+
+      // A cycle may only be stuck because its way out leads to another knot, so it has to be stuck
+      // when it's taken by itself, too.
+      if members.size == suspects.size { found.push(members) } else { pending.push(members) }
+    }
+  }
+
+  found
+}
