@@ -1,5 +1,6 @@
-// Keeps the latest snapshot from each service.
+// Keeps each service's latest tasks, and how long each of them has been as it is.
 import shared_state { SharedState, Table, Visitor }
+import ./sighting { Arrival, Sighting }
 import ./snapshot { Snapshot }
 
 // The quota, which bounds both memory and the time that a report takes.
@@ -7,9 +8,16 @@ const max_entries = 100_000
 
 pub shared port Shared = SharedState<Collector>
 
-pub data Service { snapshot: Snapshot, heard_at: MonotonicTime }
+pub data Service {
+  latest: Frozen<Arrival>,
+  heard_at: MonotonicTime,
+  sightings: List<Sighting>,
+  entries: Size,
+}
 
 pub type Collector {
+  run: Text,  // tells this process's receipts from those of an earlier one
+  last_receipt: Size = 0,
   services: Table<Text, Frozen<Service>> = Table(),
   entries: Int = 0,  // the total of the services' entries
 }
@@ -19,9 +27,13 @@ pub type Refusal = stale | full
 
 fn Collector.visit_tables(edit self, edit visitor: Visitor) { @services.visit(edit visitor) }
 
-pub fn new() -> SharedState<Collector> { shared_state.new(Collector {}, Collector.visit_tables) }
+pub fn Collector.new(run: Str) -> Collector { Collector { run } }
 
-fn is_newer(snapshot: Snapshot, known: Snapshot) -> Bool {
+pub fn new(run: Str) -> SharedState<Collector> {
+  shared_state.new(Collector.new(run), Collector.visit_tables)
+}
+
+fn is_newer(snapshot: Snapshot, known: Arrival) -> Bool {
   (snapshot.boot, snapshot.seq) > (known.boot, known.seq)
 }
 
@@ -30,22 +42,56 @@ fn entry_count(snapshot: Snapshot) -> Size {
   1 + snapshot.tasks.sum(task => 1 + task.holds.size + (task.awaits?.of.size else 0))
 }
 
-pub fn Collector.accept(edit self, snapshot: Snapshot, now: MonotonicTime) fails Refusal {
-  var entries = @entries + entry_count(snapshot)
-  if @services.get(snapshot.service) is some(known) {
-    if not is_newer(snapshot, known.snapshot) { fail :stale }
-    entries -= entry_count(known.snapshot)
-  }
+// Returns the number of a receipt that this process issued, or 0 for anything else.
+fn Collector.receipt_number(self, receipt: Str) -> Int {
+  digits = receipt.strip_prefix("{@run}-") else return 0
+  if digits.parse_digits(10) is some(number) and number <= @last_receipt { number } else { 0 }
+}
 
-  if entries > max_entries { fail :full }
-  @entries = entries
-  @services.put(snapshot.service, Frozen.of(Service { snapshot, heard_at: now }))
+// Replaces all that the service said before, and returns a receipt.
+pub fn Collector.accept(edit self, snapshot: Snapshot, now: MonotonicTime, time: Moment) -> Text
+    fails Refusal {
+  known = @services.get(snapshot.service)
+  if known is some(service) and not is_newer(snapshot, service.latest.value) { fail :stale }
+  entries = entry_count(snapshot)
+  total = @entries - (known?.entries else 0) + entries
+  if total > max_entries { fail :full }
+
+  latest = Frozen.of(Arrival {
+    service: snapshot.service,
+    boot: snapshot.boot,
+    seq: snapshot.seq,
+    receipt: @last_receipt + 1,
+    after: @receipt_number(snapshot.after else ""),
+    time,
+  })
+
+  sightings =
+    follow_tasks(if known is some(service) { service.sightings } else { [] }, snapshot, latest)
+  @entries = total
+  @last_receipt = latest.receipt
+  @services.put(snapshot.service, Frozen.of(Service { latest, heard_at: now, sightings, entries }))
+  "{@run}-{@last_receipt}"
+}
+
+fn follow_tasks(
+  earlier: [Sighting],
+  snapshot: Snapshot,
+  arrival: Frozen<Arrival>,
+) -> List<Sighting> {
+  var positions = Map<Text, Int>()
+  for position, known in earlier { positions[known.task.name] = position }
+
+  snapshot.tasks.sorted_by(task => task.name[..]).map(task => {
+    position = positions.get(task.name) else return Sighting.next(none, task, arrival)
+    Sighting.next(earlier[position], task, arrival)
+  })
 }
 
 // Drops each service that has had no snapshot accepted for longer than `expiry`.
 pub fn Collector.forget_silent(edit self, now: MonotonicTime, expiry: Duration) {
   for name in @services.keys_where((_, service) => now - service.heard_at > expiry) {
-    @entries -= entry_count(@services.at(name).snapshot)
+    @entries -= @services.at(name).entries
     @services.remove(name)
   }
 }

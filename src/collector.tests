@@ -1,3 +1,4 @@
+import ./samples { task }
 import ./snapshot { Counter, Task }
 
 const start = MonotonicTime.distant_past()
@@ -6,20 +7,75 @@ fn idle_tasks(service: Str, seq: Counter, count: Size) -> Snapshot {
   Snapshot { service, boot: 1, seq, tasks: List.filled_by(count, i => Task { name: "t{i}" }) }
 }
 
+fn Collector.offer(edit self, snapshot: Snapshot, now: MonotonicTime = start) -> Text {
+  @accept(snapshot, now, Moment.epoch())
+}
+
+fn Collector.only_sighting(self) -> Sighting { @list()[0].sightings[0] }
+
 test "the quota refuses growth, and room comes back as services shrink or expire" {
-  var state = Collector {}
-  state.accept(idle_tasks("big", 1, 99_998), start)
-  expect state.accept(idle_tasks("small", 1, 1), start) fails :full
-  state.accept(idle_tasks("small", 1, 0), start)
+  var state = Collector("run")
+  _ = state.offer(idle_tasks("big", 1, 99_998))
+  expect state.offer(idle_tasks("small", 1, 1)) fails :full
+  _ = state.offer(idle_tasks("small", 1, 0))
 
   // A full collector still takes updates of the same size.
-  state.accept(idle_tasks("big", 2, 99_998), start)
-  expect state.accept(idle_tasks("big", 3, 99_999), start) fails :full
-  state.accept(idle_tasks("big", 3, 99_997), start)
-  state.accept(idle_tasks("small", 2, 1), start + 1s)
+  _ = state.offer(idle_tasks("big", 2, 99_998))
+  expect state.offer(idle_tasks("big", 3, 99_999)) fails :full
+  _ = state.offer(idle_tasks("big", 3, 99_997))
+  _ = state.offer(idle_tasks("small", 2, 1), start + 1s)
 
   state.forget_silent(start + 31s, 30s)
   expect state.list().size == 1
-  state.accept(idle_tasks("other", 1, 99_997), start + 31s)
-  expect state.accept(idle_tasks("last", 1, 0), start + 31s) fails :full
+  _ = state.offer(idle_tasks("other", 1, 99_997), start + 31s)
+  expect state.offer(idle_tasks("last", 1, 0), start + 31s) fails :full
+}
+
+const waiter = "a holds x awaits all y z"
+
+fn shop(seq: Counter, tasks: [Task], boot: Counter = 1, after: Text? = none) -> Snapshot {
+  Snapshot { service: "shop", boot, seq, after, tasks }
+}
+
+test "a wait that persists keeps its first sighting, in whatever order its things are listed" {
+  var state = Collector("run")
+  expect state.offer(shop(1, [task(waiter)])) == "run-1"
+  expect not state.only_sighting().spans(1)
+  expect state.offer(shop(5, [task("b"), task("a holds x awaits all z y")], after: "run-1"))
+    == "run-2"
+  seen = state.only_sighting()
+  expect seen.first.seq == 1 and seen.latest.seq == 5 and seen.spans(1) and not seen.spans(2)
+}
+
+test "any change to a task starts its sighting again" {
+  var retried = task(waiter)
+  if edit retried.awaits is some(wait) { wait.id = 2 }
+  second = each(
+    shop(2, [retried]),
+    shop(2, [task("a holds x awaits any y z")]),
+    shop(2, [task("a holds x awaits all y")]),
+    shop(2, [task("a awaits all y z")]),
+    shop(2, [task("b holds x awaits all y z")]),
+    shop(2, [task(waiter)], boot: 2),
+  )
+  var state = Collector("run")
+  _ = state.offer(shop(1, [task(waiter)]))
+  _ = state.offer(second)
+  expect state.only_sighting().first.seq == 2
+}
+
+test "a task that was missing from a snapshot starts again" {
+  var state = Collector("run")
+  _ = state.offer(shop(1, [task(waiter)]))
+  _ = state.offer(shop(2, []))
+  _ = state.offer(shop(3, [task(waiter)]))
+  expect state.only_sighting().first.seq == 3
+}
+
+test "a receipt that this run didn't issue shows nothing" {
+  var state = Collector("run")
+  _ = state.offer(shop(1, [task(waiter)]))
+  after = each("old-1", "run-2", "run--1", "run-", "1", "", "run-99999999999999999999")
+  _ = state.offer(shop(2, [task(waiter)], after: after))
+  expect state.only_sighting().latest.after == 0
 }

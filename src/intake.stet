@@ -40,10 +40,13 @@ fn handle_datagram(socket: net.Socket, datagram: Datagram) {
 
 fn take_snapshot(bytes: [u8]) -> Text {
   parsed = snapshot.parse(bytes) catch invalid { return "bad {invalid.reason}" }
-  now = Clock.monotonic()
-  shared_state.change(Shared, (state, _) => state.accept(parsed, now)) catch refusal {
+  (now, time) = (Clock.monotonic(), Clock.now())
+  receipt = shared_state.change(
+    Shared,
+    (state, _) => state.accept(parsed, now, time),
+  ) catch refusal {
     return refusal.name
   }
 
-  "ok"
+  "ok {receipt}"
 }

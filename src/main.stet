@@ -3,6 +3,7 @@
 // Collects snapshots of what tasks hold and await, and tells operators who is waiting on whom.
 
 import cli
+import codec
 import net
 import shared_state
 import tasks
@@ -22,7 +23,7 @@ fn main() {
   Options { snapshots, operators, expiry } = cli.read<Options>("waiting")
   if expiry < 1s { fail cli.invalid("waiting", "--expiry must be at least 1s") }
   socket = net.listen_udp(snapshots.host, snapshots.port)
-  with Shared = collector.new() {
+  with Shared = collector.new(run: codec.hex(Random.bytes(8))) {
     has_listened = listener.serve(
       operators.host,
       operators.port,

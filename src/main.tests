@@ -18,11 +18,17 @@ fn send(sender: Str, datagram: Str) -> Text {
   write_bytes(sender, datagram, 100ms).bytes().utf8_lossy()
 }
 
-fn report(service: Str, seq: Int, task_list: Str = "", boot: Int = 1) -> Text {
-  send(
-    service,
-    `{"service":"` + "{service}\",\"boot\":{boot},\"seq\":{seq},\"tasks\":[{task_list}]}",
-  )
+// Sends a snapshot, and returns the answer without its line ending.
+fn report(service: Str, seq: Int, task_list: Str = "", boot: Int = 1, after: Str = "") -> Text {
+  header = "\"service\":\"{service}\",\"boot\":{boot},\"seq\":{seq},\"after\":\"{after}\""
+  send(service, "\{{header},\"tasks\":[{task_list}]}").trim_end()
+}
+
+// Sends a snapshot that has to be accepted, and returns its receipt.
+fn accepted(service: Str, seq: Int, task_list: Str = "", boot: Int = 1, after: Str = "") -> Text {
+  answer = report(service, seq, task_list, boot, after)
+  expect answer.starts_with("ok ")
+  answer[3..]
 }
 
 fn ask(command: Str) -> Text {
@@ -34,12 +40,12 @@ const a_awaits_y = `{"name":"a","holds":["x"],"awaits":{"id":1,"needs":"all","of
 test "operators see the latest snapshot from each service" {
   with_server(() => {
     expect ask("services") == "end\n"
-    expect report("shop", 1) == "ok\n"
-    expect report("bank", 8) == "ok\n"
+    receipt = accepted("shop", 1)
+    _ = accepted("bank", 8)
     wait(2s)
-    expect report("shop", 2, a_awaits_y + `,{"name":"b"}`) == "ok\n"
+    _ = accepted("shop", 2, a_awaits_y + `,{"name":"b"}`, after: receipt)
     expect ask("services") == """
-      bank: 0 tasks, 0 waiting, in snapshot 8 (2s ago)
+      bank: 0 tasks, 0 waiting, in snapshot 8 (2s ago), which quoted no receipt
       shop: 2 tasks, 1 waiting, in snapshot 2 (0s ago)
       end
 
@@ -49,26 +55,26 @@ test "operators see the latest snapshot from each service" {
 
 test "a late or repeated snapshot is refused, and a restarted service begins again" {
   with_server(() => {
-    expect report("shop", 5) == "ok\n"
-    expect report("shop", 5, a_awaits_y) == "stale\n"
-    expect report("shop", 4, a_awaits_y) == "stale\n"
-    expect report("shop", 0, boot: 2) == "ok\n"
-    expect report("shop", 6, a_awaits_y, boot: 1) == "stale\n"
+    _ = accepted("shop", 5)
+    expect report("shop", 5, a_awaits_y) == "stale"
+    expect report("shop", 4, a_awaits_y) == "stale"
+    _ = accepted("shop", 0, boot: 2)
+    expect report("shop", 6, a_awaits_y, boot: 1) == "stale"
     expect ask("services").starts_with("shop: 0 tasks, 0 waiting, in snapshot 0 ")
   })
 }
 
 test "a silent service is forgotten, and stale snapshots don't keep it alive" {
   with_server(() => {
-    expect report("shop", 5) == "ok\n"
+    _ = accepted("shop", 5)
     wait(28s)
-    expect report("shop", 5) == "stale\n"
+    expect report("shop", 5) == "stale"
     expect ask("services").starts_with("shop: ")
     wait(3s)
     expect ask("services") == "end\n"
 
     // So a service whose clock went back gets in again.
-    expect report("shop", 1, boot: 0) == "ok\n"
+    _ = accepted("shop", 1, boot: 0)
   })
 }
 
@@ -85,8 +91,8 @@ test "of snapshots that arrive together, the newest is kept" {
 
 test "a bad snapshot changes nothing, and its answer is no longer than it was" {
   with_server(() => {
-    expect report("shop", 1, a_awaits_y) == "ok\n"
-    expect report("shop", 2, "{a_awaits_y},{a_awaits_y}") == "bad two tasks are named a\n"
+    _ = accepted("shop", 1, a_awaits_y)
+    expect report("shop", 2, "{a_awaits_y},{a_awaits_y}") == "bad two tasks are named a"
     expect send("stranger", "\{   }") == "bad \n"
     expect send("stranger", "ok\n") == ""
     expect ask("services").starts_with("shop: 1 task, 1 waiting, in snapshot 1 ")

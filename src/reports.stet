@@ -4,10 +4,11 @@ import ./collector { Service }
 pub fn services(known: [Frozen<Service>], now: MonotonicTime) -> Text {
   var text = ""
   for service in known {
-    tasks = service.snapshot.tasks
-    waiting = tasks.count(task => task.awaits is not none)
-    text.add("{service.snapshot.service}: {tasks.size.with_noun("task", "tasks")}, ")
-    text.add("{waiting} waiting, in snapshot {service.snapshot.seq} {ago(service.heard_at, now)}\n")
+    tasks = service.sightings
+    waiting = tasks.count(each => each.task.awaits is not none)
+    text.add("{service.latest.service}: {tasks.size.with_noun("task", "tasks")}, ")
+    text.add("{waiting} waiting, in snapshot {service.latest.seq} {ago(service.heard_at, now)}")
+    text.add(if service.latest.after == 0 { ", which quoted no receipt\n" } else { "\n" })
   }
 
   text

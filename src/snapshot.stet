@@ -21,7 +21,13 @@ pub data Wait { id: Counter, needs: Needs, of: Set<Name> }
 pub data Task { name: Name, holds: Set<Name> = Set(), awaits: Wait? = none }
 
 // `boot` grows each time that the service starts, and `seq` with each snapshot after that.
-pub data Snapshot is Json { service: ServiceName, boot: Counter, seq: Counter, tasks: List<Task> }
+pub data Snapshot is Json {
+  service: ServiceName,
+  boot: Counter,
+  seq: Counter,
+  after: Text? = none,  // the last receipt that the service had before it took this snapshot
+  tasks: List<Task>,
+}
 
 pub data Invalid { reason: Text }
 
