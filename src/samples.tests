@@ -1,5 +1,6 @@
 // Tasks for tests, and a slow, plain model of a deadlock that shares no code with the program.
 import random
+import ./sighting { Arrival, Sighting }
 import ./snapshot { Name, Task, Wait }
 
 // Reads a task such as "a holds x y awaits any p q".
@@ -17,6 +18,13 @@ pub fn task(text: Str) -> Task {
 }
 
 fn names(text: Str) -> Set<Name> { Set.of<Name>(text.words().map(word => copy word)) }
+
+// The task was first seen at receipt `first`, and its service's latest snapshot quoted `after`.
+pub fn seen(seen_task: Task, first: Int = 1, after: Int = 0) -> Sighting {
+  start = Arrival { service: "s", boot: 1, seq: 1, receipt: first, after: 0, time: Moment.epoch() }
+  latest = Arrival { ..start, seq: 2, receipt: max(first, after) + 1, after }
+  Sighting { task: seen_task, first: Frozen.of(start), latest: Frozen.of(latest) }
+}
 
 // A world is a few tasks and a few things, so that cycles, sharing and alternatives are all common.
 // Generated numbers lean toward a few values, so a world is drawn from a seed.

@@ -1,0 +1,59 @@
+import random
+import ./samples { seen, task }
+
+// Returns each deadlock's state and tasks, as in "confirmed a b, suspected c d".
+fn summary(sightings: [Sighting]) -> Text {
+  lines = find(sightings).map(deadlock => {
+    names = deadlock.members.map(member => member.task.name).join(" ")
+    "{if deadlock.is_confirmed() { "confirmed" } else { "suspected" }} {names}"
+  })
+
+  lines.join(", ")
+}
+
+fn a(first: Int, after: Int) -> Sighting { seen(task("a holds A awaits all B"), first, after) }
+fn b(first: Int, after: Int) -> Sighting { seen(task("b holds B awaits all A"), first, after) }
+
+// This is tied into the knot of a and b, since it shares B.
+fn c(first: Int, after: Int) -> Sighting { seen(task("c holds B awaits all A"), first, after) }
+
+test "every task has to be seen again after the last of them was first seen" {
+  expect summary([a(1, 0), b(2, 0)]) == "suspected a b"
+  expect summary([a(1, 3), b(2, 0)]) == "suspected a b"
+  expect summary([a(1, 1), b(2, 2)]) == "suspected a b"
+  expect summary([a(1, 2), b(2, 2)]) == "confirmed a b"
+}
+
+test "a task that keeps retrying, or has gone quiet, doesn't hide the deadlock around it" {
+  expect summary([a(10, 20), b(11, 21), c(22, 19)]) == "confirmed a b"
+  expect summary([a(10, 20), b(11, 21), c(22, 22)]) == "confirmed a b"
+  expect summary([a(10, 20), b(11, 21), c(1, 2)]) == "confirmed a b"
+  expect summary([a(10, 20), b(11, 21), c(1, 11)]) == "confirmed a b c"
+}
+
+fn share_a_moment(sightings: [Sighting], group: [Int]) -> Bool {
+  group.all(i => group.all(j => sightings[i].first.receipt <= sightings[j].latest.after))
+}
+
+test "what is found is a knot, and nothing that could be confirmed or suspected is missed" (
+  seed: u32,
+) {
+  var rng = random.new(seed)
+  for _ in 0..10 {
+    tasks = samples.random_tasks(edit rng)
+    sightings = tasks.map(each => seen(each, 1 + rng.below(6), rng.below(9)))
+    knots = samples.all_knots(tasks)
+    var confirmed = Set<Int>(), reported = Set<Int>()
+    for deadlock in find(sightings) {
+      expect knots.has(deadlock.positions)
+      expect deadlock.is_confirmed() == share_a_moment(sightings, deadlock.positions)
+      for at in deadlock.positions { expect reported.add(at) }
+      if deadlock.is_confirmed() { confirmed.extend(deadlock.positions) }
+    }
+
+    for knot in knots {
+      expect knot.any(at => reported.has(at))
+      if share_a_moment(sightings, knot) { expect knot.any(at => confirmed.has(at)) }
+    }
+  }
+}
