@@ -19,7 +19,7 @@ pub type Collector {
   run: Text,  // tells this process's receipts from those of an earlier one
   last_receipt: Size = 0,
   services: Table<Text, Frozen<Service>> = Table(),
-  entries: Int = 0,  // the total of the services' entries
+  pub readonly entries: Int = 0,  // the total of the services' entries
 }
   claim @entries <= max_entries
 

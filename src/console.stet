@@ -1,12 +1,14 @@
 // Handles an operator's connection. Each command is a line, and its reply ends with the line "end".
+import cores
 import net
 import shared_state
 import tasks
 import server/listener
-import ./collector { Shared }
+import ./collector { Service, Shared }
 import ./reports
 
 const max_line_size = 256
+const memory_per_entry = 2_000  // Building a report takes about this much, with the longest names.
 
 pub const options: listener.Options = listener.Options {
   files_per_connection: 0,
@@ -15,11 +17,12 @@ pub const options: listener.Options = listener.Options {
   limits: tasks.Limits { cpu: :per_slice(10s), memory: 512 << 20 },
 }
 
-type Command = services
+type Command = services | deadlocks
 
 fn parse_command(line: [u8]) -> Command? {
   match (try line.utf8()).words().list() {
     ["services"] => :services
+    ["deadlocks"] => :deadlocks
     else => none
   }
 }
@@ -30,15 +33,22 @@ pub fn handle_connection(edit connection: listener.Connection) {
     line = connection.read_line(max_line_size)
 
     // A bad line closes the connection, since the client may be speaking some other protocol.
-    command = parse_command(line) else return connection.send("error: try services\n")
-    connection.send("{run_command(command)}end\n")
+    command = parse_command(line) else return connection.send("error: try deadlocks or services\n")
+    connection.reserve_memory(shared_state.read(Shared, state => state.entries) * memory_per_entry)
+    services = shared_state.read(Shared, state => state.list())
+    now = Clock.monotonic()
+
+    // This is on another thread, so that snapshots aren't dropped while a report is worked out.
+    report =
+      cores.compute(() => run_command(command, services, now)) else fail listener.EndReason.full
+    connection.send("{report}end\n")
   }
 }
 
-fn run_command(command: Command) -> Text {
-  services = shared_state.read(Shared, state => state.list())
+fn run_command(command: Command, services: [Frozen<Service>], now: MonotonicTime) -> Text {
   match command {
-    :services => reports.services(services, Clock.monotonic())
+    :services => reports.list_services(services, now)
+    :deadlocks => reports.list_deadlocks(services)
   }
 }
 

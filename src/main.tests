@@ -1,6 +1,6 @@
 // These tests run the real main on a simulated network and clock.
 import tasks
-import server/scenarios { checkpoint, send_sigterm, udp_connect_to, wait, write_bytes }
+import server/scenarios { checkpoint, kill, send_sigterm, start, udp_connect_to, wait, write_bytes }
 
 with scenarios
 
@@ -36,6 +36,15 @@ fn ask(command: Str) -> Text {
 }
 
 const a_awaits_y = `{"name":"a","holds":["x"],"awaits":{"id":1,"needs":"all","of":["y"]}}`
+const b_awaits_x = `{"name":"b","holds":["y"],"awaits":{"id":4,"needs":"any","of":["x"]}}`
+
+// Times of day are replaced by "T".
+fn evidence() -> Text {
+  words = ask("deadlocks")
+    .split(' ')
+    .map(word => if word.contains("Z") { "T{word.cut('Z').1 else ""}" } else { copy word })
+  words.join(" ")
+}
 
 test "operators see the latest snapshot from each service" {
   with_server(() => {
@@ -99,10 +108,75 @@ test "a bad snapshot changes nothing, and its answer is no longer than it was" {
   })
 }
 
+test "a deadlock is suspected, then confirmed with its evidence, and gone once a task gives up" {
+  with_server(() => {
+    _ = accepted("shop", 1, a_awaits_y)
+    bank = accepted("bank", 7, b_awaits_x)
+    shop = accepted("shop", 2, a_awaits_y)
+    _ = accepted("bank", 8, b_awaits_x, after: bank)
+    expect evidence() == """
+      suspected deadlock bank/b (2 tasks)
+        bank/b awaits any of x (wait 4)
+          first seen in snapshot 7 (receipt 2 at T)
+          seen again in snapshot 8 (receipt 4 at T, taken after receipt 2)
+        shop/a awaits all of y (wait 1)
+          first seen in snapshot 1 (receipt 1 at T)
+          not yet seen in a second round
+        x is held by shop/a
+        y is held by bank/b
+      end
+
+      """
+
+    _ = accepted("shop", 3, a_awaits_y, after: shop)
+    expect evidence() == """
+      confirmed deadlock bank/b (2 tasks)
+        bank/b awaits any of x (wait 4)
+          first seen in snapshot 7 (receipt 2 at T)
+          seen again in snapshot 8 (receipt 4 at T, taken after receipt 2)
+        shop/a awaits all of y (wait 1)
+          first seen in snapshot 1 (receipt 1 at T)
+          seen again in snapshot 3 (receipt 5 at T, taken after receipt 3)
+        x is held by shop/a
+        y is held by bank/b
+      end
+
+      """
+
+    _ = accepted("shop", 4, after: shop)
+    expect evidence() == "end\n"
+  })
+}
+
+test "a second snapshot that was delayed on its way confirms nothing" {
+  with_server(() => {
+    // The shop takes both of its snapshots, and its task moves on, before the bank's task waits.
+    shop = accepted("shop", 1, a_awaits_y)
+    bank = accepted("bank", 1, b_awaits_x)
+    _ = accepted("bank", 2, b_awaits_x, after: bank)
+    _ = accepted("shop", 2, a_awaits_y, after: shop)
+    expect evidence().starts_with("suspected deadlock bank/b ")
+  })
+}
+
+test "a receipt from before the collector restarted confirms nothing" {
+  with_server(() => {
+    both = "{a_awaits_y},{b_awaits_x}"
+    old_receipt = accepted("shop", 1, both)
+    kill()
+    _ = start([])
+    _ = accepted("shop", 2, both, after: old_receipt)
+    receipt = accepted("shop", 3, both, after: old_receipt)
+    expect evidence().starts_with("suspected deadlock shop/a ")
+    _ = accepted("shop", 4, both, after: receipt)
+    expect evidence().starts_with("confirmed deadlock shop/a ")
+  })
+}
+
 test "an unknown command closes the connection" {
   with_server(() => {
     reply = write_bytes("operator", "hello\nservices\n", 1s)
-    expect reply.bytes() == "error: try services\n" and reply.is_closed()
+    expect reply.bytes() == "error: try deadlocks or services\n" and reply.is_closed()
   })
 }
 

@@ -1,7 +1,9 @@
 // The text that operators read.
 import ./collector { Service }
+import ./deadlocks { Deadlock }
+import ./sighting { Arrival, Sighting }
 
-pub fn services(known: [Frozen<Service>], now: MonotonicTime) -> Text {
+pub fn list_services(known: [Frozen<Service>], now: MonotonicTime) -> Text {
   var text = ""
   for service in known {
     tasks = service.sightings
@@ -15,3 +17,55 @@ pub fn services(known: [Frozen<Service>], now: MonotonicTime) -> Text {
 }
 
 fn ago(then: MonotonicTime, now: MonotonicTime) -> Text { "({(now - then).seconds()}s ago)" }
+
+// The result is in order of service, and then of task.
+fn all_sightings(known: [Frozen<Service>]) -> List<Sighting> {
+  known.flat_map(service => service.sightings)
+}
+
+pub fn list_deadlocks(known: [Frozen<Service>]) -> Text {
+  deadlocks.find(all_sightings(known)).map(deadlock => evidence(deadlock)).join("")
+}
+
+// A deadlock is named after its first member, so it keeps its name from one report to the next.
+fn title(deadlock: Deadlock) -> Text {
+  state = if deadlock.is_confirmed() { "confirmed" } else { "suspected" }
+  size = deadlock.members.size.with_noun("task", "tasks")
+  "{state} deadlock {deadlock.members[0].label()} ({size})"
+}
+
+// Each member's wait and when it was seen, and then which members hold each thing that they await.
+fn evidence(deadlock: Deadlock) -> Text {
+  var text = "{title(deadlock)}\n", holders = Map<Text, List<Text>>()
+  round_end = deadlock.first_round_end()
+  for member in deadlock.members {
+    wait = member.task.awaits else panic("a deadlock's members all wait")
+    things = wait.of.keys().sorted()
+    text.add("  {member.label()} awaits {wait.needs} of {things.join(" ")} (wait {wait.id})\n")
+    text.add("    first seen in {describe(member.first.value)}\n")
+    if member.spans(round_end) {
+      text.add("    seen again in {describe(member.latest.value)}\n")
+    } else {
+      text.add("    not yet seen in a second round\n")
+    }
+
+    for thing in things { holders[thing] = [] }
+  }
+
+  for member in deadlock.members {
+    for thing in member.task.holds {
+      if edit holders.get(thing) is some(labels) { labels.push(member.label()) }
+    }
+  }
+
+  for thing, labels in holders {
+    if not labels.is_empty() { text.add("  {thing} is held by {labels.join(" ")}\n") }
+  }
+
+  text
+}
+
+fn describe(arrival: Arrival) -> Text {
+  after = if arrival.after == 0 { "" } else { ", taken after receipt {arrival.after}" }
+  "snapshot {arrival.seq} (receipt {arrival.receipt} at {arrival.time}{after})"
+}
