@@ -17,12 +17,14 @@ pub const options: listener.Options = listener.Options {
   limits: tasks.Limits { cpu: :per_slice(10s), memory: 512 << 20 },
 }
 
-type Command = services | deadlocks
+type Command = blockers(limit: Size?) | deadlocks | services
 
 fn parse_command(line: [u8]) -> Command? {
   match (try line.utf8()).words().list() {
-    ["services"] => :services
+    ["blockers"] => :blockers(none)
+    ["blockers", limit] => :blockers(try Size.of(try limit.parse_digits(10)))
     ["deadlocks"] => :deadlocks
+    ["services"] => :services
     else => none
   }
 }
@@ -33,7 +35,8 @@ pub fn handle_connection(edit connection: listener.Connection) {
     line = connection.read_line(max_line_size)
 
     // A bad line closes the connection, since the client may be speaking some other protocol.
-    command = parse_command(line) else return connection.send("error: try deadlocks or services\n")
+    command = parse_command(line)
+      else return connection.send("error: try blockers [N], deadlocks or services\n")
     connection.reserve_memory(shared_state.read(Shared, state => state.entries) * memory_per_entry)
     services = shared_state.read(Shared, state => state.list())
     now = Clock.monotonic()
@@ -47,8 +50,9 @@ pub fn handle_connection(edit connection: listener.Connection) {
 
 fn run_command(command: Command, services: [Frozen<Service>], now: MonotonicTime) -> Text {
   match command {
-    :services => reports.list_services(services, now)
+    :blockers(limit) => reports.list_blockers(services, limit)
     :deadlocks => reports.list_deadlocks(services)
+    :services => reports.list_services(services, now)
   }
 }
 

@@ -173,10 +173,31 @@ test "a receipt from before the collector restarted confirms nothing" {
   })
 }
 
+test "root blockers are ranked across services" {
+  with_server(() => {
+    behind_r = `{"name":"c","holds":["q"],"awaits":{"id":1,"needs":"all","of":["r"]}}`
+    behind_both = `{"name":"d","awaits":{"id":1,"needs":"all","of":["q","x"]}}`
+    outside = `{"name":"e","awaits":{"id":1,"needs":"any","of":["r","dns"]}}`
+    _ = accepted("shop", 1, "{a_awaits_y},{behind_r},{outside}")
+    _ = accepted("bank", 1, "{b_awaits_x},{behind_both}," + `{"name":"a","holds":["r","spare"]}`)
+    expect ask("blockers") == """
+      3 delayed by suspected deadlock bank/b (2 tasks)
+      2 delayed by task bank/a, which holds r
+      1 delayed by thing dns, which nobody reports holding
+      end
+
+      """
+    expect ask("blockers 1")
+      == "3 delayed by suspected deadlock bank/b (2 tasks)\nand 2 more\nend\n"
+    expect ask("blockers 4") == ask("blockers")
+    expect ask("blockers -1").starts_with("error: ")
+  })
+}
+
 test "an unknown command closes the connection" {
   with_server(() => {
     reply = write_bytes("operator", "hello\nservices\n", 1s)
-    expect reply.bytes() == "error: try deadlocks or services\n" and reply.is_closed()
+    expect reply.bytes() == "error: try blockers [N], deadlocks or services\n" and reply.is_closed()
   })
 }
 

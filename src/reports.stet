@@ -1,4 +1,5 @@
 // The text that operators read.
+import ./blockers
 import ./collector { Service }
 import ./deadlocks { Deadlock }
 import ./sighting { Arrival, Sighting }
@@ -21,6 +22,26 @@ fn ago(then: MonotonicTime, now: MonotonicTime) -> Text { "({(now - then).second
 // The result is in order of service, and then of task.
 fn all_sightings(known: [Frozen<Service>]) -> List<Sighting> {
   known.flat_map(service => service.sightings)
+}
+
+pub fn list_blockers(known: [Frozen<Service>], limit: Size?) -> Text {
+  sightings = all_sightings(known)
+  found = deadlocks.find(sightings)
+  ranked = blockers.find(sightings, found)
+  shown = ranked.first_items(limit else ranked.size)
+  var text = ""
+  for blocker in shown {
+    root = match blocker.root {
+      :deadlock(at) => title(found[at])
+      :running(at, awaited) => "task {sightings[at].label()}, which holds {awaited.join(" ")}"
+      :unheld(thing) => "thing {thing}, which nobody reports holding"
+    }
+
+    text.add("{blocker.delayed} delayed by {root}\n")
+  }
+
+  if shown.size < ranked.size { text.add("and {ranked.size - shown.size} more\n") }
+  text
 }
 
 pub fn list_deadlocks(known: [Frozen<Service>]) -> Text {

@@ -11,7 +11,7 @@ import ./snapshot { Task }
 pub type WaitGraph {
   pub readonly edges: Graph,
   pub readonly task_count: Size,
-  pub readonly things: List<Text>,
+  things: List<Text>,
   needs_any: List<Bool>,  // for each task
 }
 
@@ -36,6 +36,8 @@ pub fn WaitGraph.of(tasks: [Task], group: [Int]) -> WaitGraph {
   needs_any = group.map(index => tasks[index].awaits?.needs == :any)
   WaitGraph { edges, task_count: group.size, things: things.keys(), needs_any }
 }
+
+pub fn WaitGraph.thing_name(self, node: Size) -> Text { @things[node - @task_count] }
 
 // Whether one free successor is enough for this node. A thing needs all of its holders to let go.
 pub fn WaitGraph.has_choice(self, node: Size) -> Bool { node < @task_count and @needs_any[node] }
