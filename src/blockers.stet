@@ -78,6 +78,8 @@ fn Counter.things_held_by(self, holders: [Int]) -> List<Int> {
 
 fn Counter.count(edit self, things: [Int]) -> Size {
   if @known.get(things) is some(count) { return count }
+
+  // allow(slow-guard): the search visits each of `things` anyway.
   reached = @delays.mark_reached(edit @is_marked, things, (_, _) => true)
   for node in reached { @is_marked[node] = false }
 

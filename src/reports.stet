@@ -9,12 +9,17 @@ pub fn list_services(known: [Frozen<Service>], now: MonotonicTime) -> Text {
   for service in known {
     tasks = service.sightings
     waiting = tasks.count(each => each.task.awaits is not none)
-    text.add("{service.latest.service}: {tasks.size.with_noun("task", "tasks")}, ")
+    text.add("{service.latest.service}: {task_count(tasks.size)}, ")
     text.add("{waiting} waiting, in snapshot {service.latest.seq} {ago(service.heard_at, now)}")
     text.add(if service.latest.after == 0 { ", which quoted no receipt\n" } else { "\n" })
   }
 
   text
+}
+
+// Scripts read these numbers too, so they have no commas.
+fn task_count(count: Size) -> Text {
+  if count == 1 { "1 task" } else { "{count} tasks" }
 }
 
 fn ago(then: MonotonicTime, now: MonotonicTime) -> Text { "({(now - then).seconds()}s ago)" }
@@ -51,8 +56,7 @@ pub fn list_deadlocks(known: [Frozen<Service>]) -> Text {
 // A deadlock is named after its first member, so it keeps its name from one report to the next.
 fn title(deadlock: Deadlock) -> Text {
   state = if deadlock.is_confirmed() { "confirmed" } else { "suspected" }
-  size = deadlock.members.size.with_noun("task", "tasks")
-  "{state} deadlock {deadlock.members[0].label()} ({size})"
+  "{state} deadlock {deadlock.members[0].label()} ({task_count(deadlock.members.size)})"
 }
 
 // Each member's wait and when it was seen, and then which members hold each thing that they await.

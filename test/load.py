@@ -1,0 +1,141 @@
+#!/usr/bin/env python3
+"""Runs the built server on real sockets, with the quota filled by graphs of awkward shapes."""
+import contextlib
+import json
+import os
+import socket
+import subprocess
+import time
+from concurrent.futures import ThreadPoolExecutor
+
+ADDRESS = ("127.0.0.1", int(os.environ["PORT"]))
+
+
+@contextlib.contextmanager
+def server():
+    address = "%s:%d" % ADDRESS
+    command = [os.environ["PROGRAM"], "--snapshots", address, "--operators", address, "--expiry", "10m"]
+    process = subprocess.Popen(command, stdout=subprocess.PIPE)
+    try:
+        assert process.stdout.readline().startswith(b"listening")
+        yield
+        process.terminate()
+        assert process.wait(10) == 0
+    finally:
+        process.kill()
+
+
+def task(name, holds=(), needs="all", of=()):
+    result = {"name": name, "holds": list(holds)}
+    if of:
+        result["awaits"] = {"id": 1, "needs": needs, "of": list(of)}
+    return result
+
+
+def encode(service, seq, tasks, after=None):
+    snapshot = {"service": service, "boot": 1, "seq": seq, "after": after, "tasks": tasks}
+    return json.dumps(snapshot, separators=(",", ":")).encode()
+
+
+def send(datagram):
+    with socket.socket(socket.AF_INET, socket.SOCK_DGRAM) as sender:
+        sender.settimeout(30)
+        sender.sendto(datagram, ADDRESS)
+        return sender.recv(65536).decode().split()
+
+
+def report(tasks, per_service=500, rounds=3):
+    receipts = {}
+    for seq in range(rounds):
+        for at in range(0, len(tasks), per_service):
+            answer = send(encode(f"s{at}", seq, tasks[at:at + per_service], receipts.get(at)))
+            assert answer[0] == "ok", answer
+            receipts[at] = answer[1]
+
+
+def ask(command):
+    started = time.monotonic()
+    with socket.create_connection(ADDRESS, timeout=120) as connection:
+        connection.sendall(command.encode() + b"\n")
+        lines = []
+        for line in connection.makefile():
+            if line == "end\n":
+                print(f"  {command}: {len(lines)} lines in {time.monotonic() - started:.2f}s")
+                return lines
+            lines.append(line.rstrip("\n"))
+    raise AssertionError(f"{command} was cut short: {lines[-1:]}")
+
+
+def ring(size, width=1):
+    name = lambda at: str(at % size).zfill(width)
+    return [task(name(at), [name(at)], of=[name(at + 1)]) for at in range(size)]
+
+
+def one_ring_with_the_longest_names():
+    report(ring(33_000, width=200), per_service=90)
+    assert send(encode("more", 1, [task(f"t{at}") for at in range(1000)])) == ["full"]
+    with ThreadPoolExecutor(4) as operators:
+        for lines in operators.map(ask, ["deadlocks"] * 4):
+            assert lines[0].startswith("confirmed") and len(lines) == 1 + 4 * 33_000
+    assert ask("blockers")[0].startswith("33000 delayed by confirmed deadlock")
+
+
+def a_service_for_each_task():
+    report(ring(25_000), per_service=1)
+    assert len(ask("services")) == 25_000
+    assert ask("blockers") == ["25000 delayed by confirmed deadlock s0/0 (25000 tasks)"]
+
+
+def many_readers_of_one_lock():
+    readers = [task(f"r{at}", ["lock"]) for at in range(24_900)]
+    report(readers + [task(f"w{at}", of=["lock"]) for at in range(24_900)])
+    lines = ask("blockers")
+    assert len(lines) == 24_900 and all(line.startswith("24900 delayed by task") for line in lines)
+
+
+def many_roots_of_one_long_chain():
+    roots = [task(f"r{at}", ["c0", f"own{at}"]) for at in range(12_000)]
+    owners = [task(f"o{at}", of=[f"own{at + i}" for i in range(10)]) for at in range(0, 12_000, 10)]
+    report(roots + owners + [task(f"t{at}", [f"c{at + 1}"], of=[f"c{at}"]) for at in range(16_000)], 300)
+
+    # Snapshots are still taken while a slow report is worked out.
+    with ThreadPoolExecutor(1) as operator:
+        reply, seq = operator.submit(ask, "blockers"), 0
+        while not reply.done():
+            seq += 1
+            assert send(encode("busy", seq, []))[0] == "ok"
+    print(f"  {seq} snapshots were taken meanwhile")
+    assert seq > 100
+    lines = reply.result()
+    assert len(lines) == 12_000 and all(line.startswith("16001 delayed by task") for line in lines)
+
+
+# Each knot only comes apart from the rest once the one before it has, so the time that this
+# takes grows with the square of the count.
+def knots_inside_knots():
+    count, tasks = 3_000, []
+    for at in range(count):
+        tasks.append(task(f"k{at}", [f"k{at}"], "all", [f"k{at}", f"link{at}"]))
+        tasks.append(task(f"link{at + 1}", [f"link{at + 1}"], "any", [f"k{at}", "hub"]))
+    report(tasks + [task(f"hub{at}", ["hub"], of=[f"k{at + i}" for i in range(100)]) for at in range(0, count, 100)], 50)
+    assert sum(line.startswith("confirmed") for line in ask("deadlocks")) == count
+
+
+def the_largest_datagram():
+    datagram = encode("shop", 1, ring(800))
+    assert send(datagram.ljust(65_507))[0] == "ok"
+    assert send(b'{"tasks":' + b"[" * 65_000)[0] == "bad"
+    assert ask("blockers") == ["800 delayed by suspected deadlock shop/0 (800 tasks)"]
+
+
+for check in [
+    the_largest_datagram,
+    one_ring_with_the_longest_names,
+    a_service_for_each_task,
+    many_readers_of_one_lock,
+    many_roots_of_one_long_chain,
+    knots_inside_knots,
+]:
+    print(check.__name__)
+    with server():
+        check()
