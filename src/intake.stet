@@ -1,16 +1,23 @@
 // Receives snapshots over UDP, and answers each with one line.
 import net
 import shared_state
+import sockets { Datagrams }
 import tasks
 import ./collector { Shared }
 import ./snapshot
 
-const max_datagram_size = 65_535  // UDP carries no more.
+const max_datagram_size = 65_535      // UDP carries no more.
+const receive_buffer_size = 16 << 20  // The system may allow less.
 
 data Datagram { sender: net.Peer, bytes: List<u8> }
 
 // Returns when it's canceled, or if the socket fails.
 pub fn serve(socket: net.Socket) {
+  // Services that share a schedule all report at once, and the usual buffer holds only a few dozen.
+  if Datagrams.set_option(socket, :receive_buffer, :number(receive_buffer_size)) is :failed(why) {
+    Log.line("couldn't enlarge the buffer for snapshots, so a burst may be lost: {why}")
+  }
+
   // With one task, snapshots are taken in the order of their arrival.
   tasks.workers<Datagram>(
     max_tasks: 1,
