@@ -10,6 +10,9 @@ import ./reports
 const max_line_size = 256
 const memory_per_entry = 2_000  // Building a report takes about this much, with the longest names.
 
+// Most reports take time in proportion to the graph, but a contrived graph can take far longer.
+const max_report_time = 60s
+
 pub const options: listener.Options = listener.Options {
   files_per_connection: 0,
   idle_timeout: 15m,  // A person may be typing, and reading what came back.
@@ -38,14 +41,24 @@ pub fn handle_connection(edit connection: listener.Connection) {
     command = parse_command(line)
       else return connection.send("error: try blockers [N], deadlocks or services\n")
     connection.reserve_memory(shared_state.read(Shared, state => state.entries) * memory_per_entry)
-    services = shared_state.read(Shared, state => state.list())
-    now = Clock.monotonic()
+    report = compute_report(command) catch stop {
+      Log.line("a report was stopped: {stop}")
+      return connection.send("error: the report couldn't be finished\n")
+    }
 
-    // This is on another thread, so that snapshots aren't dropped while a report is worked out.
-    report =
-      cores.compute(() => run_command(command, services, now)) else fail listener.EndReason.full
-    connection.send("{report}end\n")
+    connection.send("{report else fail listener.EndReason.full}end\n")
   }
+}
+
+// This runs on another thread, so that snapshots aren't dropped while a report is worked out.
+// Returns none if the server is too busy, or is shutting down.
+fn compute_report(command: Command) -> Text? {
+  services = shared_state.read(Shared, state => state.list())
+  now = Clock.monotonic()
+  tasks.isolated(
+    limits: tasks.Limits { cpu: :total(max_report_time) },
+    () => cores.compute(() => run_command(command, services, now)),
+  )
 }
 
 fn run_command(command: Command, services: [Frozen<Service>], now: MonotonicTime) -> Text {
