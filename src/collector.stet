@@ -51,6 +51,14 @@ fn Collector.receipt_number(self, receipt: Str) -> Int {
 // Replaces all that the service said before, and returns a receipt.
 pub fn Collector.accept(edit self, snapshot: Snapshot, now: MonotonicTime, time: Moment) -> Text
     fails Refusal {
+  claim if fails { identical(self, old self) }
+  claim if (old @services).get(snapshot.service) is some(before) {
+    if succeeds {
+      snapshot.boot > before.latest.boot
+        or (snapshot.boot == before.latest.boot and snapshot.seq > before.latest.seq)
+    }
+  }
+
   known = @services.get(snapshot.service)
   if known is some(service) and not is_newer(snapshot, service.latest.value) { fail :stale }
   entries = entry_count(snapshot)

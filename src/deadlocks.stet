@@ -4,16 +4,53 @@
 // waits, and each was seen unchanged in a snapshot that was taken after that. So all of the waits
 // existed at that moment, however the datagrams were delayed.
 import ./sighting { Sighting }
-import ./snapshot { Task }
+import ./snapshot { Name, Task }
 import ./waits
 
 pub type Deadlock {
   pub readonly members: List<Sighting>,
   pub readonly positions: List<Int>,  // where they are in the list that `find` was given
 } where not members.is_empty()
+  // Whether it's suspected or confirmed, no member can go on until a member lets go.
+  claim every member in @members { is_held_up(member.task, @members) }
 
+spec fn is_held(thing: Name, members: [Sighting]) -> Bool {
+  any member in members { member.task.holds.has(thing) }
+}
+
+spec fn is_held_up(task: Task, members: [Sighting]) -> Bool {
+  task.awaits is some(wait) and match wait.needs {
+    :all => any thing in wait.of { is_held(thing, members) }
+    :any => every thing in wait.of { is_held(thing, members) }
+  }
+}
+
+// The search only proposes a deadlock. This checks it against what the services reported.
 fn Deadlock.of(sightings: [Sighting], positions: [Int]) -> Deadlock {
-  Deadlock { members: positions.map(at => sightings[at]), positions }
+  members = positions.map(at => sightings[at])
+  held = things_held(members)
+  if not members.all(member => needs_one_of(member.task, held)) {
+    panic("a task that can go on was about to be called deadlocked")
+  }
+
+  Deadlock { members, positions }
+}
+
+fn things_held(members: [Sighting]) -> Set<Name> {
+  claim every thing: Name { result.has(thing) == is_held(thing, members) }
+
+  var held = Set<Name>()
+  for member in members { held.add_all(member.task.holds) }
+
+  held
+}
+
+fn needs_one_of(task: Task, held: Set<Name>) -> Bool {
+  wait = task.awaits else return false
+  match wait.needs {
+    :all => wait.of.any(thing => held.has(thing))
+    :any => wait.of.all(thing => held.has(thing))
+  }
 }
 
 // The receipt that completed the first round, in which each member's wait was seen once.
@@ -22,8 +59,40 @@ pub fn Deadlock.first_round_end(self) -> Int {
 }
 
 pub fn Deadlock.is_confirmed(self) -> Bool {
+  // Each member was seen again in a snapshot taken after every member's wait had first arrived.
+  claim result == every one in @members {
+    every other in @members { one.first.receipt <= other.latest.after }
+  }
+
+  // One snapshot is never enough.
+  claim if result {
+    every member in @members { member.first.receipt < member.latest.receipt }
+  }
+
   round_end = @first_round_end()
   @members.all(member => member.spans(round_end))
+}
+
+// Stale snapshots can't fake a deadlock. Take any two members of a confirmed one, and any true
+// times that fit the order in which snapshots and receipts were passed. Then neither member's wait
+// had ended before the other's began. `issued` has the time of each receipt, by its number.
+pub proof fn confirmed_waits_overlap(
+  deadlock: Deadlock,
+  one: Sighting,
+  other: Sighting,
+  issued: [Int],
+  one_began: Int,
+  other_ended: Int,
+) {
+  require deadlock.is_confirmed(), deadlock.members.has(one), deadlock.members.has(other)
+  require every i in 0..issued.size {
+    every j in i..issued.size { issued[i] <= issued[j] }
+  }
+
+  require one.first.receipt < issued.size, one_began < issued[one.first.receipt]
+  require other.latest.after < issued.size, issued[other.latest.after] < other_ended
+
+  claim one_began < other_ended
 }
 
 // Returns the confirmed deadlocks, and then the suspected ones. No two have a task in common.

@@ -20,6 +20,14 @@ pub data Sighting { task: Task, first: Frozen<Arrival>, latest: Frozen<Arrival> 
 
 // `earlier` is what the service's previous snapshot said about the task of this name.
 pub fn Sighting.next(earlier: read Sighting?, task: Task, arrival: Frozen<Arrival>) -> Sighting {
+  claim result.task == task and result.latest == arrival
+
+  // A sighting is extended exactly when nothing has changed, and otherwise it starts again.
+  claim result.first == match earlier {
+    some(known) if known.task == task and known.latest.boot == arrival.boot => known.first
+    else => arrival
+  }
+
   // A wait's id only means something within one boot.
   if earlier is some(known) and known.latest.boot == arrival.boot and known.task == task {
     Sighting { task, first: known.first, latest: arrival }
