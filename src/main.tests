@@ -87,6 +87,17 @@ test "a silent service is forgotten, and stale snapshots don't keep it alive" {
   })
 }
 
+test "--expiry says how long a silent service is remembered" {
+  settings = "--snapshots 127.0.0.1:8091 --operators 127.0.0.1:8090 --expiry 5s".words().list()
+  scenarios.run(main, settings: settings, () => {
+    _ = accepted("shop", 1)
+    wait(4s)
+    expect ask("services").starts_with("shop: ")
+    wait(2s)
+    expect ask("services") == "end\n"
+  })
+}
+
 test "of snapshots that arrive together, the newest is kept" {
   with_server(() => {
     datagram = `{"service":"shop","boot":1,"seq":SEQ,"tasks":[]}`
