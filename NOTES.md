@@ -8,6 +8,9 @@
   reentrant. So a wait has to list only what the task still lacks.
 - **Who may report and who may read?** The spec names no accounts, so anyone who can reach the two
   ports may. They belong on a trusted network.
+- **Can services read an answer to each datagram?** The spec only has them send. Here they have to
+  quote the server's receipts, since nothing else shows that a second snapshot isn't just a late
+  one. A service that can't is still ranked, but its deadlocks are only ever suspected.
 
 ## Rules that must always hold
 1. A deadlock is confirmed only when the same waits persist through a second round of snapshots.
@@ -17,3 +20,20 @@
 4. No deadlock is missed: one that lasts is confirmed, whatever comes and goes around it.
 5. Every waiting task is traced to at least one root blocker.
 6. An old or bad snapshot never replaces a newer or good one, and never stops the collector.
+
+## Other rules
+- A deadlock's members are the tasks that wait on each other. A task that's only stuck behind them
+  isn't a member. A deadlock's total counts both kinds.
+- A cycle that waits on another deadlock is listed too only if it would outlast that one.
+- No task is in two listed deadlocks. If part of a cycle is confirmed, that part is the deadlock.
+- A deadlock is named after its first member, in order of service and then task.
+- A task behind several roots counts once for each, so totals can add up to more than the tasks.
+- A task whose wait could be met by things that nobody holds counts for those things, and for no
+  holder. Any other waiting task counts only for the roots behind the held things that it awaits.
+- A deadlock stays listed until a newer snapshot breaks it or one of its services expires. Expiry is
+  checked once a second, `--expiry` is at least 1s, and a refused snapshot doesn't put it off.
+- An expired service is forgotten altogether, so any `boot` and `seq` are then accepted from it.
+- A receipt that this run of the server didn't issue counts as none. After a restart, deadlocks have
+  to be confirmed again.
+- An answer is cut to the size of its datagram, and a datagram that doesn't begin with `{` gets none.
+- An operator who is silent for 15 minutes is disconnected.
