@@ -12,13 +12,15 @@ fn root_name(root: Root, tasks: [Task], found: [Deadlock]) -> Text {
 }
 
 // Returns each root and its total, as in "a=3" or, for a deadlock, "a+b=2".
-fn totals(tasks: [Task]) -> List<Text> {
-  sightings = tasks.map(task => seen(task))
+fn totals(sightings: [Sighting]) -> List<Text> {
+  tasks = sightings.map(each => each.task)
   found = deadlocks.find(sightings)
   find(sightings, found).map(each => "{root_name(each.root, tasks, found)}={each.delayed}")
 }
 
-fn ranking(texts: [Str]) -> Text { totals(texts.map(text => samples.task(text))).join(" ") }
+fn ranking(texts: [Str]) -> Text {
+  totals(texts.map(text => seen(samples.task(text)))).join(" ")
+}
 
 test "a task counts once, however many paths lead to it" {
   expect ranking([
@@ -48,50 +50,100 @@ test "a cycle with a way out is traced to whoever holds that" {
   expect ranking(["a holds A awaits any B C", "b holds B awaits all A", "c holds C"]) == "c=2"
 }
 
-fn could_take_what_is_free(task: Task, tasks: [Task]) -> Bool {
-  samples.can_go_on(task, tasks, List.filled_by(tasks.size, at => at))
+test "a task that is tied to a confirmed deadlock, but isn't confirmed, counts once behind it" {
+  a = seen(samples.task("a holds A awaits all B"), 1, 2)
+  b = seen(samples.task("b holds B awaits all A"), 2, 2)
+  retrying = seen(samples.task("c holds B C awaits all A"), 9, 2)
+  behind = seen(samples.task("d awaits all A B C"))
+  expect totals([a, b, retrying, behind]) == ["a+b=4"]
 }
 
-// Adds each task that's delayed by one of `group`, until there are no more.
-fn with_all_behind(tasks: [Task], take group: List<Task>) -> List<Task> {
-  for _ in tasks {
-    for task in tasks {
-      is_behind = group.any(holder => samples.waits_on(task, holder))
-      if is_behind and not could_take_what_is_free(task, tasks) { group.push_unique(task) }
+test "a task counts once at the end of 2 to the 200th paths" {
+  var texts: List<Text> = ["root holds L0 R0"]
+  for level in 0..200 {
+    for side in ["L", "R"] {
+      texts.push("t{side}{level} holds {side}{level + 1} awaits all L{level} R{level}")
     }
   }
 
+  expect totals(texts.map(text => seen(samples.task(text)))) == ["root=400"]
+}
+
+// Adds each of `waiters` that's delayed by one of `group`, until there are no more.
+fn with_all_behind(waiters: [Task], take group: List<Task>) -> List<Task> {
+  var done = 0
+  while group.get(done) is some(holder) {
+    for task in waiters.filter(each => samples.waits_on(each, holder)) { group.push_unique(task) }
+    done += 1
+  }
+
   group
+}
+
+// Returns the tasks that each root delays.
+fn model_pileups(tasks: [Task], found: [Deadlock]) -> Map<Text, List<Task>> {
+  everyone = List.filled_by(tasks.size, at => at)
+  ready = tasks.filter(task => samples.can_go_on(task, tasks, everyone))
+  held_up = tasks.filter(task => not samples.can_go_on(task, tasks, everyone))
+  var pileups = Map<Text, List<Task>>()
+  for deadlock in found {
+    members = deadlock.members.map(member => member.task)
+    pileups[members.map(task => task.name).join("+")] = with_all_behind(held_up, members)
+  }
+
+  for task in tasks {
+    if task.awaits is some(wait) {
+      for thing in wait.of {
+        if tasks.any(holder => holder.holds.has(thing)) { continue }
+        takers = ready.filter(each => each.awaits is some(other) and other.of.has(thing))
+        pileups[thing] = with_all_behind(held_up, takers)
+      }
+    } else {
+      pileups[task.name] = with_all_behind(held_up, [task]).filter(each => each != task)
+    }
+  }
+
+  pileups.retain((_, delayed) => not delayed.is_empty())
+  pileups
+}
+
+fn compare_with_model(sightings: [Sighting]) {
+  tasks = sightings.map(each => each.task)
+  pileups = model_pileups(tasks, deadlocks.find(sightings))
+  expect totals(sightings).sorted()
+    == pileups.map((root, delayed) => "{root}={delayed.size}").sorted()
+  for task in tasks {
+    expect (task.awaits is not none) == pileups.any((_, delayed) => delayed.has(task))
+  }
 }
 
 test "the totals match a plain model, and every waiting task has a root" (seed: u32) {
   var rng = random.new(seed)
   for _ in 0..10 {
     tasks = samples.random_tasks(edit rng)
-    var pileups = Map<Text, List<Task>>()
-    for deadlock in deadlocks.find(tasks.map(task => seen(task))) {
-      members = deadlock.members.map(member => member.task)
-      pileups[members.map(task => task.name).join("+")] = with_all_behind(tasks, members)
-    }
+    compare_with_model(tasks.map(task => seen(task)))
+    compare_with_model(samples.seen_at_random(tasks, edit rng))
+  }
+}
 
-    for task in tasks {
-      if task.awaits is some(wait) {
-        for thing in wait.of {
-          if tasks.any(holder => holder.holds.has(thing)) { continue }
-          waiters = tasks.filter(each => each.awaits is some(other) and other.of.has(thing))
-          ready = waiters.filter(each => could_take_what_is_free(each, tasks))
-          pileups[thing] = with_all_behind(tasks, ready)
-        }
-      } else {
-        pileups[task.name] = with_all_behind(tasks, [task]).filter(each => each != task)
-      }
-    }
+test "so do those of a crowd, with both confirmed and suspected deadlocks" (seed: u32) {
+  var rng = random.new(seed)
+  tasks = samples.random_crowd(edit rng)
+  compare_with_model(samples.seen_at_random(tasks, edit rng))
+}
 
-    pileups.retain((_, delayed) => not delayed.is_empty())
-    expect totals(tasks).sorted()
-      == pileups.map((root, delayed) => "{root}={delayed.size}").sorted()
-    for task in tasks {
-      expect (task.awaits is not none) == pileups.any((_, delayed) => delayed.has(task))
+test "these crowds have long queues behind both kinds of deadlock" {
+  var rng = random.new(1), confirmed = 0, suspected = 0
+  for _ in 0..100 {
+    tasks = samples.random_crowd(edit rng)
+    sightings = samples.seen_at_random(tasks, edit rng)
+    found = deadlocks.find(sightings)
+    for blocker in find(sightings, found) {
+      :deadlock(at) = blocker.root else continue
+      if found[at].members.size < 2 or blocker.delayed < found[at].members.size + 8 { continue }
+      if found[at].is_confirmed() { confirmed += 1 } else { suspected += 1 }
     }
   }
+
+  expect confirmed > 30 and suspected > 30
 }

@@ -57,3 +57,28 @@ test "what is found is a knot, and nothing that could be confirmed or suspected 
     }
   }
 }
+
+// There are too many groups here to try each one. But any tasks that are stuck have a knot among
+// them, so it's enough that none are left once the listed ones are taken away.
+test "no deadlock is missed in a crowd" (seed: u32) {
+  var rng = random.new(seed)
+  tasks = samples.random_crowd(edit rng)
+  sightings = samples.seen_at_random(tasks, edit rng)
+  var unlisted = List.filled_by(tasks.size, at => at), unconfirmed = copy unlisted
+  for deadlock in find(sightings) {
+    expect samples.is_knot(tasks, deadlock.positions)
+    expect deadlock.is_confirmed() == share_a_moment(sightings, deadlock.positions)
+    expect deadlock.positions.all(at => unlisted.has(at))
+    unlisted.retain(at => not deadlock.positions.has(at))
+    if deadlock.is_confirmed() { unconfirmed.retain(at => not deadlock.positions.has(at)) }
+  }
+
+  expect samples.still_stuck(tasks, unlisted) == []
+  for moment in sightings.map(each => each.first.receipt) {
+    present = unconfirmed.filter(at => {
+      sightings[at].first.receipt <= moment and moment <= sightings[at].latest.after
+    })
+
+    expect samples.still_stuck(tasks, present) == []
+  }
+}

@@ -45,6 +45,35 @@ pub fn random_tasks(edit rng: random.Rng) -> List<Task> {
   tasks
 }
 
+// Up to 80 tasks, which mostly await their neighbors' things. That makes for several deadlocks at
+// once, with long chains behind them, and many paths from one task to another.
+pub fn random_crowd(edit rng: random.Rng) -> List<Task> {
+  count = 8 + rng.below(73)
+  var tasks = List<Task>()
+  for i in 0..count {
+    var text = "t{i} holds"
+    for _ in 0..rng.below(6) / 4 { text.add(" {thing_near(i, count, edit rng)}") }
+    if rng.below(10) > 0 { text.add(" x{i}") } else { text.add(" spare") }
+    if rng.below(10) > 0 {
+      text.add(if rng.below(3) > 0 { " awaits all" } else { " awaits any" })
+      for _ in 0..=rng.below(3) { text.add(" {thing_near(i, count, edit rng)}") }
+    }
+
+    tasks.push(task(text))
+  }
+
+  tasks
+}
+
+fn thing_near(at: Int, count: Size, edit rng: random.Rng) -> Text {
+  if rng.below(10) == 0 { "x{rng.below(count)}" } else { "x{at - 4 + rng.below(7)}" }
+}
+
+// The receipts are such that some knots are confirmed, some are in part, and some aren't.
+pub fn seen_at_random(tasks: [Task], edit rng: random.Rng) -> List<Sighting> {
+  tasks.map(each => seen(each, 1 + rng.below(6), rng.below(12)))
+}
+
 // Whether the task could go on if only the tasks in `group` kept what they hold.
 pub fn can_go_on(waiter: Task, tasks: [Task], group: [Int]) -> Bool {
   wait = waiter.awaits else return true
@@ -58,20 +87,33 @@ pub fn waits_on(waiter: Task, holder: Task) -> Bool {
 
 fn reaches_all(tasks: [Task], group: [Int], start: Int) -> Bool {
   var reached: List<Int> = [start]
-  for _ in group {
-    reached = group.filter(to => reached.any(at => at == to or waits_on(tasks[at], tasks[to])))
+  for done in 0..group.size {
+    at = reached.get(done) else break
+    reached.append(group.filter(to => not reached.has(to) and waits_on(tasks[at], tasks[to])))
   }
 
   reached.size == group.size
 }
 
-// Returns every group of tasks that all wait on each other, and of which none can go on.
+// Whether these tasks all wait on each other, and none of them can go on.
+pub fn is_knot(tasks: [Task], group: [Int]) -> Bool {
+  not group.is_empty()
+    and group.all(at => not can_go_on(tasks[at], tasks, group) and reaches_all(tasks, group, at))
+}
+
+// Returns what's left of `group` once each task that can go on has done so, and let go.
+pub fn still_stuck(tasks: [Task], take group: List<Int>) -> List<Int> {
+  while group.find_where(at => can_go_on(tasks[at], tasks, group)) is some(found) {
+    group.remove(found)
+  }
+
+  group
+}
+
+// Returns every group of tasks that is a knot.
 pub fn all_knots(tasks: [Task]) -> List<List<Int>> {
   var groups: List<List<Int>> = [[]]
   for index in 0..tasks.size { groups.append(groups.map(group => group + [index])) }
 
-  groups.filter(group => {
-    not group.is_empty()
-      and group.all(at => not can_go_on(tasks[at], tasks, group) and reaches_all(tasks, group, at))
-  })
+  groups.filter(group => is_knot(tasks, group))
 }
