@@ -4,49 +4,117 @@ import random
 import ./collector { Collector }
 import ./deadlocks { Deadlock }
 import ./samples
-import ./snapshot { Counter, Snapshot, Task }
+import ./snapshot { Counter, Name, Snapshot, Task, Wait }
 
 const service_count = 3
+const locks: List<Name> = ["p", "q", "r", "s"]
 
-// Each service has one task, which always holds a thing of its own.
+type Workload =
+  | own_things     // Each service has one task, which always holds a thing of its own.
+  | passing_locks  // Each has two tasks, and they all take turns at the same few locks.
+
 data Reporter {
-  task: Task,
+  tasks: List<Task>,
   boot: Counter = 0,
   seq: Counter = 0,
-  waits: Counter = 0,
+  waits: Map<Text, Int> = Map(),  // Each task numbers its own, so different tasks' ids are alike.
   receipt: Text? = none,
 }
 
+data TrueTask { service: Text, boot: Counter, task: Task }
+
 data World {
+  workload: Workload,
   reporters: List<Reporter>,
   collector: Collector = Collector("run0"),
   snapshots_sent: List<(Int, Snapshot)> = [],
   receipts_sent: List<(Int, Text)> = [],
-  history: List<List<(Int, Task)>> = [],  // at each step, each service's boot and task
+  history: List<List<TrueTask>> = [],  // every state that the tasks have been in
 }
 
-fn idle(service: Int) -> Task { samples.task("t{service} holds x{service}") }
+fn idle_tasks(workload: Workload, service: Int) -> List<Task> {
+  match workload {
+    :own_things => [samples.task("t{service} holds x{service}")]
+    :passing_locks => [samples.task("a"), samples.task("b")]
+  }
+}
 
-fn World.new() -> World {
-  World { reporters: List.filled_by(service_count, service => Reporter { task: idle(service) }) }
+fn World.new(workload: Workload) -> World {
+  reporters =
+    List.filled_by(service_count, service => Reporter { tasks: idle_tasks(workload, service) })
+  World { workload, reporters }
+}
+
+fn World.true_tasks(self) -> List<TrueTask> {
+  var all = List<TrueTask>()
+  for service, reporter in @reporters {
+    for task in reporter.tasks {
+      all.push(TrueTask { service: "s{service}", boot: reporter.boot, task })
+    }
+  }
+
+  all
+}
+
+fn Reporter.number_wait(edit self, at: Int) {
+  name = @tasks[at].name
+  @waits.increment(name)
+  if edit @tasks[at].awaits is some(wait) { wait.id = @waits[name] }
 }
 
 // The choices are few, so a task often comes back to a wait just like an earlier one.
-fn World.change_task(edit self, service: Int, edit rng: random.Rng) {
+fn World.change_wait(edit self, service: Int, edit rng: random.Rng) {
   edit reporter = @reporters[service]
   (next, other) = ((service + 1) % service_count, (service + 2) % service_count)
   awaited = ["all x{next}", "all x{other}", "all x{next} x{other}", "any x{next} x{other}"]
-  reporter.task = idle(service)
+  reporter.tasks = idle_tasks(:own_things, service)
   if rng.below(3) == 0 { return }
-  reporter.task = samples.task("t{service} holds x{service} awaits {awaited[rng.below(4)]}")
-  reporter.waits += 1
-  if edit reporter.task.awaits is some(wait) { wait.id = reporter.waits }
+  reporter.tasks = [samples.task("t{service} holds x{service} awaits {awaited[rng.below(4)]}")]
+  reporter.number_wait(0)
 }
 
-fn World.take_snapshot(edit self, service: Int) {
+// Takes a lock that's free, which may end the wait.
+fn take_lock(edit task: Task, lock: Name) {
+  wait = task.awaits else return
+  task.holds.add(lock)
+  of = wait.of.difference(Set.of<Name>([lock]))
+  task.awaits = if wait.needs == :any or of.is_empty() { none } else { Wait { ..wait, of } }
+}
+
+// One task takes a step. No lock ever has two holders, though stale snapshots make it seem so.
+fn World.pass_locks(edit self, service: Int, edit rng: random.Rng) {
+  all = @true_tasks()
+  free = locks.filter(lock => not all.any(each => each.task.holds.has(lock)))
+  edit reporter = @reporters[service]
+  at = rng.below(reporter.tasks.size)
+  edit task = reporter.tasks[at]
+  if task.awaits is some(wait) and free.first_where(lock => wait.of.has(lock)) is some(lock) {
+    return take_lock(edit task, lock)
+  }
+
+  match rng.below(if task.awaits is none { 10 } else { 5 }) {
+    0 => task = Task { name: task.name }  // It finishes, or gives up.
+    1 => if rng.choice(task.holds.keys()) is some(lock) { task.holds.swap_remove(lock) }
+    2..=4 => return
+    else => {
+      of = Set.of<Name>(
+        rng.sample(locks.filter(lock => not task.holds.has(lock)), 1 + rng.below(2))
+      )
+      if of.is_empty() { return }
+      task.awaits = Wait { id: 0, needs: if rng.below(3) == 0 { :any } else { :all }, of }
+    }
+  }
+
+  reporter.number_wait(at)
+}
+
+// A snapshot lists its tasks in any order, and leaves out those that hold and await nothing.
+fn World.take_snapshot(edit self, service: Int, edit rng: random.Rng) {
   @reporters[service].seq += 1
-  Reporter { task, boot, seq, receipt, .. } = @reporters[service]
-  snapshot = Snapshot { service: "s{service}", boot, seq, after: receipt, tasks: [task] }
+  Reporter { tasks, boot, seq, receipt, .. } = @reporters[service]
+  var busy = tasks.filter(task => task.awaits is not none or not task.holds.is_empty())
+  rng.shuffle(edit busy)
+  snapshot = Snapshot { service: "s{service}", boot, seq, after: receipt, tasks: busy }
   @snapshots_sent.push((service, snapshot))
 }
 
@@ -64,65 +132,109 @@ fn World.deliver_receipt(edit self, age: Int) {
   @reporters[service].receipt = receipt
 }
 
-fn World.step(edit self, edit rng: random.Rng) {
+fn World.restart_service(edit self, service: Int) {
+  boot = @reporters[service].boot + 1
+  @reporters[service] = Reporter { tasks: idle_tasks(@workload, service), boot }
+}
+
+// Locks move in bursts, so that one can pass through several hands between two snapshots.
+fn World.change_tasks(edit self, service: Int, edit rng: random.Rng) {
+  if @workload is :own_things { return @change_wait(service, edit rng) }
+  for _ in 0..=rng.below(12) {
+    @pass_locks(rng.below(service_count), edit rng)
+    @note_history()
+  }
+}
+
+fn World.note_history(edit self) {
+  now = @true_tasks()
+  if @history.last() != now { @history.push(now) }
+}
+
+fn World.step(edit self, number: Int, edit rng: random.Rng) {
   service = rng.below(service_count)
   age = rng.below(if rng.below(4) == 0 { 20 } else { 3 })
   match rng.below(300) {
-    0 => @collector = Collector("run{@history.size + 1}")
+    0 => @collector = Collector("run{number}")
     1 => @collector.forget_silent(MonotonicTime.distant_future(), 30s)
-    2 => @reporters[service] = Reporter { task: idle(service), boot: @reporters[service].boot + 1 }
-    3..=17 => @change_task(service, edit rng)
-    18..=89 => @take_snapshot(service)
+    2 => @restart_service(service)
+    3..=17 => @change_tasks(service, edit rng)
+    18..=89 => @take_snapshot(service, edit rng)
     90..=194 => @deliver_snapshot(age)
     else => @deliver_receipt(age)
   }
 
-  @history.push(@reporters.map(reporter => (reporter.boot, reporter.task)))
+  @note_history()
 }
 
 fn World.verdicts(self) -> List<Deadlock> {
   deadlocks.find(@collector.list().flat_map(service => service.sightings))
 }
 
-fn World.ever_had(self, deadlock: Deadlock) -> Bool {
-  @history.any(moment => deadlock.members.all(each => moment.has((each.latest.boot, each.task))))
+fn true_members(deadlock: Deadlock) -> List<TrueTask> {
+  deadlock.members.map(each => {
+    TrueTask { service: each.latest.service, boot: each.latest.boot, task: each.task }
+  })
 }
 
-data Tally { confirmed: Int = 0, phantoms: Int = 0 }
+fn World.ever_had(self, members: [TrueTask]) -> Bool {
+  @history.any(moment => members.all(member => moment.has(member)))
+}
 
-fn play(seed: u32, edit tally: Tally) {
-  var rng = random.new(seed), world = World()
-  for _ in 0..500 {
-    world.step(edit rng)
+// Whether a lock that one of them is said to hold has since gone to another task.
+fn World.has_passed_a_lock(self, members: [TrueTask]) -> Bool {
+  @true_tasks().any(now => members.any(member => {
+    label(member) != label(now) and member.task.holds.has_any(now.task.holds)
+  }))
+}
+
+fn label(one: TrueTask) -> Text { "{one.service}/{one.task.name}" }
+
+data Tally { confirmed: Int = 0, phantoms: Int = 0, phantoms_with_passed_locks: Int = 0 }
+
+fn play(workload: Workload, seed: u32, edit tally: Tally) {
+  var rng = random.new(seed), world = World(workload)
+  for number in 1..=500 {
+    world.step(number, edit rng)
     for deadlock in world.verdicts() {
-      was_real = world.ever_had(deadlock)
+      members = true_members(deadlock)
+      was_real = world.ever_had(members)
       expect was_real or not deadlock.is_confirmed()
       if deadlock.is_confirmed() { tally.confirmed += 1 }
       if not was_real { tally.phantoms += 1 }
+      if not was_real and world.has_passed_a_lock(members) { tally.phantoms_with_passed_locks += 1 }
     }
   }
 
   // Once the tasks and the network settle, three snapshots each are enough to reach the truth.
   for turn in 0..3 * service_count {
-    world.take_snapshot(turn % service_count)
+    world.take_snapshot(turn % service_count, edit rng)
     world.deliver_snapshot(0)
     world.deliver_receipt(0)
   }
 
-  knots = samples.all_knots(world.reporters.map(reporter => reporter.task))
+  all = world.true_tasks()
+  knots = samples.all_knots(all.map(each => each.task))
   expect world.verdicts().all(deadlock => deadlock.is_confirmed())
-  expect Set.of(world.verdicts().flat_map(deadlock => deadlock.positions))
-    == Set.of(knots.flat_map(knot => knot))
+  expect Set.of(world.verdicts().flat_map(deadlock => true_members(deadlock)).map(label))
+    == Set.of(knots.flat_map(knot => knot).map(at => label(all[at])))
 }
 
 test "only a deadlock that really existed is confirmed, and one that lasts always is" (seed: u32) {
   var tally = Tally {}
-  play(seed, edit tally)
+  play(:own_things, seed, edit tally)
+}
+
+test "that also holds when locks change hands between snapshots" (seed: u32) {
+  var tally = Tally {}
+  play(:passing_locks, seed, edit tally)
 }
 
 test "these worlds have both real deadlocks and phantom ones" {
+  workload = each(Workload.all)
   var tally = Tally {}
-  for seed in 0..200 { play(u32(seed), edit tally) }
+  for seed in 0..200 { play(workload, u32(seed), edit tally) }
 
   expect tally.confirmed > 500 and tally.phantoms > 500
+  expect workload is :own_things or tally.phantoms_with_passed_locks > 500
 }
