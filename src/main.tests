@@ -1,6 +1,8 @@
 // These tests run the real main on a simulated network and clock.
 import tasks
-import server/scenarios { checkpoint, kill, send_sigterm, start, udp_connect_to, wait, write_bytes }
+import server/scenarios {
+  checkpoint, kill, run_command, send_sigterm, start, udp_connect_to, wait, write_bytes,
+}
 
 with scenarios
 
@@ -98,6 +100,25 @@ test "--expiry says how long a silent service is remembered" {
   })
 }
 
+test "an --expiry under 1s is refused, since expiry is only checked once a second" {
+  expiry = each("999ms", "0s")
+  scenarios.run(main, autostart: false, () => {
+    ended = run_command("--snapshots 127.0.0.1:8091 --operators 127.0.0.1:8090 --expiry {expiry}")
+    expect ended.exit_code == 2 and ended.stdout == ""
+    expect ended.stderr.contains("--expiry must be at least 1s")
+  })
+}
+
+test "an --expiry of 1s is allowed" {
+  settings = "--snapshots 127.0.0.1:8091 --operators 127.0.0.1:8090 --expiry 1s".words().list()
+  scenarios.run(main, settings: settings, () => {
+    _ = accepted("shop", 1)
+    expect ask("services").starts_with("shop: ")
+    wait(2s)
+    expect ask("services") == "end\n"
+  })
+}
+
 test "of snapshots that arrive together, the newest is kept" {
   with_server(() => {
     datagram = `{"service":"shop","boot":1,"seq":SEQ,"tasks":[]}`
@@ -106,6 +127,19 @@ test "of snapshots that arrive together, the newest is kept" {
       () => tasks.map_index(3, i => send("sender-{i}", datagram.replace("SEQ", "{i}"))),
     )
     expect ask("services").starts_with("shop: 0 tasks, 0 waiting, in snapshot 2 ")
+  })
+}
+
+test "a snapshot that is over the quota is answered with full, and changes nothing" {
+  with_server(() => {
+    things = List.filled_by(4_998, at => "\"{at}\"").join(",")
+    hoarder = "\{\"name\":\"a\",\"holds\":[{things}]}"
+    for at in 0..20 { _ = accepted("s{at}", 1, hoarder) }
+
+    expect report("late", 1) == "full"
+    expect report("s0", 2, "{hoarder},{b_awaits_x}") == "full"
+    expect ask("services").starts_with("s0: 1 task, 0 waiting, in snapshot 1 ")
+    _ = accepted("s0", 2, hoarder)
   })
 }
 
@@ -209,6 +243,28 @@ test "an unknown command closes the connection" {
   with_server(() => {
     reply = write_bytes("operator", "hello\nservices\n", 1s)
     expect reply.bytes() == "error: try blockers [N], deadlocks or services\n" and reply.is_closed()
+  })
+}
+
+test "a line that is too long closes the connection, and others are still answered" {
+  with_server(() => {
+    expect ask("services".pad_end(256)) == "end\n"
+    reply = write_bytes("operator", "{"services".pad_end(257)}\nservices\n", 1s)
+    expect reply.bytes() == "error: that line is too long\n" and reply.is_closed()
+    expect write_bytes("another", "services\n", 1s).bytes() == "end\n"
+  })
+}
+
+test "an operator is disconnected after 15 minutes of silence, counted from the last command" {
+  with_server(() => {
+    expect ask("services") == "end\n"
+    wait(10m)
+    expect ask("services") == "end\n"
+    wait(15m - 5s)
+    expect not write_bytes("operator", "", 1s).is_closed()
+    wait(10s)
+    reply = write_bytes("operator", "", 1s)
+    expect reply.bytes() == "" and reply.is_closed()
   })
 }
 
