@@ -204,6 +204,23 @@ test "a second snapshot that was delayed on its way confirms nothing" {
   })
 }
 
+test "a lock that changed hands between snapshots fakes a deadlock, which is never confirmed" {
+  with_server(() => {
+    // The shop's task gets y and lets go of both locks. Only then does the bank's task take y, and
+    // wait for x, which a third task has by now. The shop's snapshots are slow to say so.
+    shop = accepted("shop", 1, a_awaits_y)
+    bank = accepted("bank", 1, b_awaits_x)
+    _ = accepted("mail", 1, `{"name":"c","holds":["x"]}`)
+    _ = accepted("shop", 2, a_awaits_y, after: shop)
+    for seq in 2..5 { _ = accepted("bank", seq, b_awaits_x, after: bank) }
+
+    expect evidence().starts_with("suspected deadlock bank/b ")
+    _ = accepted("shop", 3, after: shop)
+    expect evidence() == "end\n"
+    expect ask("blockers") == "1 delayed by task mail/c, which holds x\nend\n"
+  })
+}
+
 test "a receipt from before the collector restarted confirms nothing" {
   with_server(() => {
     both = "{a_awaits_y},{b_awaits_x}"

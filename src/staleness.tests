@@ -10,8 +10,9 @@ const service_count = 3
 const locks: List<Name> = ["p", "q", "r", "s"]
 
 type Workload =
-  | own_things     // Each service has one task, which always holds a thing of its own.
-  | passing_locks  // Each has two tasks, and they all take turns at the same few locks.
+  | own_things      // Each service has one task, which always holds a thing of its own.
+  | passing_locks   // Each has two tasks, and they all take turns at the same few locks.
+  | opposite_order  // Each has one task, which takes p and q in its own order, and often times out.
 
 data Reporter {
   tasks: List<Task>,
@@ -23,12 +24,17 @@ data Reporter {
 
 data TrueTask { service: Text, boot: Counter, task: Task }
 
+data Tally { confirmed: Int = 0, phantoms: Int = 0, phantoms_with_passed_locks: Int = 0 }
+
 data World {
   workload: Workload,
   reporters: List<Reporter>,
   collector: Collector = Collector("run0"),
   snapshots_sent: List<(Int, Snapshot)> = [],
   receipts_sent: List<(Int, Text)> = [],
+  congested: Int? = none,  // a service whose snapshots are piling up on their way
+  backlog: List<Snapshot> = [],
+  tally: Tally = Tally {},
   history: List<List<TrueTask>> = [],  // every state that the tasks have been in
 }
 
@@ -36,6 +42,7 @@ fn idle_tasks(workload: Workload, service: Int) -> List<Task> {
   match workload {
     :own_things => [samples.task("t{service} holds x{service}")]
     :passing_locks => [samples.task("a"), samples.task("b")]
+    :opposite_order => [samples.task("a")]
   }
 }
 
@@ -81,6 +88,34 @@ fn take_lock(edit task: Task, lock: Name) {
   task.awaits = if wait.needs == :any or of.is_empty() { none } else { Wait { ..wait, of } }
 }
 
+// The next two return true if the task now has a wait that needs a new id.
+fn use_any_locks(edit task: Task, edit rng: random.Rng) -> Bool {
+  match rng.below(if task.awaits is none { 10 } else { 5 }) {
+    0 => task = Task { name: task.name }  // It finishes, or gives up.
+    1 => if rng.choice(task.holds.keys()) is some(lock) { task.holds.swap_remove(lock) }
+    2..=4 => return false
+    else => {
+      lacked = locks.filter(lock => not task.holds.has(lock))
+      of = Set.of<Name>(rng.sample(lacked, 1 + rng.below(2)))
+      if of.is_empty() { return false }
+      task.awaits = Wait { id: 0, needs: if rng.below(3) == 0 { :any } else { :all }, of }
+    }
+  }
+
+  true
+}
+
+fn use_two_locks(edit task: Task, service: Int, edit rng: random.Rng) -> Bool {
+  if task.awaits is none and task.holds.size < 2 {
+    of = Set.of<Name>([locks[(service + task.holds.size) % 2]])
+    task.awaits = Wait { id: 0, needs: :all, of }
+    return true
+  }
+
+  if task.awaits is none or rng.below(3) == 0 { task = Task { name: task.name } }
+  false
+}
+
 // One task takes a step. No lock ever has two holders, though stale snapshots make it seem so.
 fn World.pass_locks(edit self, service: Int, edit rng: random.Rng) {
   all = @true_tasks()
@@ -92,20 +127,13 @@ fn World.pass_locks(edit self, service: Int, edit rng: random.Rng) {
     return take_lock(edit task, lock)
   }
 
-  match rng.below(if task.awaits is none { 10 } else { 5 }) {
-    0 => task = Task { name: task.name }  // It finishes, or gives up.
-    1 => if rng.choice(task.holds.keys()) is some(lock) { task.holds.swap_remove(lock) }
-    2..=4 => return
-    else => {
-      of = Set.of<Name>(
-        rng.sample(locks.filter(lock => not task.holds.has(lock)), 1 + rng.below(2))
-      )
-      if of.is_empty() { return }
-      task.awaits = Wait { id: 0, needs: if rng.below(3) == 0 { :any } else { :all }, of }
-    }
+  is_new_wait = if @workload is :opposite_order {
+    use_two_locks(edit task, service, edit rng)
+  } else {
+    use_any_locks(edit task, edit rng)
   }
 
-  reporter.number_wait(at)
+  if is_new_wait { reporter.number_wait(at) }
 }
 
 // A snapshot lists its tasks in any order, and leaves out those that hold and await nothing.
@@ -120,11 +148,27 @@ fn World.take_snapshot(edit self, service: Int, edit rng: random.Rng) {
 
 fn World.deliver_snapshot(edit self, age: Int) {
   (service, snapshot) = @snapshots_sent.get(@snapshots_sent.size - 1 - age) else return
+  if @congested == service { @backlog.push(snapshot) } else { @arrive(service, snapshot) }
+}
+
+fn World.arrive(edit self, service: Int, snapshot: Snapshot) {
   receipt = @collector.accept(snapshot, MonotonicTime.distant_past(), Moment.epoch()) catch :stale {
     return
   }
 
   @receipts_sent.push((service, receipt))
+}
+
+// The backlog arrives long after it was sent, and then another service's link may clog.
+fn World.move_congestion(edit self, next: Int?) {
+  if @congested is some(service) {
+    for snapshot in replace(edit @backlog, []) {
+      @arrive(service, snapshot)
+      @judge()
+    }
+  }
+
+  @congested = next
 }
 
 fn World.deliver_receipt(edit self, age: Int) {
@@ -190,21 +234,27 @@ fn World.has_passed_a_lock(self, members: [TrueTask]) -> Bool {
 
 fn label(one: TrueTask) -> Text { "{one.service}/{one.task.name}" }
 
-data Tally { confirmed: Int = 0, phantoms: Int = 0, phantoms_with_passed_locks: Int = 0 }
-
-fn play(workload: Workload, seed: u32, edit tally: Tally) {
-  var rng = random.new(seed), world = World(workload)
-  for number in 1..=500 {
-    world.step(number, edit rng)
-    for deadlock in world.verdicts() {
-      members = true_members(deadlock)
-      was_real = world.ever_had(members)
-      expect was_real or not deadlock.is_confirmed()
-      if deadlock.is_confirmed() { tally.confirmed += 1 }
-      if not was_real { tally.phantoms += 1 }
-      if not was_real and world.has_passed_a_lock(members) { tally.phantoms_with_passed_locks += 1 }
-    }
+fn World.judge(edit self) {
+  for deadlock in @verdicts() {
+    members = true_members(deadlock)
+    was_real = @ever_had(members)
+    expect was_real or not deadlock.is_confirmed()
+    if deadlock.is_confirmed() { @tally.confirmed += 1 }
+    if not was_real { @tally.phantoms += 1 }
+    if not was_real and @has_passed_a_lock(members) { @tally.phantoms_with_passed_locks += 1 }
   }
+}
+
+fn play(workload: Workload, seed: u32) -> Tally {
+  var rng = random.new(seed), world = World(workload)
+  has_congestion = rng.below(2) == 0
+  for number in 1..=500 {
+    if has_congestion and rng.below(40) == 0 { world.move_congestion(rng.below(service_count)) }
+    world.step(number, edit rng)
+    world.judge()
+  }
+
+  world.move_congestion(none)
 
   // Once the tasks and the network settle, three snapshots each are enough to reach the truth.
   for turn in 0..3 * service_count {
@@ -218,23 +268,21 @@ fn play(workload: Workload, seed: u32, edit tally: Tally) {
   expect world.verdicts().all(deadlock => deadlock.is_confirmed())
   expect Set.of(world.verdicts().flat_map(deadlock => true_members(deadlock)).map(label))
     == Set.of(knots.flat_map(knot => knot).map(at => label(all[at])))
+  world.tally
 }
 
 test "only a deadlock that really existed is confirmed, and one that lasts always is" (seed: u32) {
-  var tally = Tally {}
-  play(:own_things, seed, edit tally)
+  _ = play(:own_things, seed)
 }
 
 test "that also holds when locks change hands between snapshots" (seed: u32) {
-  var tally = Tally {}
-  play(:passing_locks, seed, edit tally)
+  _ = play(:passing_locks, seed)
+  _ = play(:opposite_order, seed)
 }
 
 test "these worlds have both real deadlocks and phantom ones" {
   workload = each(Workload.all)
-  var tally = Tally {}
-  for seed in 0..200 { play(workload, u32(seed), edit tally) }
-
-  expect tally.confirmed > 500 and tally.phantoms > 500
-  expect workload is :own_things or tally.phantoms_with_passed_locks > 500
+  tallies = List.filled_by(200, seed => play(workload, u32(seed)))
+  expect tallies.sum(tally => tally.confirmed) > 500 and tallies.sum(tally => tally.phantoms) > 500
+  expect workload is :own_things or tallies.sum(tally => tally.phantoms_with_passed_locks) > 500
 }
