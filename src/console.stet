@@ -32,7 +32,10 @@ fn parse_command(line: [u8]) -> Command? {
   }
 }
 
-pub fn handle_connection(edit connection: listener.Connection) {
+pub fn handle_connection(
+  edit connection: listener.Connection,
+  report_time: Duration = max_report_time,
+) {
   loop {
     connection.mark_idle()
     line = connection.read_line(max_line_size)
@@ -41,7 +44,7 @@ pub fn handle_connection(edit connection: listener.Connection) {
     command = parse_command(line)
       else return connection.send("error: try blockers [N], deadlocks or services\n")
     connection.reserve_memory(shared_state.read(Shared, state => state.entries) * memory_per_entry)
-    report = compute_report(command) catch stop {
+    report = compute_report(command, report_time) catch stop {
       Log.line("a report was stopped: {stop}")
       return connection.send("error: the report couldn't be finished\n")
     }
@@ -52,11 +55,11 @@ pub fn handle_connection(edit connection: listener.Connection) {
 
 // This runs on another thread, so that snapshots aren't dropped while a report is worked out.
 // Returns none if the server is too busy, or is shutting down.
-fn compute_report(command: Command) -> Text? {
+fn compute_report(command: Command, time_limit: Duration) -> Text? {
   services = shared_state.read(Shared, state => state.list())
   now = Clock.monotonic()
   tasks.isolated(
-    limits: tasks.Limits { cpu: :total(max_report_time) },
+    limits: tasks.Limits { cpu: :total(time_limit) },
     () => cores.compute(() => run_command(command, services, now)),
   )
 }
