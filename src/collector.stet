@@ -96,9 +96,17 @@ fn follow_tasks(
   })
 }
 
-// Drops each service that has had no snapshot accepted for longer than `expiry`.
+// Whether it has had no snapshot accepted for longer than `expiry`.
+fn Service.is_silent(self, now: MonotonicTime, expiry: Duration) -> Bool {
+  now - @heard_at > expiry
+}
+
+pub fn Collector.has_silent(self, now: MonotonicTime, expiry: Duration) -> Bool {
+  @services.any((_, service) => service.is_silent(now, expiry))
+}
+
 pub fn Collector.forget_silent(edit self, now: MonotonicTime, expiry: Duration) {
-  for name in @services.keys_where((_, service) => now - service.heard_at > expiry) {
+  for name in @services.keys_where((_, service) => service.is_silent(now, expiry)) {
     @entries -= @services.at(name).entries
     @services.remove(name)
   }

@@ -49,6 +49,11 @@ fn collect(socket: net.Socket) {
 fn expire(expiry: Duration) {
   while tasks.sleep(1s) is :woke {
     now = Clock.monotonic()
-    shared_state.change(Shared, (state, _) => state.forget_silent(now, expiry))
+
+    // When memory is short, a change that removes nothing panics, and here that would end the
+    // server.
+    if shared_state.read(Shared, state => state.has_silent(now, expiry)) {
+      shared_state.change(Shared, (state, _) => state.forget_silent(now, expiry))
+    }
   }
 }

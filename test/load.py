@@ -12,10 +12,10 @@ ADDRESS = ("127.0.0.1", int(os.environ["PORT"]))
 
 
 @contextlib.contextmanager
-def server():
+def server(expiry="10m", **variables):
     address = "%s:%d" % ADDRESS
-    command = [os.environ["PROGRAM"], "--snapshots", address, "--operators", address, "--expiry", "10m"]
-    process = subprocess.Popen(command, stdout=subprocess.PIPE)
+    command = [os.environ["PROGRAM"], "--snapshots", address, "--operators", address, "--expiry", expiry]
+    process = subprocess.Popen(command, stdout=subprocess.PIPE, env={**os.environ, **variables})
     try:
         assert process.stdout.readline().startswith(b"listening")
         yield
@@ -37,9 +37,9 @@ def encode(service, seq, tasks, after=None):
     return json.dumps(snapshot, separators=(",", ":")).encode()
 
 
-def send(datagram):
+def send(datagram, timeout=30):
     with socket.socket(socket.AF_INET, socket.SOCK_DGRAM) as sender:
-        sender.settimeout(30)
+        sender.settimeout(timeout)
         sender.sendto(datagram, ADDRESS)
         return sender.recv(65536).decode().split()
 
@@ -128,6 +128,35 @@ def the_largest_datagram():
     assert ask("blockers") == ["800 delayed by suspected deadlock shop/0 (800 tasks)"]
 
 
+# Services that are already known grow, which takes memory further than new ones are allowed to.
+def fill_memory():
+    tasks, starts = ring(33_000, width=200), range(0, 33_000, 90)
+    for at in starts:
+        assert send(encode(f"s{at}", 0, []))[0] == "ok"
+    for at in starts:
+        try:
+            assert send(encode(f"s{at}", 1, tasks[at:at + 90]), timeout=3)[0] == "ok"
+        except TimeoutError:
+            return
+    raise AssertionError("memory didn't run short")
+
+
+def a_shortage_of_memory():
+    fill_memory()
+    with socket.create_connection(ADDRESS, timeout=120) as connection:
+        connection.sendall(b"blockers\n")
+        connection.shutdown(socket.SHUT_WR)  # Otherwise the server would wait 30 s for memory.
+        assert connection.makefile().read() == "error: the server is busy\n"
+
+    # Room comes back as the services expire.
+    deadline = time.monotonic() + 60
+    while time.monotonic() < deadline:
+        with contextlib.suppress(TimeoutError):
+            assert send(encode("new", 1, []), timeout=1)[0] in ("ok", "stale")
+            return
+    raise AssertionError("no snapshot was taken again")
+
+
 for check in [
     the_largest_datagram,
     one_ring_with_the_longest_names,
@@ -139,3 +168,7 @@ for check in [
     print(check.__name__)
     with server():
         check()
+
+print("a_shortage_of_memory")
+with server(expiry="15s", STET_MEMORY="32M"):
+    a_shortage_of_memory()
