@@ -44,8 +44,14 @@ fn entry_count(snapshot: Snapshot) -> Size {
 
 // Returns the number of a receipt that this process issued, or 0 for anything else.
 fn Collector.receipt_number(self, receipt: Str) -> Int {
+  claim result == 0 or (1 <= result <= @last_receipt and receipt == "{@run}-{result}")
+  claim every number in 1..=@last_receipt {
+    if receipt == "{@run}-{number}" { result == number }
+  }
+
   digits = receipt.strip_prefix("{@run}-") else return 0
-  if digits.parse_digits(10) is some(number) and number <= @last_receipt { number } else { 0 }
+  number = digits.to_int() else return 0
+  if 1 <= number <= @last_receipt and digits == "{number}" { number } else { 0 }
 }
 
 // Replaces all that the service said before, and returns a receipt.
@@ -57,6 +63,26 @@ pub fn Collector.accept(edit self, snapshot: Snapshot, now: MonotonicTime, time:
       snapshot.boot > before.latest.boot
         or (snapshot.boot == before.latest.boot and snapshot.seq > before.latest.seq)
     }
+  }
+
+  // Receipts count up by one, so none is issued twice.
+  claim if succeeds {
+    @run == old @run
+      and @last_receipt == old @last_receipt + 1
+      and result == "{@run}-{@last_receipt}"
+  }
+
+  // A quoted receipt counts exactly when it's one that this run had already issued.
+  claim if succeeds {
+    @services.get(snapshot.service) is some(kept)
+      and kept.latest.receipt == @last_receipt
+      and (kept.latest.after == 0
+        or snapshot.after is some(quoted) and quoted == "{@run}-{kept.latest.after}")
+      and every number in 1..@last_receipt {
+        if snapshot.after is some(quoted) and quoted == "{@run}-{number}" {
+          kept.latest.after == number
+        }
+      }
   }
 
   known = @services.get(snapshot.service)

@@ -75,7 +75,17 @@ test "a task that was missing from a snapshot starts again" {
 test "a receipt that this run didn't issue shows nothing" {
   var state = Collector("run")
   _ = state.offer(shop(1, [task(waiter)]))
-  after = each("old-1", "run-2", "run--1", "run-", "1", "", "run-99999999999999999999")
+  after = each(
+    "old-1",
+    "run-2",
+    "run--1",
+    "run-",
+    "1",
+    "",
+    "run-99999999999999999999",
+    "run-01",
+    "run-+1",
+  )
   _ = state.offer(shop(2, [task(waiter)], after: after))
   expect state.only_sighting().latest.after == 0
 }
