@@ -1,19 +1,24 @@
 // Keeps each service's latest tasks, and how long each of them has been as it is.
 import shared_state { SharedState, Table, Visitor }
 import ./sighting { Arrival, Sighting }
-import ./snapshot { Snapshot }
+import ./snapshot { Snapshot, Task, have_distinct_names }
 
 // The quota, which bounds both memory and the time that a report takes.
 const max_entries = 100_000
 
 pub shared port Shared = SharedState<Collector>
 
-pub data Service {
-  latest: Frozen<Arrival>,
-  heard_at: MonotonicTime,
-  sightings: List<Sighting>,
+pub type Service {
+  pub readonly latest: Frozen<Arrival>,
+  pub readonly heard_at: MonotonicTime,
+  pub readonly sightings: List<Sighting>,
   entries: Size,
 }
+  // No task is listed twice, and they all come from one snapshot.
+  claim have_distinct_names(tasks_of(@sightings))
+  claim every each in @sightings { identical(each.latest, @latest) }
+
+spec fn tasks_of(sightings: [Sighting]) -> [Task] { sightings.map(each => each.task) }
 
 pub type Collector {
   run: Text,  // tells this process's receipts from those of an earlier one
@@ -57,6 +62,8 @@ fn Collector.receipt_number(self, receipt: Str) -> Int {
 // Replaces all that the service said before, and returns a receipt.
 pub fn Collector.accept(edit self, snapshot: Snapshot, now: MonotonicTime, time: Moment) -> Text
     fails Refusal {
+  proved require have_distinct_names(snapshot.tasks)
+
   claim if fails { identical(self, old self) }
   claim if (old @services).get(snapshot.service) is some(before) {
     if succeeds {
@@ -85,6 +92,31 @@ pub fn Collector.accept(edit self, snapshot: Snapshot, now: MonotonicTime, time:
       }
   }
 
+  // What's kept is this snapshot, with all of its tasks and no others.
+  claim if succeeds {
+    @services.get(snapshot.service) is some(kept)
+      and kept.latest.service == snapshot.service
+      and kept.latest.boot == snapshot.boot
+      and kept.latest.seq == snapshot.seq
+      and kept.heard_at == now
+      and is_permutation(tasks_of(kept.sightings), snapshot.tasks)
+  }
+
+  // Each task is matched with its own sighting in this service's previous snapshot.
+  claim if succeeds {
+    @services.get(snapshot.service) is some(kept) and every each in kept.sightings {
+      follows(
+        each,
+        if (old @services).get(snapshot.service) is some(before) { before.sightings } else { [] },
+      )
+    }
+  }
+
+  // Other services are left alone.
+  claim every other: Text {
+    other == snapshot.service or identical(@services.get(other), (old @services).get(other))
+  }
+
   known = @services.get(snapshot.service)
   if known is some(service) and not is_newer(snapshot, service.latest.value) { fail :stale }
   entries = entry_count(snapshot)
@@ -108,11 +140,27 @@ pub fn Collector.accept(edit self, snapshot: Snapshot, now: MonotonicTime, time:
   "{@run}-{@last_receipt}"
 }
 
+spec fn is_unchanged(each: Sighting, known: Sighting) -> Bool {
+  known.task == each.task and known.latest.boot == each.latest.boot
+}
+
+// If the same task was there before, in the same state and boot, its first sighting is kept.
+// Otherwise it's first seen now.
+spec fn follows(each: Sighting, earlier: [Sighting]) -> Bool {
+  (every known in earlier {
+    if is_unchanged(each, known) { each.first == known.first }
+  }) and (each.first == each.latest or any known in earlier { is_unchanged(each, known) })
+}
+
 fn follow_tasks(
   earlier: [Sighting],
   snapshot: Snapshot,
   arrival: Frozen<Arrival>,
 ) -> List<Sighting> {
+  proved require have_distinct_names(tasks_of(earlier))
+  claim is_permutation(tasks_of(result), snapshot.tasks)
+  claim every each in result { identical(each.latest, arrival) and follows(each, earlier) }
+
   var positions = Map<Text, Int>()
   for position, known in earlier { positions[known.task.name] = position }
 

@@ -20,7 +20,7 @@ pub data Sighting { task: Task, first: Frozen<Arrival>, latest: Frozen<Arrival> 
 
 // `earlier` is what the service's previous snapshot said about the task of this name.
 pub fn Sighting.next(earlier: read Sighting?, task: Task, arrival: Frozen<Arrival>) -> Sighting {
-  claim result.task == task and result.latest == arrival
+  claim identical(result.task, task) and identical(result.latest, arrival)
 
   // A sighting is extended exactly when nothing has changed, and otherwise it starts again.
   claim result.first == match earlier {

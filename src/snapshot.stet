@@ -35,8 +35,16 @@ fn is_name(text: Str) -> Bool {
   1 <= text.size <= 200 and text.bytes.all(b => b is '!'..='~')
 }
 
+pub spec fn have_distinct_names(tasks: [Task]) -> Bool {
+  every j in 0..tasks.size {
+    every i in 0..j { tasks[i].name != tasks[j].name }
+  }
+}
+
 // An unknown field is refused, since a misspelled "awaits" would hide a wait.
 pub fn parse(datagram: [u8]) -> Snapshot fails Invalid {
+  claim if succeeds { have_distinct_names(result.tasks) }
+
   snapshot = json.decode_strict<Snapshot>(datagram) catch e { fail Invalid { reason: "{e}" } }
   var names = Set<Text>()
   for task in snapshot.tasks {
