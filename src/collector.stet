@@ -17,16 +17,32 @@ pub type Service {
   // No task is listed twice, and they all come from one snapshot.
   claim have_distinct_names(tasks_of(@sightings))
   claim every each in @sightings { identical(each.latest, @latest) }
+  claim @entries == entries_for(tasks_of(@sightings))
 
 spec fn tasks_of(sightings: [Sighting]) -> [Task] { sightings.map(each => each.task) }
+
+// What the quota charges a service for these tasks.
+spec fn entries_for(tasks: [Task]) -> Int {
+  1 + tasks.size + tasks.sum(task => task.holds.size) + tasks.sum(task => awaited_count(task))
+}
+
+spec fn awaited_count(task: Task) -> Int {
+  if task.awaits is some(wait) { wait.of.size } else { 0 }
+}
 
 pub type Collector {
   run: Text,  // tells this process's receipts from those of an earlier one
   last_receipt: Size = 0,
   services: Table<Text, Frozen<Service>> = Table(),
   pub readonly entries: Int = 0,  // the total of the services' entries
+
+  // A proof can't add up a Table, so it adds up this copy of each service's entries.
+  charges: ProofOnly<SpecMap<Text, Int>> = proof_only(SpecMap<Text, Int>()),
 }
   claim @entries <= max_entries
+  // The quota's count is the total of what's kept.
+  claim every name: Text { @charges.get(name) == @services.get(name)?.entries }
+  claim @entries == @charges.entry_list().sum(charge => charge.value)
 
 pub type Refusal = stale | full
 
@@ -65,12 +81,14 @@ pub fn Collector.accept(edit self, snapshot: Snapshot, now: MonotonicTime, time:
   proved require have_distinct_names(snapshot.tasks)
 
   claim if fails { identical(self, old self) }
-  claim if (old @services).get(snapshot.service) is some(before) {
-    if succeeds {
-      snapshot.boot > before.latest.boot
-        or (snapshot.boot == before.latest.boot and snapshot.seq > before.latest.seq)
-    }
-  }
+
+  // A snapshot is refused only if it isn't newer than the one that's kept, or if it doesn't fit.
+  spec previous = (old @services).get(snapshot.service)
+  spec is_stale = previous is some(before)
+    and (snapshot.boot < before.latest.boot
+      or (snapshot.boot == before.latest.boot and snapshot.seq <= before.latest.seq))
+  spec needed = old @entries - (previous?.entries else 0) + entries_for(snapshot.tasks)
+  claim if is_stale { fails :stale } else if needed > 100_000 { fails :full } else { succeeds }
 
   // Receipts count up by one, so none is issued twice.
   claim if succeeds {
@@ -105,10 +123,7 @@ pub fn Collector.accept(edit self, snapshot: Snapshot, now: MonotonicTime, time:
   // Each task is matched with its own sighting in this service's previous snapshot.
   claim if succeeds {
     @services.get(snapshot.service) is some(kept) and every each in kept.sightings {
-      follows(
-        each,
-        if (old @services).get(snapshot.service) is some(before) { before.sightings } else { [] },
-      )
+      follows(each, if previous is some(before) { before.sightings } else { [] })
     }
   }
 
@@ -135,6 +150,7 @@ pub fn Collector.accept(edit self, snapshot: Snapshot, now: MonotonicTime, time:
   sightings =
     follow_tasks(if known is some(service) { service.sightings } else { [] }, snapshot, latest)
   @entries = total
+  @charges = proof_only(@charges.with_entry(snapshot.service, entries))
   @last_receipt = latest.receipt
   @services.put(snapshot.service, Frozen.of(Service { latest, heard_at: now, sightings, entries }))
   "{@run}-{@last_receipt}"
@@ -170,19 +186,50 @@ fn follow_tasks(
   })
 }
 
-// Whether it has had no snapshot accepted for longer than `expiry`.
-fn Service.is_silent(self, now: MonotonicTime, expiry: Duration) -> Bool {
-  now - @heard_at > expiry
+// The services that have had no snapshot accepted for longer than `expiry`.
+fn Collector.silent_names(self, now: MonotonicTime, expiry: Duration) -> List<Text> {
+  claim every name: Text {
+    result.has(name) == (@services.get(name) is some(service) and now - service.heard_at > expiry)
+  }
+
+  @services.keys_where((_, service) => now - service.heard_at > expiry)
 }
 
 pub fn Collector.has_silent(self, now: MonotonicTime, expiry: Duration) -> Bool {
-  @services.any((_, service) => service.is_silent(now, expiry))
+  claim result == any name: Text {
+    @services.get(name) is some(service) and now - service.heard_at > expiry
+  }
+
+  silent = @silent_names(now, expiry)
+  prove silent.is_empty() or silent.has(silent[0])
+  not silent.is_empty()
 }
 
 pub fn Collector.forget_silent(edit self, now: MonotonicTime, expiry: Duration) {
-  for name in @services.keys_where((_, service) => service.is_silent(now, expiry)) {
+  // It drops exactly the services that have been silent for too long.
+  claim every name: Text {
+    if (old @services).get(name) is some(before) and now - before.heard_at <= expiry {
+      identical(@services.get(name), (old @services).get(name))
+    } else {
+      @services.get(name) is none
+    }
+  }
+
+  claim @run == old @run and @last_receipt == old @last_receipt
+
+  silent = @silent_names(now, expiry)
+  for at, name in silent {
+    invariant every other: Text {
+      if silent[..at].has(other) {
+        @services.get(other) is none
+      } else {
+        identical(@services.get(other), (old @services).get(other))
+      }
+    }
+
     @entries -= @services.at(name).entries
     @services.remove(name)
+    @charges = proof_only(@charges.without(name))
   }
 }
 
