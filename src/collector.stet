@@ -1,4 +1,6 @@
 // Keeps each service's latest tasks, and how long each of them has been as it is.
+part proofs/evidence
+
 import shared_state { SharedState, Table, Visitor }
 import ./sighting { Arrival, Sighting }
 import ./snapshot { Snapshot, Task, have_distinct_names }
@@ -38,11 +40,39 @@ pub type Collector {
 
   // A proof can't add up a Table, so it adds up this copy of each service's entries.
   charges: ProofOnly<SpecMap<Text, Int>> = proof_only(SpecMap<Text, Int>()),
+  // Every snapshot that this run has accepted, in order of their receipts.
+  accepted: ProofOnly<List<Snapshot>> = proof_only([]),
 }
   claim @entries <= max_entries
   // The quota's count is the total of what's kept.
   claim every name: Text { @charges.get(name) == @services.get(name)?.entries }
   claim @entries == @charges.entry_list().sum(charge => charge.value)
+  // The evidence is never made up. A task's first and latest sightings both name a snapshot that
+  // was really accepted, from one boot of its own service, and that listed it just as it is.
+  claim @accepted.size == @last_receipt
+  claim every name: Text {
+    if @services.get(name) is some(service) {
+      service.latest.service == name and has_evidence(service.sightings, name, @run, @accepted)
+    }
+  }
+
+spec fn has_evidence(sightings: [Sighting], name: Str, run: Str, accepted: [Snapshot]) -> Bool {
+  every each in sightings {
+    each.first.service == name
+      and each.first.boot == each.latest.boot
+      and was_reported(each.task, each.first.value, run, accepted)
+      and was_reported(each.task, each.latest.value, run, accepted)
+  }
+}
+
+spec fn was_reported(task: Task, arrival: Arrival, run: Str, accepted: [Snapshot]) -> Bool {
+  accepted.get(arrival.receipt - 1) is some(sent)
+    and sent.service == arrival.service
+    and sent.boot == arrival.boot
+    and sent.seq == arrival.seq
+    and sent.tasks.has(task)
+    and (arrival.after == 0 or sent.after is some(quoted) and quoted == "{run}-{arrival.after}")
+}
 
 pub type Refusal = stale | full
 
@@ -95,6 +125,7 @@ pub fn Collector.accept(edit self, snapshot: Snapshot, now: MonotonicTime, time:
     @run == old @run
       and @last_receipt == old @last_receipt + 1
       and result == "{@run}-{@last_receipt}"
+      and identical(@accepted, old @accepted + [snapshot])
   }
 
   // A quoted receipt counts exactly when it's one that this run had already issued.
@@ -147,11 +178,26 @@ pub fn Collector.accept(edit self, snapshot: Snapshot, now: MonotonicTime, time:
     time,
   })
 
-  sightings =
-    follow_tasks(if known is some(service) { service.sightings } else { [] }, snapshot, latest)
+  earlier: [Sighting] = if known is some(service) { service.sightings } else { [] }
+  sightings = follow_tasks(earlier, snapshot, latest)
+
+  // The evidence that's already kept stays true, and this snapshot backs the new sightings.
+  spec record = @accepted + [snapshot]
+  prove every name: Text {
+    if @services.get(name) is some(service) { has_evidence(service.sightings, name, @run, record) }
+  } by {
+    if @services.get(name) is some(service) {
+      evidence_lasts(service.sightings, name, @run, @accepted, snapshot)
+    }
+  }
+
+  prove every task in snapshot.tasks { was_reported(task, latest.value, @run, record) }
+  proof evidence_follows(sightings, earlier, snapshot, latest, @run, record)
+
   @entries = total
   @charges = proof_only(@charges.with_entry(snapshot.service, entries))
   @last_receipt = latest.receipt
+  @accepted = proof_only(@accepted + [snapshot])
   @services.put(snapshot.service, Frozen.of(Service { latest, heard_at: now, sightings, entries }))
   "{@run}-{@last_receipt}"
 }
@@ -200,9 +246,7 @@ pub fn Collector.has_silent(self, now: MonotonicTime, expiry: Duration) -> Bool 
     @services.get(name) is some(service) and now - service.heard_at > expiry
   }
 
-  silent = @silent_names(now, expiry)
-  prove silent.is_empty() or silent.has(silent[0])
-  not silent.is_empty()
+  not @silent_names(now, expiry).is_empty()
 }
 
 pub fn Collector.forget_silent(edit self, now: MonotonicTime, expiry: Duration) {
@@ -235,5 +279,24 @@ pub fn Collector.forget_silent(edit self, now: MonotonicTime, expiry: Duration) 
 
 // Returns the services in order of their names.
 pub fn Collector.list(self) -> List<Frozen<Service>> {
-  @services.keys().sorted().map(name => @services.at(name))
+  // Each service that's kept is listed once, and no other is.
+  claim every name: Text {
+    if @services.get(name) is some(service) {
+      any listed in result { identical(listed, service) }
+    }
+  }
+
+  claim every listed in result {
+    identical(@services.get(listed.latest.service), some(listed))
+  }
+
+  claim every at in 1..result.size { result[at - 1].latest.service < result[at].latest.service }
+
+  keys = @services.keys()
+  prove every name: Text { keys.has(name) == @services.has(name) }
+  prove every j in 0..keys.size {
+    every i in 0..j { keys[i] != keys[j] }
+  }
+
+  keys.sorted().map(name => @services.at(name))
 }
