@@ -1,8 +1,10 @@
 // Finds the roots of pileups, and counts the tasks that each one is delaying.
+part proofs/search
+
 import graph { Graph }
 import ./deadlocks { Deadlock }
 import ./sighting { Sighting }
-import ./waits { WaitGraph }
+import ./waits { WaitGraph, has_edge }
 
 pub type Root =
   | deadlock(Size)                            // its position in the list of deadlocks
@@ -18,6 +20,9 @@ type Counter {
   is_marked: List<Bool>,                // all false between searches
   known: Map<List<Int>, Size> = Map(),  // The many readers of one lock need only one search.
 }
+  claim @task_count <= @delays.node_count and @is_marked.size == @delays.node_count
+  claim every mark in @is_marked { not mark }
+  claim every things, total in @known { total == reached_count(@delays, things, @task_count) }
 
 // Returns every root that delays a task, with those that delay the most first. A deadlock delays
 // its own members, too.
@@ -77,10 +82,16 @@ fn Counter.things_held_by(self, holders: [Int]) -> List<Int> {
 }
 
 fn Counter.count(edit self, things: [Int]) -> Size {
+  claim result == reached_count(@delays, things, @task_count)
+  claim identical(@delays, old @delays) and @task_count == old @task_count
+
   if @known.get(things) is some(count) { return count }
 
   // allow(slow-guard): the search visits each of `things` anyway.
   reached = @delays.mark_reached(edit @is_marked, things, (_, _) => true)
+  prove every node in 0..@delays.node_count { @is_marked[node] == is_listed(reached, node) }
+  prove is_search(@delays, things, reached)
+  proof search_counts(@delays, things, reached, @task_count)
   for node in reached { @is_marked[node] = false }
 
   total = reached.count(node => node < @task_count)

@@ -15,6 +15,10 @@ pub type WaitGraph {
   needs_any: List<Bool>,  // for each task
 }
 
+pub spec fn has_edge(edges: Graph, from: Int, to: Int) -> Bool {
+  0 <= from < edges.node_count and any target in edges.successors(from) { target == to }
+}
+
 // Node i of the result is `tasks[group[i]]`. Tasks outside the group are left out.
 pub fn WaitGraph.of(tasks: [Task], group: [Int]) -> WaitGraph {
   var things = Map<Text, ()>(), pairs = List<(Int, Int)>()
