@@ -20,6 +20,10 @@ pub data Wait { id: Counter, needs: Needs, of: Set<Name> }
 
 pub data Task { name: Name, holds: Set<Name> = Set(), awaits: Wait? = none }
 
+pub spec fn is_awaiting(task: Task, thing: Name) -> Bool {
+  task.awaits is some(wait) and wait.of.has(thing)
+}
+
 // `boot` grows each time that the service starts, and `seq` with each snapshot after that.
 pub data Snapshot is Json {
   service: ServiceName,

@@ -3,15 +3,17 @@
 // A *knot* is a group of tasks that all wait on each other, directly or not, so that none of them
 // could go on even if every task outside the group let go of all that it holds. Whether a knot is
 // a real deadlock depends on when its tasks were seen, which this module doesn't know.
+part proofs/joining
+
 import graph { Graph }
-import ./snapshot { Task }
+import ./snapshot { Name, Task, is_awaiting }
 
 // The first `task_count` nodes are tasks, and the rest are the things that they await. An edge
 // leads from a task to each thing that it awaits, and from a thing to each of its holders.
 pub type WaitGraph {
   pub readonly edges: Graph,
   pub readonly task_count: Size,
-  things: List<Text>,
+  pub readonly things: List<Name>,
   needs_any: List<Bool>,  // for each task
 }
 
@@ -19,29 +21,102 @@ pub spec fn has_edge(edges: Graph, from: Int, to: Int) -> Bool {
   0 <= from < edges.node_count and any target in edges.successors(from) { target == to }
 }
 
+// Whether this is the graph of exactly what these tasks hold and await.
+pub spec fn WaitGraph.describes(self, tasks: [Task]) -> Bool {
+  count = tasks.size
+  @task_count == count
+    and @needs_any.size == count
+    and @edges.node_count == count + @things.size
+    and (every at, task in tasks { @needs_any[at] == (task.awaits?.needs == :any) })
+    and (every j in 0..@things.size {
+      every i in 0..j { @things[i] != @things[j] }
+    })
+    and (every task in tasks {
+      every thing: Name {
+        if is_awaiting(task, thing) { @things.has(thing) }
+      }
+    })
+    and (every from in 0..@edges.node_count {
+      every to in @edges.successors(from) { to < @edges.node_count }
+    })
+    and every from in 0..@edges.node_count {
+      every to in 0..@edges.node_count {
+        has_edge(@edges, from, to) == is_link(tasks, @things, from, to)
+      }
+    }
+}
+
+pub spec fn is_link(tasks: [Task], things: [Name], from: Int, to: Int) -> Bool {
+  (tasks.get(from) is some(task)
+      and things.get(to - tasks.size) is some(thing)
+      and is_awaiting(task, thing))
+    or (things.get(from - tasks.size) is some(held)
+      and tasks.get(to) is some(holder)
+      and holder.holds.has(held))
+}
+
 // Node i of the result is `tasks[group[i]]`. Tasks outside the group are left out.
 pub fn WaitGraph.of(tasks: [Task], group: [Int]) -> WaitGraph {
-  var things = Map<Text, ()>(), pairs = List<(Int, Int)>()
+  spec is_everyone = group == range_list(0, tasks.size)
+  claim if is_everyone { result.describes(tasks) }
+
+  var things = Map<Name, ()>(), pairs = List<(Int, Int)>()
   for node, index in group {
+    invariant if is_everyone {
+      are_links(pairs, tasks, things) and has_waits(pairs, tasks, things, node)
+    }
+
     if tasks[index].awaits is some(wait) {
       for thing in wait.of {
+        invariant if is_everyone { are_links(pairs, tasks, things) }
+        invariant if is_everyone { has_waits(pairs, tasks, things, node) }
+        invariant every done in wait.of {
+          _rest.has(done) or has_wait(pairs, group.size, things, node, done)
+        }
+
         pairs.push((node, group.size + things.position_or_insert(thing, ())))
       }
     }
   }
 
   for node, index in group {
-    for thing in tasks[index].holds {
+    invariant if is_everyone {
+      are_links(pairs, tasks, things)
+        and has_waits(pairs, tasks, things, tasks.size)
+        and has_holds(pairs, tasks, things, node)
+    }
+
+    holds = tasks[index].holds
+    for thing in holds {
+      invariant if is_everyone {
+        are_links(pairs, tasks, things)
+          and has_waits(pairs, tasks, things, tasks.size)
+          and has_holds(pairs, tasks, things, node)
+      }
+
+      invariant every done in holds {
+        _rest.has(done) or has_hold(pairs, group.size, things, node, done)
+      }
+
       if things.position(thing) is some(position) { pairs.push((group.size + position, node)) }
     }
   }
 
   edges = Graph.from_edges(group.size + things.size, pairs) else panic("the quota bounds a graph")
+
+  proof {
+    if is_everyone { all_links_are_there(pairs, tasks, things) }
+  }
+
+  prove every from in 0..edges.node_count {
+    every to in 0..edges.node_count { has_edge(edges, from, to) == pairs.has((from, to)) }
+  }
+
   needs_any = group.map(index => tasks[index].awaits?.needs == :any)
   WaitGraph { edges, task_count: group.size, things: things.keys(), needs_any }
 }
 
-pub fn WaitGraph.thing_name(self, node: Size) -> Text { @things[node - @task_count] }
+pub fn WaitGraph.thing_name(self, node: Size) -> Name { @things[node - @task_count] }
 
 // Whether one free successor is enough for this node. A thing needs all of its holders to let go.
 pub fn WaitGraph.has_choice(self, node: Size) -> Bool { node < @task_count and @needs_any[node] }
