@@ -1,17 +1,35 @@
 // Finds the roots of pileups, and counts the tasks that each one is delaying.
-part proofs/search
+part proofs/search, proofs/totals
 
 import graph { Graph }
 import ./deadlocks { Deadlock }
 import ./sighting { Sighting }
+import ./snapshot { Name, Task, is_awaiting }
 import ./waits { WaitGraph, has_edge }
 
 pub type Root =
   | deadlock(Size)                            // its position in the list of deadlocks
-  | running(task: Size, awaited: List<Text>)  // its position, and what it holds that's awaited
-  | unheld(thing: Text)                       // awaited, though nobody reports holding it
+  | running(task: Size, awaited: List<Name>)  // its position, and what it holds that's awaited
+  | unheld(thing: Name)                       // awaited, though nobody reports holding it
 
 pub data Blocker { root: Root, delayed: Size }
+
+spec fn is_held(thing: Name, tasks: [Task]) -> Bool {
+  any task in tasks { task.holds.has(thing) }
+}
+
+// Whether things that nobody holds would satisfy this task's wait.
+spec fn could_go_on(task: Task, tasks: [Task]) -> Bool {
+  task.awaits is some(wait) and match wait.needs {
+    :all => every thing in wait.of { not is_held(thing, tasks) }
+    :any => any thing in wait.of { not is_held(thing, tasks) }
+  }
+}
+
+// A task that could go on blames the unheld things that it awaits, and any other the held ones.
+spec fn blames(task: Task, thing: Name, tasks: [Task]) -> Bool {
+  is_awaiting(task, thing) and is_held(thing, tasks) != could_go_on(task, tasks)
+}
 
 // Counts the tasks behind some things. Its edges lead from each node to those that it delays.
 type Counter {
@@ -29,7 +47,7 @@ type Counter {
 pub fn find(sightings: [Sighting], found: [Deadlock]) -> List<Blocker> {
   tasks = sightings.map(each => each.task)
   all = WaitGraph.of(tasks, List.filled_by(tasks.size, at => at))
-  var counter = Counter.of(all), blockers = List<Blocker>()
+  var counter = Counter.of(all, tasks), blockers = List<Blocker>()
   for position, deadlock in found {
     delayed = counter.count(counter.things_held_by(deadlock.positions))
     blockers.push(Blocker { root: :deadlock(position), delayed })
@@ -65,14 +83,62 @@ fn needs_no_holder(all: WaitGraph, task: Size) -> Bool {
 
 // A task that needs no holder isn't any holder's fault, so it's put down to the unheld things that
 // it awaits. Any other task is put down to the held ones.
-fn Counter.of(all: WaitGraph) -> Counter {
-  blames_unheld = List.filled_by(all.task_count, task => needs_no_holder(all, task))
-  causes = all.edges.filter_edges((source, edge) => {
-    source >= all.task_count or is_unheld(all, edge.target) == blames_unheld[source]
-  })
+fn Counter.of(all: WaitGraph, tasks: [Task]) -> Counter {
+  proved require all.describes(tasks)
+  claim is_delay_graph(result.delays, all.things, tasks) and result.task_count == tasks.size
 
-  is_marked = List.filled(causes.node_count, false)
-  Counter { delays: causes.reversed(), task_count: all.task_count, is_marked }
+  blames_unheld = List.filled_by(tasks.size, task => needs_no_holder(all, task))
+  prove every at, task in tasks {
+    task.awaits is none or blames_unheld[at] == could_go_on(task, tasks)
+  } by {
+    if task.awaits is not none { needs_no_holder_is_right(all, tasks, at) }
+  }
+
+  prove every at, thing in all.things {
+    is_unheld(all, tasks.size + at) == not is_held(thing, tasks)
+  } by {
+    unheld_is_right(all, tasks, at)
+  }
+
+  var pairs = List<(Int, Int)>()
+  for node in 0..all.edges.node_count {
+    invariant every pair in pairs { is_cause(tasks, all.things, pair.0, pair.1) }
+    invariant every to in 0..node {
+      every from in 0..all.edges.node_count {
+        if is_cause(tasks, all.things, from, to) { pairs.has((from, to)) }
+      }
+    }
+
+    causes = all.edges.successors(node)
+    for at, cause in causes {
+      invariant every pair in pairs { is_cause(tasks, all.things, pair.0, pair.1) }
+      invariant every to in 0..node {
+        every from in 0..all.edges.node_count {
+          if is_cause(tasks, all.things, from, to) { pairs.has((from, to)) }
+        }
+      }
+
+      invariant every done in 0..at {
+        if is_cause(tasks, all.things, causes[done], node) { pairs.has((Int(causes[done]), node)) }
+      }
+
+      prove has_edge(all.edges, node, cause)
+      if node >= tasks.size or is_unheld(all, cause) == blames_unheld[node] {
+        pairs.push((cause, node))
+      }
+    }
+
+    prove every from in 0..all.edges.node_count {
+      if is_cause(tasks, all.things, from, node) { has_edge(all.edges, node, from) }
+    }
+  }
+
+  delays = Graph.from_edges(all.edges.node_count, pairs) else panic("the quota bounds a graph")
+  prove every from in 0..delays.node_count {
+    every to in 0..delays.node_count { has_edge(delays, from, to) == pairs.has((from, to)) }
+  }
+
+  Counter { delays, task_count: tasks.size, is_marked: List.filled(delays.node_count, false) }
 }
 
 // Leaves out the things that delay nobody.
