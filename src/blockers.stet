@@ -3,7 +3,7 @@ part proofs/search, proofs/totals
 
 import graph { Graph }
 import ./deadlocks { Deadlock }
-import ./sighting { Sighting }
+import ./sighting { Sighting, tasks_of }
 import ./snapshot { Name, Task, is_awaiting }
 import ./waits { WaitGraph, has_edge }
 
@@ -31,6 +31,64 @@ spec fn blames(task: Task, thing: Name, tasks: [Task]) -> Bool {
   is_awaiting(task, thing) and is_held(thing, tasks) != could_go_on(task, tasks)
 }
 
+// Some tasks, by their positions, or a thing that nobody holds.
+spec type Source = holders(List<Int>) | thing(Name)
+
+spec fn keeps(source: Source, thing: Name, tasks: [Task]) -> Bool {
+  match source {
+    :holders(group) => any at in group { tasks.get(at) is some(task) and task.holds.has(thing) }
+    :thing(name) => name == thing
+  }
+}
+
+// Whether task `at` blames a thing that `source` keeps, through at most `links` other tasks.
+spec fn is_behind(source: Source, at: Int, tasks: [Task], links: Int) -> Bool {
+  decreases max(links, 0)
+
+  tasks.get(at) is some(task) and any thing: Name {
+    blames(task, thing, tasks)
+      and (keeps(source, thing, tasks)
+        or links > 0 and any holder in 0..tasks.size {
+          tasks[holder].holds.has(thing) and is_behind(source, holder, tasks, links - 1)
+        })
+  }
+}
+
+spec data Steps { count: Int }
+
+spec fn is_delayed(source: Source, at: Int, tasks: [Task]) -> Bool {
+  any links: Steps { is_behind(source, at, tasks, links.count) }
+}
+
+// This asks about each task once, so it doesn't matter how many paths there are.
+spec fn total_of(source: Source, tasks: [Task]) -> Int {
+  range_list(0, tasks.size).count(at => is_delayed(source, at, tasks))
+}
+
+spec fn is_right(blocker: Blocker, tasks: [Task], found: [Deadlock]) -> Bool {
+  match blocker.root {
+    :deadlock(at) => found.get(at) is some(deadlock)
+      and blocker.delayed == total_of(:holders(deadlock.positions), tasks)
+    :running(at, _) => tasks.get(at) is some(task)
+      and task.awaits is none
+      and blocker.delayed == total_of(:holders([at]), tasks)
+    :unheld(thing) =>
+      not is_held(thing, tasks) and blocker.delayed == total_of(:thing(thing), tasks)
+  }
+}
+
+spec fn lists_deadlock(blockers: [Blocker], at: Int) -> Bool {
+  any blocker in blockers { blocker.root is :deadlock(position) and position == at }
+}
+
+spec fn lists_task(blockers: [Blocker], at: Int) -> Bool {
+  any blocker in blockers { blocker.root is :running(position, _) and position == at }
+}
+
+spec fn lists_thing(blockers: [Blocker], thing: Name) -> Bool {
+  any blocker in blockers { blocker.root is :unheld(name) and name == thing }
+}
+
 // Counts the tasks behind some things. Its edges lead from each node to those that it delays.
 type Counter {
   delays: Graph,
@@ -45,23 +103,83 @@ type Counter {
 // Returns every root that delays a task, with those that delay the most first. A deadlock delays
 // its own members, too.
 pub fn find(sightings: [Sighting], found: [Deadlock]) -> List<Blocker> {
+  proved require every deadlock in found { deadlock.is_among(sightings) }
+  spec known = tasks_of(sightings)
+
+  // Each blocked task counts once in a blocker's total, however many paths connect them.
+  claim every blocker in result { is_right(blocker, known, found) and blocker.delayed > 0 }
+
+  // No root that delays a task is left out.
+  claim every at, deadlock in found {
+    lists_deadlock(result, at) or total_of(:holders(deadlock.positions), known) == 0
+  }
+
+  claim every at, task in known {
+    task.awaits is not none or lists_task(result, at) or total_of(:holders([at]), known) == 0
+  }
+
+  claim every thing: Name {
+    is_held(thing, known) or lists_thing(result, thing) or total_of(:thing(thing), known) == 0
+  }
+
+  claim every at in 1..result.size { result[at - 1].delayed >= result[at].delayed }
+
   tasks = sightings.map(each => each.task)
   all = WaitGraph.of(tasks, List.filled_by(tasks.size, at => at))
   var counter = Counter.of(all, tasks), blockers = List<Blocker>()
+  spec delays = counter.delays
   for position, deadlock in found {
-    delayed = counter.count(counter.things_held_by(deadlock.positions))
-    blockers.push(Blocker { root: :deadlock(position), delayed })
+    invariant identical(counter.delays, delays) and counter.task_count == tasks.size
+    invariant every blocker in blockers { is_right(blocker, tasks, found) }
+    invariant every at in 0..position { lists_deadlock(blockers, at) }
+
+    things = counter.things_held_by(deadlock.positions)
+    proof total_of_holders(delays, all.things, tasks, deadlock.positions, things)
+    blockers.push(Blocker { root: :deadlock(position), delayed: counter.count(things) })
   }
 
   for node in 0..all.edges.node_count {
+    invariant identical(counter.delays, delays) and counter.task_count == tasks.size
+    invariant every blocker in blockers { is_right(blocker, tasks, found) }
+    invariant every at in 0..found.size { lists_deadlock(blockers, at) }
+    invariant every at, task in tasks {
+      at >= node or task.awaits is not none or lists_task(blockers, at)
+    }
+
+    invariant every at, thing in all.things {
+      tasks.size + at >= node or is_held(thing, tasks) or lists_thing(blockers, thing)
+    }
+
+    proof {
+      if node < tasks.size {
+        running_is_right(all, tasks, node)
+      } else {
+        unheld_is_right(all, tasks, node - tasks.size)
+      }
+    }
+
     if not all.edges.successors(node).is_empty() { continue }
     if node < all.task_count {
       things = counter.things_held_by([node])
+      proof total_of_holders(delays, all.things, tasks, [node], things)
       root = Root.running(node, things.map(thing => all.thing_name(thing)).sorted())
       blockers.push(Blocker { root, delayed: counter.count(things) })
     } else {
+      proof search_gives_the_total(
+        delays,
+        all.things,
+        tasks,
+        :thing(all.things[node - tasks.size]),
+        [node],
+      )
       blockers.push(Blocker { root: :unheld(all.thing_name(node)), delayed: counter.count([node]) })
     }
+  }
+
+  prove every thing: Name {
+    if not all.things.has(thing) { total_of(:thing(thing), tasks) == 0 }
+  } by {
+    if not all.things.has(thing) { only_awaited_things_delay(delays, all.things, tasks, thing) }
   }
 
   blockers.retain(blocker => blocker.delayed > 0)
@@ -143,6 +261,8 @@ fn Counter.of(all: WaitGraph, tasks: [Task]) -> Counter {
 
 // Leaves out the things that delay nobody.
 fn Counter.things_held_by(self, holders: [Int]) -> List<Int> {
+  claim are_held_by(result, holders, @delays)
+
   things = holders.flat_map(holder => @delays.successors(holder).map(thing => Int(thing)))
   things.filter(thing => not @delays.successors(thing).is_empty())
 }

@@ -2,7 +2,7 @@
 part proofs/evidence
 
 import shared_state { SharedState, Table, Visitor }
-import ./sighting { Arrival, Sighting }
+import ./sighting { Arrival, Sighting, tasks_of }
 import ./snapshot { Snapshot, Task, have_distinct_names }
 
 // The quota, which bounds both memory and the time that a report takes.
@@ -20,8 +20,6 @@ pub type Service {
   claim have_distinct_names(tasks_of(@sightings))
   claim every each in @sightings { identical(each.latest, @latest) }
   claim @entries == entries_for(tasks_of(@sightings))
-
-spec fn tasks_of(sightings: [Sighting]) -> [Task] { sightings.map(each => each.task) }
 
 // What the quota charges a service for these tasks.
 spec fn entries_for(tasks: [Task]) -> Int {

@@ -95,8 +95,17 @@ pub proof fn confirmed_waits_overlap(
   claim one_began < other_ended
 }
 
+// Whether its members are these very sightings, at the positions that it gives.
+pub spec fn Deadlock.is_among(self, sightings: [Sighting]) -> Bool {
+  @members.size == @positions.size and every i, at in @positions {
+    0 <= at < sightings.size and identical(@members[i], sightings[at])
+  }
+}
+
 // Returns the confirmed deadlocks, and then the suspected ones. No two have a task in common.
 pub fn find(sightings: [Sighting]) -> List<Deadlock> {
+  claim every deadlock in result { deadlock.is_among(sightings) }
+
   tasks = sightings.map(each => each.task)
   var is_taken = List.filled(tasks.size, false)
   confirmed = confirmed_knots(sightings, tasks, edit is_taken)

@@ -18,6 +18,8 @@ pub data Arrival {
 // The task was exactly like this in each accepted snapshot from `first` to `latest`.
 pub data Sighting { task: Task, first: Frozen<Arrival>, latest: Frozen<Arrival> }
 
+pub spec fn tasks_of(sightings: [Sighting]) -> [Task] { sightings.map(each => each.task) }
+
 // `earlier` is what the service's previous snapshot said about the task of this name.
 pub fn Sighting.next(earlier: read Sighting?, task: Task, arrival: Frozen<Arrival>) -> Sighting {
   claim identical(result.task, task) and identical(result.latest, arrival)

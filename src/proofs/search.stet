@@ -1,8 +1,6 @@
 // Why a search of the graph counts each task that it can reach, once.
 part of blockers
 
-spec data Steps { count: Int }
-
 spec fn is_within(delays: Graph, starts: [Int], node: Int, steps: Int) -> Bool {
   decreases max(steps, 0)
 

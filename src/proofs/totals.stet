@@ -61,3 +61,196 @@ proof fn needs_no_holder_is_right(all: WaitGraph, tasks: [Task], at: Int) {
     if is_awaiting(tasks[at], thing) { has_edge(all.edges, at, count + p) }
   }
 }
+
+// Whether a search starts from the things that `source` keeps, apart from any that nobody blames.
+spec fn are_starts(starts: [Int], source: Source, things: [Name], tasks: [Task]) -> Bool {
+  (every node in starts {
+    things.get(node - tasks.size) is some(thing) and keeps(source, thing, tasks)
+  })
+    and every at, thing in things {
+      every task in tasks {
+        if keeps(source, thing, tasks) and blames(task, thing, tasks) {
+          starts.has(tasks.size + at)
+        }
+      }
+    }
+}
+
+proof fn a_path_is_a_chain(
+  delays: Graph,
+  things: [Name],
+  tasks: [Task],
+  source: Source,
+  starts: [Int],
+  at: Int,
+  steps: Int,
+  links: Int,
+) {
+  decreases max(steps, 0)
+  require is_delay_graph(delays, things, tasks), are_starts(starts, source, things, tasks)
+  require 0 <= at < tasks.size, steps <= links
+  claim if is_within(delays, starts, at, steps) { is_behind(source, at, tasks, links) }
+
+  if steps > 1 {
+    prove every holder in 0..tasks.size {
+      if is_within(delays, starts, holder, steps - 2) {
+        is_behind(source, holder, tasks, links - 1)
+      }
+    } by {
+      a_path_is_a_chain(delays, things, tasks, source, starts, holder, steps - 2, links - 1)
+    }
+  }
+
+  prove every node in 0..delays.node_count {
+    if steps > 0 and has_edge(delays, node, at) and is_within(delays, starts, node, steps - 1) {
+      is_behind(source, at, tasks, links)
+    }
+  } by {
+    prove node >= tasks.size and blames(tasks[at], things[node - tasks.size], tasks)
+    prove every from in 0..delays.node_count {
+      if has_edge(delays, from, node) {
+        from < tasks.size and tasks[from].holds.has(things[node - tasks.size])
+      }
+    }
+  }
+}
+
+proof fn a_chain_is_a_path(
+  delays: Graph,
+  things: [Name],
+  tasks: [Task],
+  source: Source,
+  starts: [Int],
+  at: Int,
+  links: Int,
+  steps: Int,
+) {
+  decreases max(links, 0)
+  require is_delay_graph(delays, things, tasks), are_starts(starts, source, things, tasks)
+  require 0 <= at < tasks.size, steps > 2 * max(links, 0)
+  claim if is_behind(source, at, tasks, links) { is_within(delays, starts, at, steps) }
+
+  if links > 0 {
+    prove every holder in 0..tasks.size {
+      if is_behind(source, holder, tasks, links - 1) {
+        is_within(delays, starts, holder, steps - 2)
+      }
+    } by {
+      a_chain_is_a_path(delays, things, tasks, source, starts, holder, links - 1, steps - 2)
+    }
+  }
+
+  prove every position, thing in things {
+    if blames(tasks[at], thing, tasks)
+        and (keeps(source, thing, tasks)
+          or links > 0 and any holder in 0..tasks.size {
+            tasks[holder].holds.has(thing) and is_behind(source, holder, tasks, links - 1)
+          }) {
+      is_within(delays, starts, at, steps)
+    }
+  } by {
+    node = tasks.size + position
+    prove has_edge(delays, node, at)
+    prove every holder, task in tasks { has_edge(delays, holder, node) == task.holds.has(thing) }
+    prove is_within(delays, starts, node, steps - 1)
+  }
+}
+
+proof fn search_gives_the_total(
+  delays: Graph,
+  things: [Name],
+  tasks: [Task],
+  source: Source,
+  starts: [Int],
+) {
+  require is_delay_graph(delays, things, tasks), are_starts(starts, source, things, tasks)
+  claim reached_count(delays, starts, tasks.size) == total_of(source, tasks)
+
+  prove every at in 0..tasks.size {
+    every steps: Steps {
+      if is_within(delays, starts, at, steps.count) { is_delayed(source, at, tasks) }
+    }
+  } by {
+    a_path_is_a_chain(delays, things, tasks, source, starts, at, steps.count, steps.count)
+  }
+
+  prove every at in 0..tasks.size {
+    every links: Steps {
+      if is_behind(source, at, tasks, links.count) { is_reached(delays, starts, at) }
+    }
+  } by {
+    steps = Steps { count: 2 * max(links.count, 0) + 1 }
+    a_chain_is_a_path(delays, things, tasks, source, starts, at, links.count, steps.count)
+  }
+
+  prove every at in 0..tasks.size {
+    is_reached(delays, starts, at) == is_delayed(source, at, tasks)
+  }
+}
+
+// What `Counter.things_held_by` returns.
+spec fn are_held_by(starts: [Int], holders: [Int], delays: Graph) -> Bool {
+  (every node in starts {
+    any holder in holders { has_edge(delays, holder, node) }
+  })
+    and every holder in holders {
+      every node in 0..delays.node_count {
+        every next in 0..delays.node_count {
+          if has_edge(delays, holder, node) and has_edge(delays, node, next) { starts.has(node) }
+        }
+      }
+    }
+}
+
+proof fn total_of_holders(
+  delays: Graph,
+  things: [Name],
+  tasks: [Task],
+  holders: [Int],
+  starts: [Int],
+) {
+  require is_delay_graph(delays, things, tasks), are_held_by(starts, holders, delays)
+  require every holder in holders { 0 <= holder < tasks.size }
+  claim reached_count(delays, starts, tasks.size) == total_of(:holders(holders), tasks)
+
+  prove every node in starts { 0 <= node < delays.node_count }
+  prove every holder in holders {
+    every at, thing in things {
+      has_edge(delays, holder, tasks.size + at) == tasks[holder].holds.has(thing)
+    }
+  }
+
+  prove every at, thing in things {
+    every next, task in tasks {
+      has_edge(delays, tasks.size + at, next) == blames(task, thing, tasks)
+    }
+  }
+
+  search_gives_the_total(delays, things, tasks, :holders(holders), starts)
+}
+
+proof fn only_awaited_things_delay(delays: Graph, things: [Name], tasks: [Task], thing: Name) {
+  require is_delay_graph(delays, things, tasks), not things.has(thing)
+  claim total_of(:thing(thing), tasks) == 0
+
+  search_gives_the_total(delays, things, tasks, :thing(thing), [])
+  prove every node in 0..tasks.size {
+    every steps: Steps { not is_within(delays, [], node, steps.count) }
+  } by {
+    nothing_is_missed(delays, [], [], node, steps.count)
+  }
+}
+
+proof fn running_is_right(all: WaitGraph, tasks: [Task], at: Int) {
+  require all.describes(tasks), 0 <= at < tasks.size
+  claim all.edges.successors(at).is_empty() == (tasks[at].awaits is none)
+
+  if all.edges.successors(at).first() is some(to) { prove has_edge(all.edges, at, to) }
+  prove every p, thing in all.things {
+    if is_awaiting(tasks[at], thing) { has_edge(all.edges, at, tasks.size + p) }
+  }
+
+  if tasks[at].awaits is some(wait) {
+    prove any thing in wait.of { is_awaiting(tasks[at], thing) }
+  }
+}
