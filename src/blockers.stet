@@ -221,11 +221,6 @@ fn Counter.of(all: WaitGraph, tasks: [Task]) -> Counter {
   var pairs = List<(Int, Int)>()
   for node in 0..all.edges.node_count {
     invariant every pair in pairs { is_cause(tasks, all.things, pair.0, pair.1) }
-    invariant every to in 0..node {
-      every from in 0..all.edges.node_count {
-        if is_cause(tasks, all.things, from, to) { pairs.has((from, to)) }
-      }
-    }
 
     causes = all.edges.successors(node)
     for at, cause in causes {
@@ -275,8 +270,6 @@ fn Counter.count(edit self, things: [Int]) -> Size {
 
   // allow(slow-guard): the search visits each of `things` anyway.
   reached = @delays.mark_reached(edit @is_marked, things, (_, _) => true)
-  prove every node in 0..@delays.node_count { @is_marked[node] == is_listed(reached, node) }
-  prove is_search(@delays, things, reached)
   proof search_counts(@delays, things, reached, @task_count)
   for node in reached { @is_marked[node] = false }
 

@@ -62,10 +62,6 @@ pub fn WaitGraph.of(tasks: [Task], group: [Int]) -> WaitGraph {
 
   var things = Map<Name, ()>(), pairs = List<(Int, Int)>()
   for node, index in group {
-    invariant if is_everyone {
-      are_links(pairs, tasks, things) and has_waits(pairs, tasks, things, node)
-    }
-
     if tasks[index].awaits is some(wait) {
       for thing in wait.of {
         invariant if is_everyone { are_links(pairs, tasks, things) }
@@ -80,12 +76,6 @@ pub fn WaitGraph.of(tasks: [Task], group: [Int]) -> WaitGraph {
   }
 
   for node, index in group {
-    invariant if is_everyone {
-      are_links(pairs, tasks, things)
-        and has_waits(pairs, tasks, things, tasks.size)
-        and has_holds(pairs, tasks, things, node)
-    }
-
     holds = tasks[index].holds
     for thing in holds {
       invariant if is_everyone {

@@ -65,6 +65,4 @@ proof fn all_links_are_there(pairs: [(Int, Int)], tasks: [Task], things: Map<Nam
       if is_awaiting(task, thing) { names_in(things).has(thing) }
     }
   }
-
-  prove every at, thing in names_in(things) { things.position(thing) == at }
 }

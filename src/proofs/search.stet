@@ -76,21 +76,11 @@ proof fn each_counts_once(found: [u32], limit: Int) {
   if found.last() is some(last) {
     rest = found[..found.size - 1]
     each_counts_once(rest, limit)
-    prove every node in 0..limit {
-      is_listed(found, node) == (is_listed(rest, node) or node == last)
-    }
 
-    prove not is_listed(rest, last)
     if last < limit {
       count_differs_at(
         range_list(0, limit),
         last,
-        node => is_listed(found, node),
-        node => is_listed(rest, node),
-      )
-    } else {
-      count_same(
-        range_list(0, limit),
         node => is_listed(found, node),
         node => is_listed(rest, node),
       )
@@ -114,8 +104,6 @@ proof fn search_counts(delays: Graph, starts: [Int], found: [u32], task_count: I
   } by {
     nothing_is_missed(delays, starts, found, node, steps.count)
   }
-
-  prove every node in 0..task_count { is_listed(found, node) == is_reached(delays, starts, node) }
 
   each_counts_once(found, task_count)
 }

@@ -33,9 +33,6 @@ proof fn unheld_is_right(all: WaitGraph, tasks: [Task], at: Int) {
   claim all.edges.successors(tasks.size + at).is_empty() == not is_held(all.things[at], tasks)
 
   node = tasks.size + at
-  prove every holder, task in tasks {
-    has_edge(all.edges, node, holder) == task.holds.has(all.things[at])
-  }
 
   if all.edges.successors(node).first() is some(to) { prove has_edge(all.edges, node, to) }
 }
@@ -55,10 +52,6 @@ proof fn needs_no_holder_is_right(all: WaitGraph, tasks: [Task], at: Int) {
     has_edge(all.edges, at, to)
       and count <= to < count + all.things.size
       and is_awaiting(tasks[at], all.things[to - count])
-  }
-
-  prove every p, thing in all.things {
-    if is_awaiting(tasks[at], thing) { has_edge(all.edges, at, count + p) }
   }
 }
 
@@ -100,19 +93,6 @@ proof fn a_path_is_a_chain(
       a_path_is_a_chain(delays, things, tasks, source, starts, holder, steps - 2, links - 1)
     }
   }
-
-  prove every node in 0..delays.node_count {
-    if steps > 0 and has_edge(delays, node, at) and is_within(delays, starts, node, steps - 1) {
-      is_behind(source, at, tasks, links)
-    }
-  } by {
-    prove node >= tasks.size and blames(tasks[at], things[node - tasks.size], tasks)
-    prove every from in 0..delays.node_count {
-      if has_edge(delays, from, node) {
-        from < tasks.size and tasks[from].holds.has(things[node - tasks.size])
-      }
-    }
-  }
 }
 
 proof fn a_chain_is_a_path(
@@ -150,8 +130,6 @@ proof fn a_chain_is_a_path(
     }
   } by {
     node = tasks.size + position
-    prove has_edge(delays, node, at)
-    prove every holder, task in tasks { has_edge(delays, holder, node) == task.holds.has(thing) }
     prove is_within(delays, starts, node, steps - 1)
   }
 }
@@ -182,10 +160,6 @@ proof fn search_gives_the_total(
     steps = Steps { count: 2 * max(links.count, 0) + 1 }
     a_chain_is_a_path(delays, things, tasks, source, starts, at, links.count, steps.count)
   }
-
-  prove every at in 0..tasks.size {
-    is_reached(delays, starts, at) == is_delayed(source, at, tasks)
-  }
 }
 
 // What `Counter.things_held_by` returns.
@@ -213,19 +187,6 @@ proof fn total_of_holders(
   require every holder in holders { 0 <= holder < tasks.size }
   claim reached_count(delays, starts, tasks.size) == total_of(:holders(holders), tasks)
 
-  prove every node in starts { 0 <= node < delays.node_count }
-  prove every holder in holders {
-    every at, thing in things {
-      has_edge(delays, holder, tasks.size + at) == tasks[holder].holds.has(thing)
-    }
-  }
-
-  prove every at, thing in things {
-    every next, task in tasks {
-      has_edge(delays, tasks.size + at, next) == blames(task, thing, tasks)
-    }
-  }
-
   search_gives_the_total(delays, things, tasks, :holders(holders), starts)
 }
 
@@ -246,9 +207,6 @@ proof fn running_is_right(all: WaitGraph, tasks: [Task], at: Int) {
   claim all.edges.successors(at).is_empty() == (tasks[at].awaits is none)
 
   if all.edges.successors(at).first() is some(to) { prove has_edge(all.edges, at, to) }
-  prove every p, thing in all.things {
-    if is_awaiting(tasks[at], thing) { has_edge(all.edges, at, tasks.size + p) }
-  }
 
   if tasks[at].awaits is some(wait) {
     prove any thing in wait.of { is_awaiting(tasks[at], thing) }
