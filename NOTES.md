@@ -36,4 +36,6 @@
 - A receipt that this run of the server didn't issue counts as none. After a restart, deadlocks have
   to be confirmed again.
 - An answer is cut to the size of its datagram, and a datagram that doesn't begin with `{` gets none.
+- Near the process's memory limit, snapshots are dropped with no answer until services expire.
+- An operator's line has at most 256 bytes, and a longer one closes the connection.
 - An operator who is silent for 15 minutes is disconnected.

@@ -54,7 +54,7 @@ service that doesn't fit in 64 KB can report under several names.
 | `tasks[].name` | The task's name within the service |
 | `tasks[].holds` | The things that it holds, if any. All services share the names of things |
 | `tasks[].awaits` | Left out if the task is running. Otherwise `needs` is `"all"` or `"any"`, and `of` lists the things that it still lacks |
-| `tasks[].awaits.id` | A number that changes whenever the task begins a wait, even a retry, or lets go of something |
+| `tasks[].awaits.id` | A number that changes whenever the task begins a wait, even a retry, or lets go of something. It never comes back, for that task name in that boot |
 
 A name is 1 to 200 visible ASCII characters, and no list may have one twice. The answer is one line:
 
@@ -89,26 +89,53 @@ A root blocker is a running task, a deadlock, or an awaited thing that nobody re
 
 At the full quota, most reports take under a second and 200 MB. The slowest graph that we
 contrived took 17 s, and a report is stopped after a minute. Snapshots are taken in meanwhile.
+Every command first reserves 2 KB for each entry, so with a full quota and a memory limit of 256 MB,
+operators are only told `error: the server is busy`.
 
 ## What's proved, and what's tested
 
-Proved:
+Proved, of a blocker's total:
+- It's the number of tasks that the root delays, directly or through other tasks, with each counted
+  once however many paths connect them. src/blame.stet defines "delays" from the reported tasks.
+- Every running task, unheld thing and listed deadlock that delays a task is ranked, with the largest
+  total first. The proof takes the list of deadlocks as given. That no root is ranked twice, and the
+  things that a running task is said to hold, are only tested.
+
+Proved, of confirming a deadlock:
 - A deadlock counts as confirmed exactly when the receipts show that each member's latest snapshot
   was taken after every member's wait first arrived. So one snapshot is never enough and, if
-  services fill in `after` and `id` as above, no member's wait ended before another's began. Issuing
-  and reading receipts is only tested.
-- A wait keeps its first sighting exactly when the task, with all that it holds and awaits, and the
-  service's boot are unchanged. Finding the task's previous sighting is only tested.
-- A snapshot is accepted only if it's newer than the one that's kept, and one that's refused as
-  stale or full changes nothing.
+  services fill in `after` and `id` as above, no member's wait ended before another's began.
+- A task's first and latest sightings both name a snapshot that this run accepted, from one boot of
+  its own service, and that listed the task just as it is.
+- A wait keeps its first sighting exactly when the service's previous snapshot had the same task,
+  holding and awaiting the same things, in the same boot.
+- A run never issues a receipt twice, and a quoted receipt counts exactly when this run had already
+  issued it. Runs are told apart by 8 random bytes, which is only tested.
+
+Proved, of what's kept:
+- A snapshot that parses is stale exactly when it isn't newer than the one that's kept. If it is
+  newer, it's accepted unless it would take the server past 100,000 entries. A refusal changes nothing.
+- An accepted snapshot's tasks are exactly what's kept for its service, no two have one name, and
+  other services are left alone.
+- The quota's count is always the total of what's kept, through replacement and expiry.
+- An expiry check drops exactly the services that have been silent for too long. Running it every
+  second is only tested.
+
+The proofs are about calls that return, so they don't rule out a panic or running out of memory.
+They assume the claims of Stet's own libraries. They stop at the sockets: reading JSON, passing
+what's kept to a report, and the text of answers and reports are only tested.
 
 Checked on every report, by a check that's proved: no member of a deadlock, suspected or confirmed,
 has an available alternative. Its wait can't be met until a member lets go of something.
 
 Only tested:
-- That no deadlock is missed, that each blocked task counts once in a total, and that every waiting
-  task has a root. These are compared with brute-force models on random graphs.
-- That only deadlocks that really existed are confirmed from end to end. This is compared with a true
-  history, with datagrams lost, repeated, delayed and reordered, and with restarts on both sides.
-- Parsing, expiry, the quota's count and the text of reports. test/load.py runs the built server at
-  its quota.
+- That no deadlock is missed, that a deadlock's members all wait on each other, that no task is in
+  two deadlocks, and that every waiting task has a root. These are compared with plain models on
+  random graphs of up to 80 tasks, with both confirmed and suspected deadlocks.
+- That only deadlocks that really existed are confirmed, from the services' tasks to the verdict.
+  This is compared with a true history, with locks changing hands, with datagrams lost, repeated,
+  delayed and reordered, and with restarts on both sides.
+- That a bad snapshot is refused and doesn't stop the server, and the options.
+- That an operator is cut off for a long line or 15 minutes of silence, and is told when the server
+  is busy or a report was stopped. That stop is tested with a limit far shorter than the real minute.
+- The built server at its quota, and when it's short of memory (test/load.py).
