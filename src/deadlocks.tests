@@ -31,6 +31,13 @@ test "a task that keeps retrying, or has gone quiet, doesn't hide the deadlock a
   expect summary([a(10, 20), b(11, 21), c(1, 11)]) == "confirmed a b c"
 }
 
+test "a task that went quiet long ago doesn't keep a later member out of a deadlock" {
+  hub = seen(task("a holds A awaits all B D"), 10, 100)
+  later = seen(task("d holds D awaits all A"), 90, 100)
+  expect summary([hub, b(11, 100), later]) == "confirmed a b d"
+  expect summary([hub, b(11, 100), c(1, 2), later]) == "confirmed a b d"
+}
+
 fn share_a_moment(sightings: [Sighting], group: [Int]) -> Bool {
   group.all(i => group.all(j => sightings[i].first.receipt <= sightings[j].latest.after))
 }
