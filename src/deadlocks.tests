@@ -42,6 +42,21 @@ fn share_a_moment(sightings: [Sighting], group: [Int]) -> Bool {
   group.all(i => group.all(j => sightings[i].first.receipt <= sightings[j].latest.after))
 }
 
+// A knot whose waits all existed at one moment has to be inside a single confirmed deadlock. As no
+// task is listed twice, it may give way, but only to one whose evidence ends before its own begins.
+fn expect_confirmed_whole(sightings: [Sighting], found: [Deadlock], knot: [Int]) {
+  overlapping = found.filter(deadlock => {
+    deadlock.is_confirmed() and knot.any(at => deadlock.positions.has(at))
+  })
+
+  is_whole = overlapping.any(deadlock => knot.all(at => deadlock.positions.has(at)))
+  gives_way = overlapping.any(deadlock => deadlock.members.any(member => {
+    knot.any(at => member.latest.after < sightings[at].first.receipt)
+  }))
+
+  expect is_whole or gives_way
+}
+
 test "what is found is a knot, and nothing that could be confirmed or suspected is missed" (
   seed: u32,
 ) {
@@ -50,17 +65,17 @@ test "what is found is a knot, and nothing that could be confirmed or suspected 
     tasks = samples.random_tasks(edit rng)
     sightings = tasks.map(each => seen(each, 1 + rng.below(6), rng.below(9)))
     knots = samples.all_knots(tasks)
-    var confirmed = Set<Int>(), reported = Set<Int>()
-    for deadlock in find(sightings) {
+    found = find(sightings)
+    var reported = Set<Int>()
+    for deadlock in found {
       expect knots.has(deadlock.positions)
       expect deadlock.is_confirmed() == share_a_moment(sightings, deadlock.positions)
       for at in deadlock.positions { expect reported.add(at) }
-      if deadlock.is_confirmed() { confirmed.extend(deadlock.positions) }
     }
 
     for knot in knots {
       expect knot.any(at => reported.has(at))
-      if share_a_moment(sightings, knot) { expect knot.any(at => confirmed.has(at)) }
+      if share_a_moment(sightings, knot) { expect_confirmed_whole(sightings, found, knot) }
     }
   }
 }
@@ -87,5 +102,24 @@ test "no deadlock is missed in a crowd" (seed: u32) {
     })
 
     expect samples.still_stuck(tasks, present) == []
+  }
+}
+
+// Tasks come and go over a long time here, so many have gone quiet before others are first seen.
+test "no member is left out of a confirmed deadlock, whatever came and went around it" (seed: u32) {
+  var rng = random.new(seed)
+  tasks = samples.random_crowd(edit rng)
+  sightings = tasks.map(each => {
+    first = 1 + rng.below(30)
+    seen(each, first, if rng.below(3) == 0 { first + rng.below(5) } else { 30 + rng.below(3) })
+  })
+
+  found = find(sightings)
+  for moment in 1..=30 {
+    present = all_positions(tasks).filter(at => {
+      sightings[at].first.receipt <= moment and moment <= sightings[at].latest.after
+    })
+
+    for knot in waits.knots(tasks, present) { expect_confirmed_whole(sightings, found, knot) }
   }
 }
