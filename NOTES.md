@@ -11,13 +11,20 @@
 - **Can services read an answer to each datagram?** The spec only has them send. Here they have to
   quote the server's receipts, since nothing else shows that a second snapshot isn't just a late
   one. A service that can't is still ranked, but its deadlocks are only ever suspected.
+- **Which is listed when two confirmed deadlocks share a task, but weren't seen at one moment?** Here
+  it's the one whose evidence ends first, so that tasks that come and go can't displace a lasting
+  one. But a service that has gone silent then keeps its deadlock listed until it expires, and the
+  newer one's other tasks only count as behind it. So does one that gets no more answers, for as long
+  as its task is stuck. The alternative is to list both, with some tasks in many deadlocks.
 
 ## Rules that must always hold
 1. A deadlock is confirmed only when the same waits persist through a second round of snapshots.
    Late, repeated or reordered snapshots never confirm waits that didn't all exist at one moment.
 2. A task with an available alternative is never called deadlocked.
 3. Each blocked task counts once in a blocker's total, however many paths connect them.
-4. No deadlock is missed: one that lasts is confirmed, whatever comes and goes around it.
+4. No deadlock is missed: one that lasts is confirmed with all of its members, whatever comes and
+   goes around it. It only gives way to a confirmed one that shares a task with it, and has a member
+   that isn't known to have been seen since it formed.
 5. Every waiting task is traced to at least one root blocker.
 6. An old or bad snapshot never replaces a newer or good one, and never stops the collector.
 

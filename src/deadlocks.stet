@@ -115,24 +115,34 @@ pub fn find(sightings: [Sighting]) -> List<Deadlock> {
 
 fn all_positions(tasks: [Task]) -> List<Int> { List.filled_by(tasks.size, at => at) }
 
+// Tasks among which to look for the deadlocks whose evidence ends by receipt `until`.
+data Search { group: List<Int>, until: Int }
+
 // It isn't enough to test each of the largest knots. One may have a true deadlock inside it, along
-// with tasks that keep retrying, or whose service has gone quiet.
+// with tasks that keep retrying, or whose service has gone quiet. Where two deadlocks share a task,
+// the one whose evidence ends first is taken, so that tasks that come and go can't displace it.
 fn confirmed_knots(sightings: [Sighting], tasks: [Task], edit is_taken: [Bool]) -> List<List<Int>> {
   seen_twice = all_positions(tasks).filter(at => sightings[at].spans(sightings[at].first.receipt))
-  var confirmed = List<List<Int>>(), pending: List<List<Int>> = [seen_twice]
-  while pending.pop() is some(group) {
+  var confirmed = List<List<Int>>()
+  var pending: List<Search> = [Search { group: seen_twice, until: Int.max_value() }]
+  while pending.pop() is some(Search { group, until }) {
     for knot in waits.knots(tasks, group.filter(at => not is_taken[at])) {
       last_start = knot.map(at => sightings[at].first.receipt).max() else panic("it has tasks")
       first_end = knot.map(at => sightings[at].latest.after).min() else panic("it has tasks")
+
+      // A later search will find this one, along with any members that joined it after `until`.
+      if first_end > until { continue }
       if last_start <= first_end {
         for at in knot { is_taken[at] = true }
         confirmed.push(knot)
       } else {
-        // A deadlock inside it existed either after this receipt or by the time of it. Each half
-        // leaves out at least one task, and halves the gap.
+        // The evidence of a deadlock inside it ends either after this receipt or by the time of it.
+        // Each half leaves out at least one task, and halves the gap.
         middle = first_end + (last_start - first_end) / 2
-        pending.push(knot.filter(at => sightings[at].latest.after > middle))
-        pending.push(knot.filter(at => sightings[at].first.receipt <= middle))
+        later = knot.filter(at => sightings[at].latest.after > middle)
+        earlier = knot.filter(at => sightings[at].first.receipt <= middle)
+        pending.push(Search { group: later, until })
+        pending.push(Search { group: earlier, until: middle })
       }
     }
   }

@@ -38,6 +38,11 @@ test "a task that went quiet long ago doesn't keep a later member out of a deadl
   expect summary([hub, b(11, 100), c(1, 2), later]) == "confirmed a b d"
 }
 
+test "of two deadlocks that share a task, the one whose evidence ends first is listed" {
+  expect summary([a(1, 100), b(90, 100), c(2, 3)]) == "confirmed a c"
+  expect summary([a(1, 100), b(2, 80), c(90, 100)]) == "confirmed a b"
+}
+
 fn share_a_moment(sightings: [Sighting], group: [Int]) -> Bool {
   group.all(i => group.all(j => sightings[i].first.receipt <= sightings[j].latest.after))
 }
