@@ -64,6 +64,19 @@ test "operators see the latest snapshot from each service" {
   })
 }
 
+test "a service named error isn't taken for an error" {
+  with_server(() => {
+    _ = accepted("error", 1)
+    _ = accepted("shop", 1)
+    expect ask("services") == """
+       error: 0 tasks, 0 waiting, in snapshot 1 (0s ago), which quoted no receipt
+      shop: 0 tasks, 0 waiting, in snapshot 1 (0s ago), which quoted no receipt
+      end
+
+      """
+  })
+}
+
 test "a late or repeated snapshot is refused, and a restarted service begins again" {
   with_server(() => {
     _ = accepted("shop", 5)
