@@ -77,6 +77,27 @@ test "a service named error isn't taken for an error" {
   })
 }
 
+// Reads a reply as README.md tells operators to. Returns none if it's an error, or has no end.
+fn lines_read(reply: Str) -> Int? {
+  lines = reply.lines()
+  last = try lines.find_where(line => line == "end" or line.starts_with("error:"))
+  if lines[last] == "end" { last } else { none }
+}
+
+test "operators read the whole of each reply, whatever services, tasks and things are named" {
+  name = each("end", "error", "and") + each("", ":", ":x", "s")
+  stuck = `{"name":"NAME","holds":["NAME"],"awaits":{"id":1,"needs":"all","of":["NAME"]}}`
+  behind = `{"name":"~","awaits":{"id":1,"needs":"all","of":["NAME~"]}}`
+  with_server(() => {
+    _ = accepted(name, 1, "{stuck},{behind}".replace("NAME", name))
+    for other in ["!", "~"] { _ = accepted(other, 1) }
+
+    expect lines_read(ask("services")) == 3
+    expect lines_read(ask("blockers")) == 2
+    expect lines_read(ask("deadlocks")) == 5
+  })
+}
+
 test "a late or repeated snapshot is refused, and a restarted service begins again" {
   with_server(() => {
     _ = accepted("shop", 5)
