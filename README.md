@@ -74,6 +74,7 @@ a service that never quotes a receipt are never confirmed.
 ## For operators
 
 Send a line, and read up to the line `end`. After a line that begins `error:`, the connection closes.
+A line of a report that would begin that way, as for a service named `error`, is indented by a space.
 
 | Command | Reply |
 |-|-|

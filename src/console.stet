@@ -44,23 +44,23 @@ pub fn handle_connection(
     command = parse_command(line)
       else return connection.send("error: try blockers [N], deadlocks or services\n")
     connection.reserve_memory(shared_state.read(Shared, state => state.entries) * memory_per_entry)
-    report = compute_report(command, report_time) catch stop {
+    reply = compute_reply(command, report_time) catch stop {
       Log.line("a report was stopped: {stop}")
       return connection.send("error: the report couldn't be finished\n")
     }
 
-    connection.send("{report else fail listener.EndReason.full}end\n")
+    connection.send(reply else fail listener.EndReason.full)
   }
 }
 
 // This runs on another thread, so that snapshots aren't dropped while a report is worked out.
 // Returns none if the server is too busy, or is shutting down.
-fn compute_report(command: Command, time_limit: Duration) -> Text? {
+fn compute_reply(command: Command, time_limit: Duration) -> Text? {
   services = shared_state.read(Shared, state => state.list())
   now = Clock.monotonic()
   tasks.isolated(
     limits: tasks.Limits { cpu: :total(time_limit) },
-    () => cores.compute(() => run_command(command, services, now)),
+    () => cores.compute(() => as_reply(run_command(command, services, now))),
   )
 }
 
@@ -70,6 +70,19 @@ fn run_command(command: Command, services: [Frozen<Service>], now: MonotonicTime
     :deadlocks => reports.list_deadlocks(services)
     :services => reports.list_services(services, now)
   }
+}
+
+// A line may begin with a name that a service chose. If it would read as an error, it's indented.
+fn as_reply(report: Str) -> Text {
+  var reply = ""
+  reply.reserve(report.size + "end\n".size)
+  for line in report.lines() {
+    if line.starts_with("error:") { reply.add(" ") }
+    reply.add("{line}\n")
+  }
+
+  reply.add("end\n")
+  reply
 }
 
 pub fn send_goodbye(socket: net.Conn, reason: listener.EndReason) {
