@@ -1,10 +1,12 @@
 #!/usr/bin/env python3
 """Runs the built server on real sockets, with the quota filled by graphs of awkward shapes."""
 import contextlib
+import itertools
 import json
 import os
 import socket
 import subprocess
+import threading
 import time
 from concurrent.futures import ThreadPoolExecutor
 
@@ -71,6 +73,47 @@ def ring(size, width=1):
     return [task(name(at), [name(at)], of=[name(at + 1)]) for at in range(size)]
 
 
+# How many snapshots the server takes in two seconds, when 100 are always waiting for it.
+def intake_rate(seqs=itertools.count()):
+    with socket.socket(socket.AF_INET, socket.SOCK_DGRAM) as sender:
+        sender.settimeout(30)
+        for _ in range(100):
+            sender.sendto(encode("busy", next(seqs), []), ADDRESS)
+        deadline, taken = time.monotonic() + 2, 0
+        while time.monotonic() < deadline:
+            assert sender.recv(100).startswith(b"ok")
+            sender.sendto(encode("busy", next(seqs), []), ADDRESS)
+            taken += 1
+        return taken
+
+
+def poll(command, done):
+    with socket.create_connection(ADDRESS, timeout=120) as connection:
+        while not done.is_set():
+            connection.sendall(command.encode() + b"\n")
+            tail = b"\n"
+            while tail != b"\nend\n":
+                received = connection.recv(1 << 20)
+                assert received, f"{command} was cut short: {tail}"
+                tail = (tail + received[-5:])[-5:]
+
+
+# The rate is compared with the same server's when it's left alone, so a slow machine passes too.
+def expect_intake_while_polled(command):
+    alone, done = intake_rate(), threading.Event()
+    with ThreadPoolExecutor(16) as operators:
+        polls = [operators.submit(poll, command, done) for _ in range(16)]
+        try:
+            time.sleep(0.3)
+            polled = intake_rate()
+        finally:
+            done.set()
+        for each in polls:
+            each.result()
+    print(f"  {command}: {polled} snapshots were taken meanwhile, against {alone} alone")
+    assert polled > alone / 20
+
+
 def one_ring_with_the_longest_names():
     report(ring(33_000, width=200), per_service=90)
     assert send(encode("more", 1, [task(f"t{at}") for at in range(1000)])) == ["full"]
@@ -84,6 +127,12 @@ def a_service_for_each_task():
     report(ring(25_000), per_service=1)
     assert len(ask("services")) == 25_000
     assert ask("blockers") == ["25000 delayed by confirmed deadlock s0/0 (25000 tasks)"]
+
+
+def operators_who_poll_many_services():
+    for at in range(50_000):
+        assert send(encode(f"s{at}", 1, []))[0] == "ok"
+    expect_intake_while_polled("blockers 1")
 
 
 def many_readers_of_one_lock():
@@ -161,6 +210,7 @@ for check in [
     the_largest_datagram,
     one_ring_with_the_longest_names,
     a_service_for_each_task,
+    operators_who_poll_many_services,
     many_readers_of_one_lock,
     many_roots_of_one_long_chain,
     knots_inside_knots,
