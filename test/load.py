@@ -73,13 +73,13 @@ def ring(size, width=1):
     return [task(name(at), [name(at)], of=[name(at + 1)]) for at in range(size)]
 
 
-# How many snapshots the server takes in two seconds, when 100 are always waiting for it.
+# How many snapshots the server takes in a second, when 100 are always waiting for it.
 def intake_rate(seqs=itertools.count()):
     with socket.socket(socket.AF_INET, socket.SOCK_DGRAM) as sender:
         sender.settimeout(30)
         for _ in range(100):
             sender.sendto(encode("busy", next(seqs), []), ADDRESS)
-        deadline, taken = time.monotonic() + 2, 0
+        deadline, taken = time.monotonic() + 1, 0
         while time.monotonic() < deadline:
             assert sender.recv(100).startswith(b"ok")
             sender.sendto(encode("busy", next(seqs), []), ADDRESS)
@@ -132,7 +132,14 @@ def a_service_for_each_task():
 def operators_who_poll_many_services():
     for at in range(50_000):
         assert send(encode(f"s{at}", 1, []))[0] == "ok"
-    expect_intake_while_polled("blockers 1")
+    for command in ["blockers 1", "deadlocks", "services"]:
+        expect_intake_while_polled(command)
+
+
+def operators_who_poll_a_large_graph():
+    report(ring(33_000, width=200), per_service=90)
+    for command in ["blockers", "deadlocks"]:
+        expect_intake_while_polled(command)
 
 
 def many_readers_of_one_lock():
@@ -211,6 +218,7 @@ for check in [
     one_ring_with_the_longest_names,
     a_service_for_each_task,
     operators_who_poll_many_services,
+    operators_who_poll_a_large_graph,
     many_readers_of_one_lock,
     many_roots_of_one_long_chain,
     knots_inside_knots,
