@@ -4,7 +4,8 @@ import net
 import shared_state
 import tasks
 import server/listener
-import ./collector { Service, Shared }
+import server/slots
+import ./collector { Collector, Service, Shared }
 import ./reports
 
 const max_line_size = 256
@@ -56,12 +57,24 @@ pub fn handle_connection(
 // This runs on another thread, so that snapshots aren't dropped while a report is worked out.
 // Returns none if the server is too busy, or is shutting down.
 fn compute_reply(command: Command, time_limit: Duration) -> Text? {
-  services = shared_state.read(Shared, state => state.list())
+  services = try read_in_turn(state => state.list())
   now = Clock.monotonic()
   tasks.isolated(
     limits: tasks.Limits { cpu: :total(time_limit) },
     () => cores.compute(() => as_reply(run_command(command, services, now))),
   )
+}
+
+// Going through all of the services holds up the snapshots. So operators take turns, and each then
+// rests for as long as it took, which leaves the intake half of the time however many are asking.
+// Returns none if the server is shutting down.
+fn read_in_turn<R: Owned>(look: pure fn(Collector) -> R) -> R? {
+  slots.run_when_free("collector", () => 1, forever, () => {
+    started = Clock.monotonic()
+    seen = shared_state.read(Shared, look)
+    _ = tasks.sleep(Clock.monotonic() - started)
+    seen
+  })
 }
 
 fn run_command(command: Command, services: [Frozen<Service>], now: MonotonicTime) -> Text {

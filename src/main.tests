@@ -164,6 +164,19 @@ test "of snapshots that arrive together, the newest is kept" {
   })
 }
 
+test "operators who ask together, while snapshots arrive, are each answered in full" {
+  with_server(() => {
+    _ = accepted("shop", 1, a_awaits_y)
+    _ = accepted("bank", 1, b_awaits_x)
+    replies = simulate(only: [], () => tasks.map_index(3, i => {
+      _ = accepted("mail-{i}", 1)
+      write_bytes("operator-{i}", "blockers\n", 1s).bytes().utf8_lossy()
+    }))
+
+    expect replies.all(reply => reply == "2 delayed by suspected deadlock bank/b (2 tasks)\nend\n")
+  })
+}
+
 test "a snapshot that is over the quota is answered with full, and changes nothing" {
   with_server(() => {
     things = List.filled_by(4_998, at => "\"{at}\"").join(",")
