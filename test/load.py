@@ -184,6 +184,12 @@ def the_largest_datagram():
     assert ask("blockers") == ["800 delayed by suspected deadlock shop/0 (800 tasks)"]
 
 
+def a_full_quota_in_256_mb():
+    report(ring(33_000))
+    assert len(ask("services")) == 66
+    assert ask("blockers") == ["33000 delayed by confirmed deadlock s0/0 (33000 tasks)"]
+
+
 # Services that are already known grow, which takes memory further than new ones are allowed to.
 def fill_memory():
     tasks, starts = ring(33_000, width=200), range(0, 33_000, 90)
@@ -226,6 +232,10 @@ for check in [
     print(check.__name__)
     with server():
         check()
+
+print("a_full_quota_in_256_mb")
+with server(STET_MEMORY="256M"):
+    a_full_quota_in_256_mb()
 
 print("a_shortage_of_memory")
 with server(expiry="15s", STET_MEMORY="32M"):
