@@ -46,11 +46,11 @@ def send(datagram, timeout=30):
         return sender.recv(65536).decode().split()
 
 
-def report(tasks, per_service=500, rounds=3):
+def report(tasks, per_service=500, rounds=3, width=1):
     receipts = {}
     for seq in range(rounds):
         for at in range(0, len(tasks), per_service):
-            answer = send(encode(f"s{at}", seq, tasks[at:at + per_service], receipts.get(at)))
+            answer = send(encode(f"s{at}".ljust(width, "-"), seq, tasks[at:at + per_service], receipts.get(at)))
             assert answer[0] == "ok", answer
             receipts[at] = answer[1]
 
@@ -190,6 +190,27 @@ def a_full_quota_in_256_mb():
     assert ask("blockers") == ["33000 delayed by confirmed deadlock s0/0 (33000 tasks)"]
 
 
+# Each shape fills the quota, and is the costliest that we know for some part of a report.
+def costly_shapes(width):
+    name = lambda at: str(at).zfill(width)
+    things = [name(at) for at in range(200)]
+    yield [task(name(at), [name(at)], of=[name(at)]) for at in range(33_000)], 90
+    yield [task(name(at), of=[name(at * 200 + i) for i in range(200)]) for at in range(490)], 1
+    yield [task(name(at), things, of=["hub"]) for at in range(485)] + [task("hub", ["hub"], of=things)], 1
+    yield [task(name(at)) for at in range(99_000)], 250
+
+
+# A command mustn't be refused for memory that it wouldn't use, nor run out of what it reserved.
+def commands_that_fit_are_answered():
+    everything = ["services", "blockers", "deadlocks"]
+    for width, limit, commands in [(36, "256M", everything), (200, "128M", ["services"]), (200, "400M", everything)]:
+        for tasks, per_service in costly_shapes(width):
+            with server(STET_MEMORY=limit):
+                report(tasks, per_service, width=width)
+                for command in commands:
+                    ask(command)
+
+
 # Services that are already known grow, which takes memory further than new ones are allowed to.
 def fill_memory():
     tasks, starts = ring(33_000, width=200), range(0, 33_000, 90)
@@ -236,6 +257,9 @@ for check in [
 print("a_full_quota_in_256_mb")
 with server(STET_MEMORY="256M"):
     a_full_quota_in_256_mb()
+
+print("commands_that_fit_are_answered")
+commands_that_fit_are_answered()
 
 print("a_shortage_of_memory")
 with server(expiry="15s", STET_MEMORY="32M"):
