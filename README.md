@@ -90,8 +90,9 @@ A root blocker is a running task, a deadlock, or an awaited thing that nobody re
 
 At the full quota, most reports take under a second and 200 MB. The slowest graph that we
 contrived took 17 s, and a report is stopped after a minute. Snapshots are taken in meanwhile.
-Every command first reserves 2 KB for each entry, so with a full quota and a memory limit of 256 MB,
-operators are only told `error: the server is busy`.
+A report first reserves 0.6 to 2 KB for each entry, by the length of the names, and waits up to 30 s
+for that before it says `error: the server is busy`. For a full quota, allow the server 256 MB if
+names are no longer than a UUID, and 400 MB otherwise.
 
 ## What's proved, and what's tested
 

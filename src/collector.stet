@@ -14,12 +14,27 @@ pub type Service {
   pub readonly latest: Frozen<Arrival>,
   pub readonly heard_at: MonotonicTime,
   pub readonly sightings: List<Sighting>,
-  entries: Size,
+  pub readonly entries: Size,
 }
   // No task is listed twice, and they all come from one snapshot.
   claim have_distinct_names(tasks_of(@sightings))
   claim every each in @sightings { identical(each.latest, @latest) }
   claim @entries == entries_for(tasks_of(@sightings))
+
+// The size of the longest name of the service, its tasks and their things.
+pub fn Service.longest_name(self) -> Size {
+  var longest = @latest.service.size
+  for each in @sightings {
+    longest = max(longest, each.task.name.size)
+    for thing in each.task.holds { longest = max(longest, thing.size) }
+
+    if each.task.awaits is some(wait) {
+      for thing in wait.of { longest = max(longest, thing.size) }
+    }
+  }
+
+  longest
+}
 
 // What the quota charges a service for these tasks.
 spec fn entries_for(tasks: [Task]) -> Int {
@@ -34,7 +49,7 @@ pub type Collector {
   run: Text,  // tells this process's receipts from those of an earlier one
   last_receipt: Size = 0,
   services: Table<Text, Frozen<Service>> = Table(),
-  pub readonly entries: Int = 0,  // the total of the services' entries
+  entries: Int = 0,  // the total of the services' entries
 
   // A proof can't add up a Table, so it adds up this copy of each service's entries.
   charges: ProofOnly<SpecMap<Text, Int>> = proof_only(SpecMap<Text, Int>()),
@@ -273,6 +288,12 @@ pub fn Collector.forget_silent(edit self, now: MonotonicTime, expiry: Duration) 
     @services.remove(name)
     @charges = proof_only(@charges.without(name))
   }
+}
+
+pub fn Collector.sum(self, measure: fn(Service) -> Int) -> Int {
+  var total = 0
+  @services.each((_, service) => { total += measure(service.value) })
+  total
 }
 
 // Returns the services in order of their names.

@@ -89,3 +89,15 @@ test "a receipt that this run didn't issue shows nothing" {
   _ = state.offer(shop(2, [task(waiter)], after: after))
   expect state.only_sighting().latest.after == 0
 }
+
+test "a service's longest name may be its own, a task's or a thing's" {
+  (text, longest) = each(
+    ("a", 4),
+    ("abcde holds x", 5),
+    ("a holds x abcdef awaits all y", 6),
+    ("a holds x awaits any y abcdefg", 7),
+  )
+  var state = Collector("run")
+  _ = state.offer(shop(1, [task(text), task("z")]))
+  expect state.sum(service => service.longest_name()) == longest
+}

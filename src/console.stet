@@ -9,7 +9,6 @@ import ./collector { Collector, Service, Shared }
 import ./reports
 
 const max_line_size = 256
-const memory_per_entry = 2_000  // Building a report takes about this much, with the longest names.
 
 // Most reports take time in proportion to the graph, but a contrived graph can take far longer.
 const max_report_time = 60s
@@ -44,7 +43,8 @@ pub fn handle_connection(
     // A bad line closes the connection, since the client may be speaking some other protocol.
     command = parse_command(line)
       else return connection.send("error: try blockers [N], deadlocks or services\n")
-    connection.reserve_memory(shared_state.read(Shared, state => state.entries) * memory_per_entry)
+    needed = read_in_turn(state => state.sum(service => memory_needed(command, service)))
+    connection.reserve_memory(needed else fail listener.EndReason.full)
     reply = compute_reply(command, report_time) catch stop {
       Log.line("a report was stopped: {stop}")
       return connection.send("error: the report couldn't be finished\n")
@@ -52,6 +52,16 @@ pub fn handle_connection(
 
     connection.send(reply else fail listener.EndReason.full)
   }
+}
+
+// About how many bytes this service adds to the building of a reply. The figures were measured.
+fn memory_needed(command: Command, service: Service) -> Int {
+  (entries, longest_name) = match command {
+    :services => (1, service.latest.service.size)
+    :blockers(_) | :deadlocks => (Int(service.entries), service.longest_name())
+  }
+
+  entries * (600 + 7 * longest_name)
 }
 
 // This runs on another thread, so that snapshots aren't dropped while a report is worked out.
