@@ -1,76 +1,12 @@
 #!/usr/bin/env python3
 """Runs the built server on real sockets, with the quota filled by graphs of awkward shapes."""
-import contextlib
 import itertools
-import json
-import os
 import socket
-import subprocess
 import threading
 import time
 from concurrent.futures import ThreadPoolExecutor
 
-ADDRESS = ("127.0.0.1", int(os.environ["PORT"]))
-
-
-@contextlib.contextmanager
-def server(expiry="10m", **variables):
-    address = "%s:%d" % ADDRESS
-    command = [os.environ["PROGRAM"], "--snapshots", address, "--operators", address, "--expiry", expiry]
-    process = subprocess.Popen(command, stdout=subprocess.PIPE, env={**os.environ, **variables})
-    try:
-        assert process.stdout.readline().startswith(b"listening")
-        yield
-        process.terminate()
-        assert process.wait(10) == 0
-    finally:
-        process.kill()
-
-
-def task(name, holds=(), needs="all", of=()):
-    result = {"name": name, "holds": list(holds)}
-    if of:
-        result["awaits"] = {"id": 1, "needs": needs, "of": list(of)}
-    return result
-
-
-def encode(service, seq, tasks, after=None):
-    snapshot = {"service": service, "boot": 1, "seq": seq, "after": after, "tasks": tasks}
-    return json.dumps(snapshot, separators=(",", ":")).encode()
-
-
-def send(datagram, timeout=30):
-    with socket.socket(socket.AF_INET, socket.SOCK_DGRAM) as sender:
-        sender.settimeout(timeout)
-        sender.sendto(datagram, ADDRESS)
-        return sender.recv(65536).decode().split()
-
-
-def report(tasks, per_service=500, rounds=3, width=1):
-    receipts = {}
-    for seq in range(rounds):
-        for at in range(0, len(tasks), per_service):
-            answer = send(encode(f"s{at}".ljust(width, "-"), seq, tasks[at:at + per_service], receipts.get(at)))
-            assert answer[0] == "ok", answer
-            receipts[at] = answer[1]
-
-
-def ask(command):
-    started = time.monotonic()
-    with socket.create_connection(ADDRESS, timeout=120) as connection:
-        connection.sendall(command.encode() + b"\n")
-        lines = []
-        for line in connection.makefile():
-            if line == "end\n":
-                print(f"  {command}: {len(lines)} lines in {time.monotonic() - started:.2f}s")
-                return lines
-            lines.append(line.rstrip("\n"))
-    raise AssertionError(f"{command} was cut short: {lines[-1:]}")
-
-
-def ring(size, width=1):
-    name = lambda at: str(at % size).zfill(width)
-    return [task(name(at), [name(at)], of=[name(at + 1)]) for at in range(size)]
+from harness import ADDRESS, ask, encode, report, ring, send, server, task
 
 
 # How many snapshots the server takes in a second, when 100 are always waiting for it.
@@ -184,62 +120,6 @@ def the_largest_datagram():
     assert ask("blockers") == ["800 delayed by suspected deadlock shop/0 (800 tasks)"]
 
 
-def a_full_quota_in_256_mb():
-    report(ring(33_000))
-    assert len(ask("services")) == 66
-    assert ask("blockers") == ["33000 delayed by confirmed deadlock s0/0 (33000 tasks)"]
-
-
-# Each shape fills the quota, and is the costliest that we know for some part of a report.
-def costly_shapes(width):
-    name = lambda at: str(at).zfill(width)
-    things = [name(at) for at in range(200)]
-    yield [task(name(at), [name(at)], of=[name(at)]) for at in range(33_000)], 90
-    yield [task(name(at), of=[name(at * 200 + i) for i in range(200)]) for at in range(490)], 1
-    yield [task(name(at), things, of=["hub"]) for at in range(485)] + [task("hub", ["hub"], of=things)], 1
-    yield [task(name(at)) for at in range(99_000)], 250
-
-
-# A command mustn't be refused for memory that it wouldn't use, nor run out of what it reserved.
-def commands_that_fit_are_answered():
-    everything = ["services", "blockers", "deadlocks"]
-    for width, limit, commands in [(36, "256M", everything), (200, "128M", ["services"]), (200, "400M", everything)]:
-        for tasks, per_service in costly_shapes(width):
-            with server(STET_MEMORY=limit):
-                report(tasks, per_service, width=width)
-                for command in commands:
-                    ask(command)
-
-
-# Services that are already known grow, which takes memory further than new ones are allowed to.
-def fill_memory():
-    tasks, starts = ring(33_000, width=200), range(0, 33_000, 90)
-    for at in starts:
-        assert send(encode(f"s{at}", 0, []))[0] == "ok"
-    for at in starts:
-        try:
-            assert send(encode(f"s{at}", 1, tasks[at:at + 90]), timeout=3)[0] == "ok"
-        except TimeoutError:
-            return
-    raise AssertionError("memory didn't run short")
-
-
-def a_shortage_of_memory():
-    fill_memory()
-    with socket.create_connection(ADDRESS, timeout=120) as connection:
-        connection.sendall(b"blockers\n")
-        connection.shutdown(socket.SHUT_WR)  # Otherwise the server would wait 30 s for memory.
-        assert connection.makefile().read() == "error: the server is busy\n"
-
-    # Room comes back as the services expire.
-    deadline = time.monotonic() + 60
-    while time.monotonic() < deadline:
-        with contextlib.suppress(TimeoutError):
-            assert send(encode("new", 1, []), timeout=1)[0] in ("ok", "stale")
-            return
-    raise AssertionError("no snapshot was taken again")
-
-
 for check in [
     the_largest_datagram,
     one_ring_with_the_longest_names,
@@ -253,14 +133,3 @@ for check in [
     print(check.__name__)
     with server():
         check()
-
-print("a_full_quota_in_256_mb")
-with server(STET_MEMORY="256M"):
-    a_full_quota_in_256_mb()
-
-print("commands_that_fit_are_answered")
-commands_that_fit_are_answered()
-
-print("a_shortage_of_memory")
-with server(expiry="15s", STET_MEMORY="32M"):
-    a_shortage_of_memory()

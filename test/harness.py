@@ -1,0 +1,69 @@
+"""What the scripts share: starting the built server, and playing its services and operators."""
+import contextlib
+import json
+import os
+import socket
+import subprocess
+import time
+
+ADDRESS = ("127.0.0.1", int(os.environ["PORT"]))
+
+
+@contextlib.contextmanager
+def server(expiry="10m", **variables):
+    address = "%s:%d" % ADDRESS
+    command = [os.environ["PROGRAM"], "--snapshots", address, "--operators", address, "--expiry", expiry]
+    process = subprocess.Popen(command, stdout=subprocess.PIPE, env={**os.environ, **variables})
+    try:
+        assert process.stdout.readline().startswith(b"listening")
+        yield
+        process.terminate()
+        assert process.wait(10) == 0
+    finally:
+        process.kill()
+
+
+def task(name, holds=(), needs="all", of=()):
+    result = {"name": name, "holds": list(holds)}
+    if of:
+        result["awaits"] = {"id": 1, "needs": needs, "of": list(of)}
+    return result
+
+
+def encode(service, seq, tasks, after=None):
+    snapshot = {"service": service, "boot": 1, "seq": seq, "after": after, "tasks": tasks}
+    return json.dumps(snapshot, separators=(",", ":")).encode()
+
+
+def send(datagram, timeout=30):
+    with socket.socket(socket.AF_INET, socket.SOCK_DGRAM) as sender:
+        sender.settimeout(timeout)
+        sender.sendto(datagram, ADDRESS)
+        return sender.recv(65536).decode().split()
+
+
+def report(tasks, per_service=500, rounds=3, width=1):
+    receipts = {}
+    for seq in range(rounds):
+        for at in range(0, len(tasks), per_service):
+            answer = send(encode(f"s{at}".ljust(width, "-"), seq, tasks[at:at + per_service], receipts.get(at)))
+            assert answer[0] == "ok", answer
+            receipts[at] = answer[1]
+
+
+def ask(command):
+    started = time.monotonic()
+    with socket.create_connection(ADDRESS, timeout=120) as connection:
+        connection.sendall(command.encode() + b"\n")
+        lines = []
+        for line in connection.makefile():
+            if line == "end\n":
+                print(f"  {command}: {len(lines)} lines in {time.monotonic() - started:.2f}s")
+                return lines
+            lines.append(line.rstrip("\n"))
+    raise AssertionError(f"{command} was cut short: {lines[-1:]}")
+
+
+def ring(size, width=1):
+    name = lambda at: str(at % size).zfill(width)
+    return [task(name(at), [name(at)], of=[name(at + 1)]) for at in range(size)]

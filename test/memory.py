@@ -1,0 +1,75 @@
+#!/usr/bin/env python3
+"""Runs the built server under limits on its memory."""
+import contextlib
+import socket
+import time
+
+from harness import ADDRESS, ask, encode, report, ring, send, server, task
+
+
+def a_full_quota_in_256_mb():
+    report(ring(33_000))
+    assert len(ask("services")) == 66
+    assert ask("blockers") == ["33000 delayed by confirmed deadlock s0/0 (33000 tasks)"]
+
+
+# Each shape fills the quota, and is the costliest that we know for some part of a report.
+def costly_shapes(width):
+    name = lambda at: str(at).zfill(width)
+    things = [name(at) for at in range(200)]
+    yield [task(name(at), [name(at)], of=[name(at)]) for at in range(33_000)], 90
+    yield [task(name(at), of=[name(at * 200 + i) for i in range(200)]) for at in range(490)], 1
+    yield [task(name(at), things, of=["hub"]) for at in range(485)] + [task("hub", ["hub"], of=things)], 1
+    yield [task(name(at)) for at in range(99_000)], 250
+
+
+# A command mustn't be refused for memory that it wouldn't use, nor run out of what it reserved.
+def commands_that_fit_are_answered():
+    everything = ["services", "blockers", "deadlocks"]
+    for width, limit, commands in [(36, "256M", everything), (200, "128M", ["services"]), (200, "400M", everything)]:
+        for tasks, per_service in costly_shapes(width):
+            with server(STET_MEMORY=limit):
+                report(tasks, per_service, width=width)
+                for command in commands:
+                    ask(command)
+
+
+# Services that are already known grow, which takes memory further than new ones are allowed to.
+def fill_memory():
+    tasks, starts = ring(33_000, width=200), range(0, 33_000, 90)
+    for at in starts:
+        assert send(encode(f"s{at}", 0, []))[0] == "ok"
+    for at in starts:
+        try:
+            assert send(encode(f"s{at}", 1, tasks[at:at + 90]), timeout=3)[0] == "ok"
+        except TimeoutError:
+            return
+    raise AssertionError("memory didn't run short")
+
+
+def a_shortage_of_memory():
+    fill_memory()
+    with socket.create_connection(ADDRESS, timeout=120) as connection:
+        connection.sendall(b"blockers\n")
+        connection.shutdown(socket.SHUT_WR)  # Otherwise the server would wait 30 s for memory.
+        assert connection.makefile().read() == "error: the server is busy\n"
+
+    # Room comes back as the services expire.
+    deadline = time.monotonic() + 60
+    while time.monotonic() < deadline:
+        with contextlib.suppress(TimeoutError):
+            assert send(encode("new", 1, []), timeout=1)[0] in ("ok", "stale")
+            return
+    raise AssertionError("no snapshot was taken again")
+
+
+print("a_full_quota_in_256_mb")
+with server(STET_MEMORY="256M"):
+    a_full_quota_in_256_mb()
+
+print("commands_that_fit_are_answered")
+commands_that_fit_are_answered()
+
+print("a_shortage_of_memory")
+with server(expiry="15s", STET_MEMORY="32M"):
+    a_shortage_of_memory()
