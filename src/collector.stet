@@ -160,6 +160,7 @@ pub fn Collector.accept(edit self, snapshot: Snapshot, now: MonotonicTime, time:
       and kept.latest.service == snapshot.service
       and kept.latest.boot == snapshot.boot
       and kept.latest.seq == snapshot.seq
+      and kept.latest.time == time
       and kept.heard_at == now
       and is_permutation(tasks_of(kept.sightings), snapshot.tasks)
   }

@@ -1,5 +1,6 @@
 // These tests run the real main on a simulated network and clock.
 import tasks
+import time
 import server/scenarios {
   checkpoint, kill, run_command, send_sigterm, start, udp_connect_to, wait, write_bytes,
 }
@@ -237,6 +238,64 @@ test "a deadlock is suspected, then confirmed with its evidence, and gone once a
 
     _ = accepted("shop", 4, after: shop)
     expect evidence() == "end\n"
+  })
+}
+
+test "each of several deadlocks has its own total, and evidence with every thing and holder" {
+  with_server(() => {
+    upgrade = `{"name":"NAME","holds":["row"],"awaits":{"id":2,"needs":"all","of":["row","log"]}}`
+    readers = "{upgrade.replace("NAME", "w")},{upgrade.replace("NAME", "v")}"
+    receipt = accepted("shop", 1, readers)
+    _ = accepted("shop", 2, readers, after: receipt)
+    stuck = `{"name":"a","holds":["q","p"],"awaits":{"id":3,"needs":"any","of":["q","p"]}}`
+    _ = accepted("bank", 1, stuck)
+    _ = accepted("mail", 1, `{"name":"a","holds":["log","dns"]},` + b_awaits_x.replace("x", "p"))
+    _ = accepted("news", 1, `{"name":"a","awaits":{"id":1,"needs":"all","of":["y"]}}`)
+    _ = accepted("poll", 1, `{"name":"a","awaits":{"id":1,"needs":"any","of":["dns","free"]}}`)
+    expect evidence() == """
+      confirmed deadlock shop/v (2 tasks)
+        shop/v awaits all of log row (wait 2)
+          first seen in snapshot 1 (receipt 1 at T)
+          seen again in snapshot 2 (receipt 2 at T, taken after receipt 1)
+        shop/w awaits all of log row (wait 2)
+          first seen in snapshot 1 (receipt 1 at T)
+          seen again in snapshot 2 (receipt 2 at T, taken after receipt 1)
+        row is held by shop/v shop/w
+      suspected deadlock bank/a (1 task)
+        bank/a awaits any of p q (wait 3)
+          first seen in snapshot 1 (receipt 3 at T)
+          not yet seen in a second round
+        p is held by bank/a
+        q is held by bank/a
+      end
+
+      """
+
+    // Only a task with a free alternative awaits dns, so that isn't what mail/a is blamed for.
+    expect ask("blockers") == """
+      3 delayed by suspected deadlock bank/a (1 task)
+      2 delayed by confirmed deadlock shop/v (2 tasks)
+      2 delayed by task mail/a, which holds log
+      1 delayed by thing free, which nobody reports holding
+      end
+
+      """
+  })
+}
+
+test "the evidence says when each snapshot arrived" {
+  with_server(() => {
+    stuck = a_awaits_y.replace(`"y"`, `"x"`)
+    first_sent = Clock.now()
+    receipt = accepted("shop", 1, stuck)
+    wait(10s)
+    second_sent = Clock.now()
+    _ = accepted("shop", 2, stuck, after: receipt)
+    wait(10s)
+    shown =
+      ask("deadlocks").words().filter_map(word => time.parse(word.trim_chars(ascii_set(",)"))))
+    expect shown.size == 2
+    expect 0s <= shown[0] - first_sent < 1s and 0s <= shown[1] - second_sent < 1s
   })
 }
 

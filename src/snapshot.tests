@@ -12,6 +12,8 @@ test "a snapshot says what each task holds and awaits" {
 test "one bad task spoils the snapshot" {
   tasks = each(
     `{"name":"a"},{"name":"a"}`,
+    `{"name":"a","holds":["x","x"]}`,
+    `{"name":"a","awaits":{"id":1,"needs":"all","of":["x","x"]}}`,
     `{"name":""}`,
     `{"name":"a b"}`,
     `{"name":"a","holds":["\u001b[2J"]}`,
