@@ -3,9 +3,11 @@
 ## Open questions
 - **What does it mean when several tasks hold one thing?** The spec doesn't say. Here they share it,
   as readers share a lock, and a waiter needs all of them to let go. So a pool has to be reported as
-  a wait for any one of its slots, each with a name of its own.
+  a wait for any one of its slots, each with a name of its own. Under one name, its waiter can be
+  called deadlocked though a running task is about to free a slot.
 - **Is a task that awaits a thing that it holds deadlocked?** Here it is, as with a lock that isn't
-  reentrant. So a wait has to list only what the task still lacks.
+  reentrant. So a wait has to list only what the task still lacks. A reader that waits to become a
+  writer has to leave that lock out of `holds`, or it's called deadlocked with itself.
 - **Who may report and who may read?** The spec names no accounts, so anyone who can reach the two
   ports may. They belong on a trusted network.
 - **Can services read an answer to each datagram?** The spec only has them send. Here they have to
@@ -16,6 +18,14 @@
   one. But a service that has gone silent then keeps its deadlock listed until it expires, and the
   newer one's other tasks only count as behind it. So does one that gets no more answers, for as long
   as its task is stuck. The alternative is to list both, with some tasks in many deadlocks.
+- **Should operators be told when snapshots are being turned away?** Here they aren't. A service
+  that's refused as `full`, or dropped for lack of memory, is shown as it last was, ended deadlocks
+  included, and then expires. The alternative is a warning line in each reply, which scripts would
+  have to expect.
+- **Is no report better than part of one?** A graph within the quota can take over a minute, such as
+  a chain of 16,000 tasks tied to 12,500 services that went quiet at different times. Until those
+  expire, `blockers` and `deadlocks` give only an error. The alternative is to stop confirming after
+  a while, and list the rest as suspected.
 
 ## Rules that must always hold
 1. A deadlock is confirmed only when the same waits persist through a second round of snapshots.
@@ -40,6 +50,8 @@
 - A deadlock stays listed until a newer snapshot breaks it or one of its services expires. Expiry is
   checked once a second, `--expiry` is at least 1s, and a refused snapshot doesn't put it off.
 - An expired service is forgotten altogether, so any `boot` and `seq` are then accepted from it.
+- Only the receipt in a service's latest snapshot counts. If that's missing, or from before the
+  deadlock formed, a confirmed deadlock is suspected again until a later one is quoted.
 - A receipt that this run of the server didn't issue counts as none. After a restart, deadlocks have
   to be confirmed again.
 - An answer is cut to the size of its datagram, and a datagram that doesn't begin with `{` gets none.

@@ -43,7 +43,8 @@ echo deadlocks >&4; sed '/^end$/q' <&4
 ## For services
 
 Every few seconds, send one JSON object in one datagram. It replaces all that you said before. A
-service that doesn't fit in 64 KB can report under several names.
+service that doesn't fit in 64 KB can report under several names. Each task has to stay under one
+of them, or it's taken for two tasks.
 
 | Field | Meaning |
 |-|-|
@@ -88,8 +89,9 @@ A root blocker is a running task, a deadlock, or an awaited thing that nobody re
     2 delayed by task bank/a, which holds r
     1 delayed by thing dns, which nobody reports holding
 
-At the full quota, most reports take under a second and 200 MB. The slowest graph that we
-contrived took 17 s, and a report is stopped after a minute. Snapshots are taken in meanwhile.
+At the full quota, most reports take under a second. A contrived graph can take over a minute, and
+then the report is stopped. Snapshots are taken in meanwhile, however many operators are asking.
+
 A report first reserves 0.6 to 2 KB for each entry, by the length of the names, and waits up to 30 s
 for that before it says `error: the server is busy`. For a full quota, allow the server 256 MB if
 names are no longer than a UUID, and 400 MB otherwise.
@@ -133,11 +135,13 @@ has an available alternative. Its wait can't be met until a member lets go of so
 Only tested:
 - That no deadlock is missed, that a deadlock's members all wait on each other, that no task is in
   two deadlocks, and that every waiting task has a root. These are compared with plain models on
-  random graphs of up to 80 tasks, with both confirmed and suspected deadlocks.
+  random graphs of up to 80 tasks, with both confirmed and suspected deadlocks. Deadlocks that share
+  a task are listed as one, or else one of them gives way, as NOTES.md says.
 - That only deadlocks that really existed are confirmed, from the services' tasks to the verdict.
   This is compared with a true history, with locks changing hands, with datagrams lost, repeated,
   delayed and reordered, and with restarts on both sides.
 - That a bad snapshot is refused and doesn't stop the server, and the options.
 - That an operator is cut off for a long line or 15 minutes of silence, and is told when the server
   is busy or a report was stopped. That stop is tested with a limit far shorter than the real minute.
-- The built server at its quota, and when it's short of memory (test/load.py).
+- The built server at its quota and with many operators (test/load.py), and under limits on its
+  memory (test/memory.py).
