@@ -57,6 +57,10 @@ of them, or it's taken for two tasks.
 | `tasks[].awaits` | Left out if the task is running. Otherwise `needs` is `"all"` or `"any"`, and `of` lists the things that it still lacks |
 | `tasks[].awaits.id` | A number that changes whenever the task begins a wait, even a retry, or lets go of something. It never comes back, for that task name in that boot |
 
+Tasks that hold the same thing share it, as readers do, and a waiter needs all of them to let go. So
+**report a pool as a wait for any of its slots,** each with a name of its own. Under one name, its
+waiter could be called deadlocked though a running task is about to free a slot.
+
 A name is 1 to 200 visible ASCII characters, and no list may have one twice. The answer is one line:
 
 | Answer | Meaning |
