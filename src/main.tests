@@ -283,6 +283,16 @@ test "each of several deadlocks has its own total, and evidence with every thing
   })
 }
 
+test "a reader that waits to write is behind the other reader, and isn't deadlocked with itself" {
+  with_server(() => {
+    wait = `{"id":1,"needs":"all","of":["row"],"upgrade":true}`
+    _ = accepted("a", 1, `{"name":"t","holds":["row"],"awaits":` + wait + "}")
+    _ = accepted("b", 1, `{"name":"t","holds":["row"]}`)
+    expect ask("deadlocks") == "end\n"
+    expect ask("blockers") == "1 delayed by task b/t, which holds row\nend\n"
+  })
+}
+
 test "the evidence says when each snapshot arrived" {
   with_server(() => {
     stuck = a_awaits_y.replace(`"y"`, `"x"`)
