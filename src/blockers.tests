@@ -83,20 +83,19 @@ fn with_all_behind(waiters: [Task], take group: List<Task>) -> List<Task> {
 // Returns the tasks that each root delays.
 fn model_pileups(tasks: [Task], found: [Deadlock]) -> Map<Text, List<Task>> {
   everyone = List.filled_by(tasks.size, at => at)
-  ready = tasks.filter(task => samples.can_go_on(task, tasks, everyone))
-  held_up = tasks.filter(task => not samples.can_go_on(task, tasks, everyone))
+  ready = everyone.filter(at => samples.can_go_on(at, tasks, everyone))
+  held_up = everyone.filter(at => not ready.has(at)).map(at => tasks[at])
   var pileups = Map<Text, List<Task>>()
   for deadlock in found {
     members = deadlock.members.map(member => member.task)
     pileups[members.map(task => task.name).join("+")] = with_all_behind(held_up, members)
   }
 
-  for task in tasks {
-    if task.awaits is some(wait) {
-      for thing in wait.of {
-        if tasks.any(holder => holder.holds.has(thing)) { continue }
-        takers = ready.filter(each => each.awaits is some(other) and other.of.has(thing))
-        pileups[thing] = with_all_behind(held_up, takers)
+  for at, task in tasks {
+    if task.awaits is not none {
+      for thing in samples.free_things(at, tasks, everyone) {
+        takers = ready.filter(other => samples.free_things(other, tasks, everyone).has(thing))
+        pileups[thing] = with_all_behind(held_up, takers.map(taker => tasks[taker]))
       }
     } else {
       pileups[task.name] = with_all_behind(held_up, [task]).filter(each => each != task)

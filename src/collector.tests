@@ -53,6 +53,7 @@ test "any change to a task starts its sighting again" {
   second = each(
     shop(2, [retried]),
     shop(2, [task("a holds x awaits any y z")]),
+    shop(2, [task("a holds x upgrades all y z")]),
     shop(2, [task("a holds x awaits all y")]),
     shop(2, [task("a awaits all y z")]),
     shop(2, [task("b holds x awaits all y z")]),

@@ -11,17 +11,24 @@ pub type Deadlock {
   pub readonly members: List<Sighting>,
   pub readonly positions: List<Int>,  // where they are in the list that `find` was given
 } where not members.is_empty()
-  // Whether it's suspected or confirmed, no member can go on until a member lets go.
-  claim every member in @members { is_held_up(member.task, @members) }
+  // Whether it's suspected or confirmed, no member can go on until a member lets go. If its wait is
+  // an upgrade, that has to be another member.
+  claim every at in 0..@members.size { is_held_up(at, @members) }
 
 spec fn is_held(thing: Name, members: [Sighting]) -> Bool {
   any member in members { member.task.holds.has(thing) }
 }
 
-spec fn is_held_up(task: Task, members: [Sighting]) -> Bool {
-  task.awaits is some(wait) and match wait.needs {
-    :all => any thing in wait.of { is_held(thing, members) }
-    :any => every thing in wait.of { is_held(thing, members) }
+spec fn is_held_against(waiter: Int, thing: Name, members: [Sighting]) -> Bool {
+  any at, member in members {
+    member.task.holds.has(thing) and (at != waiter or not member.task.is_upgrading())
+  }
+}
+
+spec fn is_held_up(at: Int, members: [Sighting]) -> Bool {
+  members.get(at) is some(member) and member.task.awaits is some(wait) and match wait.needs {
+    :all => any thing in wait.of { is_held_against(at, thing, members) }
+    :any => every thing in wait.of { is_held_against(at, thing, members) }
   }
 }
 

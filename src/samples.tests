@@ -3,15 +3,16 @@ import random
 import ./sighting { Arrival, Sighting }
 import ./snapshot { Name, Task, Wait }
 
-// Reads a task such as "a holds x y awaits any p q".
+// Reads a task such as "a holds x y awaits any p q", or "a holds x upgrades all x".
 pub fn task(text: Str) -> Task {
-  (before, awaited) = text.cut_text(" awaits ")
+  upgrade = text.contains(" upgrades ")
+  (before, awaited) = text.cut_text(if upgrade { " upgrades " } else { " awaits " })
   (name, held) = before.cut_text(" holds ")
   var result = Task { name, holds: names(held else "") }
   if awaited is some(wait) {
     (needs, things) = wait.cut(' ')
     of = names(things else "")
-    result.awaits = Wait { id: 1, needs: if needs == "any" { :any } else { :all }, of }
+    result.awaits = Wait { id: 1, needs: if needs == "any" { :any } else { :all }, of, upgrade }
   }
 
   result
@@ -39,7 +40,7 @@ pub fn random_tasks(edit rng: random.Rng) -> List<Task> {
       for _ in 0..=rng.below(3) { text.add(" x{rng.below(count + 1)}") }
     }
 
-    tasks.push(task(text))
+    tasks.push(maybe_upgrading(task(text), edit rng))
   }
 
   tasks
@@ -59,10 +60,20 @@ pub fn random_crowd(edit rng: random.Rng) -> List<Task> {
       for _ in 0..=rng.below(3) { text.add(" {thing_near(i, count, edit rng)}") }
     }
 
-    tasks.push(task(text))
+    tasks.push(maybe_upgrading(task(text), edit rng))
   }
 
   tasks
+}
+
+// A quarter of waits are upgrades, and those tasks hold about half of what they await.
+fn maybe_upgrading(take waiter: Task, edit rng: random.Rng) -> Task {
+  if edit waiter.awaits is some(wait) and rng.below(4) == 0 {
+    wait.upgrade = true
+    waiter.holds.extend(wait.of.keys().filter(_ => rng.below(2) == 0))
+  }
+
+  waiter
 }
 
 fn thing_near(at: Int, count: Size, edit rng: random.Rng) -> Text {
@@ -74,10 +85,16 @@ pub fn seen_at_random(tasks: [Task], edit rng: random.Rng) -> List<Sighting> {
   tasks.map(each => seen(each, 1 + rng.below(6), rng.below(12)))
 }
 
-// Whether the task could go on if only the tasks in `group` kept what they hold.
-pub fn can_go_on(waiter: Task, tasks: [Task], group: [Int]) -> Bool {
-  wait = waiter.awaits else return true
-  free = wait.of.count(thing => not group.any(index => tasks[index].holds.has(thing)))
+// Those of a task's awaited things that it could have if only the tasks in `group` kept theirs.
+pub fn free_things(waiter: Int, tasks: [Task], group: [Int]) -> List<Name> {
+  wait = tasks[waiter].awaits else return []
+  rivals = group.filter(at => not (wait.upgrade and at == waiter))
+  wait.of.keys().filter(thing => not rivals.any(at => tasks[at].holds.has(thing)))
+}
+
+pub fn can_go_on(waiter: Int, tasks: [Task], group: [Int]) -> Bool {
+  wait = tasks[waiter].awaits else return true
+  free = free_things(waiter, tasks, group).size
   if wait.needs == :any { free > 0 } else { free == wait.of.size }
 }
 
@@ -98,14 +115,12 @@ fn reaches_all(tasks: [Task], group: [Int], start: Int) -> Bool {
 // Whether these tasks all wait on each other, and none of them can go on.
 pub fn is_knot(tasks: [Task], group: [Int]) -> Bool {
   not group.is_empty()
-    and group.all(at => not can_go_on(tasks[at], tasks, group) and reaches_all(tasks, group, at))
+    and group.all(at => not can_go_on(at, tasks, group) and reaches_all(tasks, group, at))
 }
 
 // Returns what's left of `group` once each task that can go on has done so, and let go.
 pub fn still_stuck(tasks: [Task], take group: List<Int>) -> List<Int> {
-  while group.find_where(at => can_go_on(tasks[at], tasks, group)) is some(found) {
-    group.remove(found)
-  }
+  while group.find_where(at => can_go_on(at, tasks, group)) is some(found) { group.remove(found) }
 
   group
 }

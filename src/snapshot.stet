@@ -14,11 +14,13 @@ pub type Counter = Int where it >= 0
 pub type Needs = all | any
 
 // A task has the same `id` in two snapshots only if it waited, and let go of nothing, for the whole
-// time between them.
-pub data Wait { id: Counter, needs: Needs, of: Set<Name> }
+// time between them. An upgrade, such as a reader's wait to write, only waits for other tasks.
+pub data Wait { id: Counter, needs: Needs, of: Set<Name>, upgrade: Bool = false }
   where not of.is_empty(), "must await at least one thing"
 
 pub data Task { name: Name, holds: Set<Name> = Set(), awaits: Wait? = none }
+
+pub fn Task.is_upgrading(self) -> Bool { @awaits is some(wait) and wait.upgrade }
 
 pub spec fn is_awaiting(task: Task, thing: Name) -> Bool {
   task.awaits is some(wait) and wait.of.has(thing)

@@ -26,6 +26,16 @@ test "one bad task spoils the snapshot" {
   expect parse(with_tasks(tasks)) fails Invalid { .. }
 }
 
+fn with_upgrade(flag: Str) -> Text {
+  with_tasks(`{"name":"a","awaits":{"id":1,"needs":"all","of":["x"],"upgrade":` + flag + "}}")
+}
+
+test "an upgrade is true or false, and nothing else" {
+  expect parse(with_upgrade("true")).tasks[0].awaits?.upgrade == true
+  expect parse(with_upgrade("false")).tasks[0].awaits?.upgrade == false
+  expect parse(with_upgrade(each("null", "1", "0", `"true"`, "[]"))) fails Invalid { .. }
+}
+
 test "a name has at most 200 characters" {
   expect parse(with_tasks("\{\"name\":\"{"a".repeat(200)}\"}")).tasks.size == 1
   expect parse(with_tasks("\{\"name\":\"{"a".repeat(201)}\"}")) fails Invalid { .. }

@@ -73,10 +73,17 @@ fn Reporter.number_wait(edit self, at: Int) {
 fn World.change_wait(edit self, service: Int, edit rng: random.Rng) {
   edit reporter = @reporters[service]
   (next, other) = ((service + 1) % service_count, (service + 2) % service_count)
-  awaited = ["all x{next}", "all x{other}", "all x{next} x{other}", "any x{next} x{other}"]
+  waits = [
+    "awaits all x{next}",
+    "awaits all x{other}",
+    "awaits all x{next} x{other}",
+    "awaits any x{next} x{other}",
+    "upgrades all x{service} x{next}",
+    "upgrades any x{service} x{next}",
+  ]
   reporter.tasks = idle_tasks(:own_things, service)
   if rng.below(3) == 0 { return }
-  reporter.tasks = [samples.task("t{service} holds x{service} awaits {awaited[rng.below(4)]}")]
+  reporter.tasks = [samples.task("t{service} holds x{service} {waits[rng.below(waits.size)]}")]
   reporter.number_wait(0)
 }
 
