@@ -13,10 +13,14 @@ None.
    that isn't known to have been seen since it formed.
 5. Every waiting task is traced to at least one root blocker.
 6. An old or bad snapshot never replaces a newer or good one, and never stops the collector.
+7. A task whose wait is an upgrade is never called deadlocked on account of its own holds.
 
 ## Other rules
 - Several holders share a thing, as readers share a lock, and a waiter needs all of them to let go.
-- A task that awaits a thing that it holds is deadlocked, as with a lock that isn't reentrant.
+- Without `upgrade`, a task that awaits a thing that it holds is deadlocked, as with a lock that
+  isn't reentrant.
+- Changing `upgrade` makes a new wait, even with the same `id`.
+- Evidence names every member that holds an awaited thing, even one that's upgrading it.
 - There's no sign-in. Anyone who can reach the two ports may report and read.
 - A service that quotes no receipt is still ranked, but its deadlocks are only ever suspected.
 - A deadlock's members are the tasks that wait on each other. A task that's only stuck behind them
@@ -27,8 +31,9 @@ None.
   other's remaining tasks count as behind it.
 - A deadlock is named after its first member, in order of service and then task.
 - A task behind several roots counts once for each, so totals can add up to more than the tasks.
-- A task whose wait could be met by things that nobody holds counts for those things, and for no
-  holder. Any other waiting task counts only for the roots behind the held things that it awaits.
+- A task whose wait could be met by unheld things counts for those things, and for no holder. Any
+  other waiting task counts only for the roots behind the held things that it awaits. For an
+  upgrade, a thing is unheld unless another task holds it.
 - A deadlock stays listed until a newer snapshot breaks it or one of its services expires. Expiry is
   checked once a second, `--expiry` is at least 1s, and a refused snapshot doesn't put it off.
 - An expired service is forgotten altogether, so any `boot` and `seq` are then accepted from it.

@@ -56,6 +56,7 @@ of them, or it's taken for two tasks.
 | `tasks[].holds` | The things that it holds, if any. All services share the names of things |
 | `tasks[].awaits` | Left out if the task is running. Otherwise `needs` is `"all"` or `"any"`, and `of` lists the things that it still lacks |
 | `tasks[].awaits.id` | A number that changes whenever the task begins a wait, even a retry, or lets go of something. It never comes back, for that task name in that boot |
+| `tasks[].awaits.upgrade` | `true` if the task only waits for *other* holders, as a reader does that wants to write. Keep the lock in `holds`, where it still blocks everyone else. Left out, it's `false` |
 
 Tasks that hold the same thing share it, as readers do, and a waiter needs all of them to let go. So
 **report a pool as a wait for any of its slots,** each with a name of its own. Under one name, its
@@ -92,6 +93,10 @@ A root blocker is a running task, a deadlock, or an awaited thing that nobody re
     3 delayed by suspected deadlock bank/b (2 tasks)
     2 delayed by task bank/a, which holds r
     1 delayed by thing dns, which nobody reports holding
+    1 delayed by thing row, which nobody else reports holding
+
+The last is a thing whose only holder awaits it as an upgrade. In evidence, such a wait is shown as
+`(wait 1, upgrade)`.
 
 At the full quota, most reports take under a second. A contrived graph can take over a minute, and
 then the report is stopped. Snapshots are taken in meanwhile, however many operators are asking.
@@ -106,7 +111,8 @@ Proved, of a blocker's total:
 - It's the number of tasks that the root delays, directly or through other tasks, with each counted
   once however many paths connect them. src/blame.stet defines "delays" from the reported tasks.
 - Every running task, unheld thing and listed deadlock that delays a task is ranked, with the largest
-  total first. The proof takes the list of deadlocks as given. That no root is ranked twice, and the
+  total first. So is a thing that its only holder is waiting to upgrade, if no other task is in that
+  holder's way. The proof takes the list of deadlocks as given. That no root is ranked twice, and the
   things that a running task is said to hold, are only tested.
 
 Proved, of confirming a deadlock:
@@ -134,13 +140,14 @@ They assume the claims of Stet's own libraries. They stop at the sockets: readin
 what's kept to a report, and the text of answers and reports are only tested.
 
 Checked on every report, by a check that's proved: no member of a deadlock, suspected or confirmed,
-has an available alternative. Its wait can't be met until a member lets go of something.
+has an available alternative. Its wait can't be met until a member lets go of something, and for an
+upgrade that has to be another member.
 
 Only tested:
 - That no deadlock is missed, that a deadlock's members all wait on each other, that no task is in
   two deadlocks, and that every waiting task has a root. These are compared with plain models on
-  random graphs of up to 80 tasks, with both confirmed and suspected deadlocks. Deadlocks that share
-  a task are listed as one, or else one of them gives way, as NOTES.md says.
+  random graphs of up to 80 tasks, with upgrades and with both confirmed and suspected deadlocks.
+  Deadlocks that share a task are listed as one, or else one of them gives way, as NOTES.md says.
 - That only deadlocks that really existed are confirmed, from the services' tasks to the verdict.
   This is compared with a true history, with locks changing hands, with datagrams lost, repeated,
   delayed and reordered, and with restarts on both sides.

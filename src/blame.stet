@@ -5,20 +5,36 @@ spec fn is_held(thing: Name, tasks: [Task]) -> Bool {
   any task in tasks { task.holds.has(thing) }
 }
 
-// Whether things that nobody holds would satisfy this task's wait.
-spec fn could_go_on(task: Task, tasks: [Task]) -> Bool {
-  task.awaits is some(wait) and match wait.needs {
-    :all => every thing in wait.of { not is_held(thing, tasks) }
-    :any => any thing in wait.of { not is_held(thing, tasks) }
+// Whether a thing counts as held for the wait of task `at`. An upgrade only waits for other tasks.
+spec fn is_held_against(at: Int, thing: Name, tasks: [Task]) -> Bool {
+  any holder, task in tasks {
+    task.holds.has(thing) and (holder != at or not task.is_upgrading())
+  }
+}
+
+// Whether things that count as unheld would satisfy the wait of task `at`.
+spec fn could_go_on(at: Int, tasks: [Task]) -> Bool {
+  tasks.get(at) is some(task) and task.awaits is some(wait) and match wait.needs {
+    :all => every thing in wait.of { not is_held_against(at, thing, tasks) }
+    :any => any thing in wait.of { not is_held_against(at, thing, tasks) }
   }
 }
 
 // A task that could go on blames the unheld things that it awaits, and any other the held ones.
-spec fn blames(task: Task, thing: Name, tasks: [Task]) -> Bool {
-  is_awaiting(task, thing) and is_held(thing, tasks) != could_go_on(task, tasks)
+spec fn blames(at: Int, thing: Name, tasks: [Task]) -> Bool {
+  tasks.get(at) is some(task)
+    and is_awaiting(task, thing)
+    and is_held_against(at, thing, tasks) != could_go_on(at, tasks)
 }
 
-// Some tasks, by their positions, or a thing that nobody holds.
+// Whether the thing's only holder is upgrading, and blames it as an unheld one.
+spec fn is_blamed_by_only_holder(thing: Name, tasks: [Task]) -> Bool {
+  any at, task in tasks {
+    task.holds.has(thing) and not is_held_against(at, thing, tasks) and blames(at, thing, tasks)
+  }
+}
+
+// Some tasks, by their positions, or a thing that counts as unheld.
 spec type Source = holders(List<Int>) | thing(Name)
 
 spec fn keeps(source: Source, thing: Name, tasks: [Task]) -> Bool {
@@ -32,8 +48,8 @@ spec fn keeps(source: Source, thing: Name, tasks: [Task]) -> Bool {
 spec fn is_behind(source: Source, at: Int, tasks: [Task], links: Int) -> Bool {
   decreases max(links, 0)
 
-  tasks.get(at) is some(task) and any thing: Name {
-    blames(task, thing, tasks)
+  any thing: Name {
+    blames(at, thing, tasks)
       and (keeps(source, thing, tasks)
         or links > 0 and any holder in 0..tasks.size {
           tasks[holder].holds.has(thing) and is_behind(source, holder, tasks, links - 1)
@@ -61,6 +77,8 @@ spec fn is_right(blocker: Blocker, tasks: [Task], found: [Deadlock]) -> Bool {
       and blocker.delayed == total_of(:holders([at]), tasks)
     :unheld(thing) =>
       not is_held(thing, tasks) and blocker.delayed == total_of(:thing(thing), tasks)
+    :unshared(thing) =>
+      is_blamed_by_only_holder(thing, tasks) and blocker.delayed == total_of(:thing(thing), tasks)
   }
 }
 
@@ -74,4 +92,8 @@ spec fn lists_task(blockers: [Blocker], at: Int) -> Bool {
 
 spec fn lists_thing(blockers: [Blocker], thing: Name) -> Bool {
   any blocker in blockers { blocker.root is :unheld(name) and name == thing }
+}
+
+spec fn lists_unshared(blockers: [Blocker], thing: Name) -> Bool {
+  any blocker in blockers { blocker.root is :unshared(name) and name == thing }
 }

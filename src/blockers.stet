@@ -11,6 +11,7 @@ pub type Root =
   | deadlock(Size)                            // its position in the list of deadlocks
   | running(task: Size, awaited: List<Name>)  // its position, and what it holds that's awaited
   | unheld(thing: Name)                       // awaited, though nobody reports holding it
+  | unshared(thing: Name)                     // awaited as an upgrade by its only holder
 
 pub data Blocker { root: Root, delayed: Size }
 
@@ -47,6 +48,12 @@ pub fn find(sightings: [Sighting], found: [Deadlock]) -> List<Blocker> {
     is_held(thing, known) or lists_thing(result, thing) or total_of(:thing(thing), known) == 0
   }
 
+  claim every thing: Name {
+    not is_blamed_by_only_holder(thing, known)
+      or lists_unshared(result, thing)
+      or total_of(:thing(thing), known) == 0
+  }
+
   claim every at in 1..result.size { result[at - 1].delayed >= result[at].delayed }
 
   tasks = sightings.map(each => each.task)
@@ -75,21 +82,36 @@ pub fn find(sightings: [Sighting], found: [Deadlock]) -> List<Blocker> {
       tasks.size + at >= node or is_held(thing, tasks) or lists_thing(blockers, thing)
     }
 
+    invariant every at, thing in all.things {
+      tasks.size + at >= node
+        or not is_blamed_by_only_holder(thing, tasks)
+        or lists_unshared(blockers, thing)
+    }
+
     proof {
       if node < tasks.size {
         running_is_right(all, tasks, node)
       } else {
         unheld_is_right(all, tasks, node - tasks.size)
+        unshared_is_right(all, delays, tasks, node - tasks.size)
       }
     }
 
-    if not all.edges.successors(node).is_empty() { continue }
     if node < all.task_count {
+      if not all.edges.successors(node).is_empty() { continue }
       things = counter.things_held_by([node])
       proof total_of_holders(delays, all.things, tasks, [node], things)
       root = Root.running(node, things.map(thing => all.thing_name(thing)).sorted())
       blockers.push(Blocker { root, delayed: counter.count(things) })
     } else {
+      root: Root = if is_unheld(all, node) {
+        :unheld(all.thing_name(node))
+      } else if delays_its_only_holder(all, counter.delays, node) {
+        :unshared(all.thing_name(node))
+      } else {
+        continue
+      }
+
       proof search_gives_the_total(
         delays,
         all.things,
@@ -97,7 +119,7 @@ pub fn find(sightings: [Sighting], found: [Deadlock]) -> List<Blocker> {
         :thing(all.things[node - tasks.size]),
         [node],
       )
-      blockers.push(Blocker { root: :unheld(all.thing_name(node)), delayed: counter.count([node]) })
+      blockers.push(Blocker { root, delayed: counter.count([node]) })
     }
   }
 
@@ -114,13 +136,19 @@ pub fn find(sightings: [Sighting], found: [Deadlock]) -> List<Blocker> {
 
 fn is_unheld(all: WaitGraph, thing: Size) -> Bool { all.edges.successors(thing).is_empty() }
 
-// Whether things that nobody holds would satisfy this task's wait.
+fn delays_its_only_holder(all: WaitGraph, delays: Graph, thing: Size) -> Bool {
+  all.edges.successors(thing).any(holder => {
+    not all.is_held_against(holder, thing) and delays.successors(thing).has(holder)
+  })
+}
+
+// Whether things that count as unheld would satisfy this task's wait.
 fn needs_no_holder(all: WaitGraph, task: Size) -> Bool {
   things = all.edges.successors(task)
   if all.has_choice(task) {
-    things.any(thing => is_unheld(all, thing))
+    things.any(thing => not all.is_held_against(task, thing))
   } else {
-    things.all(thing => is_unheld(all, thing))
+    things.all(thing => not all.is_held_against(task, thing))
   }
 }
 
@@ -132,15 +160,9 @@ fn Counter.of(all: WaitGraph, tasks: [Task]) -> Counter {
 
   blames_unheld = List.filled_by(tasks.size, task => needs_no_holder(all, task))
   prove every at, task in tasks {
-    task.awaits is none or blames_unheld[at] == could_go_on(task, tasks)
+    task.awaits is none or blames_unheld[at] == could_go_on(at, tasks)
   } by {
     if task.awaits is not none { needs_no_holder_is_right(all, tasks, at) }
-  }
-
-  prove every at, thing in all.things {
-    is_unheld(all, tasks.size + at) == not is_held(thing, tasks)
-  } by {
-    unheld_is_right(all, tasks, at)
   }
 
   var pairs = List<(Int, Int)>()
@@ -161,7 +183,11 @@ fn Counter.of(all: WaitGraph, tasks: [Task]) -> Counter {
       }
 
       prove has_edge(all.edges, node, cause)
-      if node >= tasks.size or is_unheld(all, cause) == blames_unheld[node] {
+      proof {
+        if node < tasks.size { held_against_is_right(all, tasks, node, cause - tasks.size) }
+      }
+
+      if node >= tasks.size or all.is_held_against(node, cause) != blames_unheld[node] {
         pairs.push((cause, node))
       }
     }

@@ -7,7 +7,7 @@ fn root_name(root: Root, tasks: [Task], found: [Deadlock]) -> Text {
   match root {
     :deadlock(at) => found[at].members.map(member => member.task.name).join("+")
     :running(at, _) => tasks[at].name
-    :unheld(thing) => thing
+    :unheld(thing) | :unshared(thing) => thing
   }
 }
 

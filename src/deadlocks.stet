@@ -4,7 +4,7 @@
 // waits, and each was seen unchanged in a snapshot that was taken after that. So all of the waits
 // existed at that moment, however the datagrams were delayed.
 import ./sighting { Sighting }
-import ./snapshot { Name, Task }
+import ./snapshot { Name, Task, Wait }
 import ./waits
 
 pub type Deadlock {
@@ -15,8 +15,8 @@ pub type Deadlock {
   // an upgrade, that has to be another member.
   claim every at in 0..@members.size { is_held_up(at, @members) }
 
-spec fn is_held(thing: Name, members: [Sighting]) -> Bool {
-  any member in members { member.task.holds.has(thing) }
+spec fn holds(at: Int, thing: Name, members: [Sighting]) -> Bool {
+  members.get(at) is some(member) and member.task.holds.has(thing)
 }
 
 spec fn is_held_against(waiter: Int, thing: Name, members: [Sighting]) -> Bool {
@@ -35,29 +35,46 @@ spec fn is_held_up(at: Int, members: [Sighting]) -> Bool {
 // The search only proposes a deadlock. This checks it against what the services reported.
 fn Deadlock.of(sightings: [Sighting], positions: [Int]) -> Deadlock {
   members = positions.map(at => sightings[at])
-  held = things_held(members)
-  if not members.all(member => needs_one_of(member.task, held)) {
-    panic("a task that can go on was about to be called deadlocked")
+  holders = holders_by_thing(members)
+  for at, member in members {
+    if not needs_a_holder(at, member.task, holders) {
+      panic("a task that can go on was about to be called deadlocked")
+    }
   }
 
   Deadlock { members, positions }
 }
 
-fn things_held(members: [Sighting]) -> Set<Name> {
-  claim every thing: Name { result.has(thing) == is_held(thing, members) }
+// The positions of the first and the last member that hold a thing.
+data Holders { first: Int, last: Int }
 
-  var held = Set<Name>()
-  for member in members { held.add_all(member.task.holds) }
+fn holders_by_thing(members: [Sighting]) -> Map<Name, Holders> {
+  claim every thing: Name {
+    if result.get(thing) is some(found) {
+      holds(found.first, thing, members) and holds(found.last, thing, members)
+    }
+  }
 
-  held
+  var holders = Map<Name, Holders>()
+  for at, member in members {
+    for thing in member.task.holds {
+      holders.get_or_insert(thing, Holders { first: at, last: at }).last = at
+    }
+  }
+
+  holders
 }
 
-fn needs_one_of(task: Task, held: Set<Name>) -> Bool {
+fn needs_a_holder(at: Int, task: Task, holders: Map<Name, Holders>) -> Bool {
   wait = task.awaits else return false
   match wait.needs {
-    :all => wait.of.any(thing => held.has(thing))
-    :any => wait.of.all(thing => held.has(thing))
+    :all => wait.of.any(thing => is_in_the_way(holders.get(thing), at, wait))
+    :any => wait.of.all(thing => is_in_the_way(holders.get(thing), at, wait))
   }
+}
+
+fn is_in_the_way(holders: read Holders?, waiter: Int, wait: Wait) -> Bool {
+  holders is some(found) and (not wait.upgrade or found.first != waiter or found.last != waiter)
 }
 
 // The receipt that completed the first round, in which each member's wait was seen once.

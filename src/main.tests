@@ -1,9 +1,12 @@
 // These tests run the real main on a simulated network and clock.
+import json
 import tasks
 import time
 import server/scenarios {
   checkpoint, kill, run_command, send_sigterm, start, udp_connect_to, wait, write_bytes,
 }
+import ./samples
+import ./snapshot { Snapshot, Task }
 
 with scenarios
 
@@ -47,6 +50,30 @@ fn evidence() -> Text {
     .split(' ')
     .map(word => if word.contains("Z") { "T{word.cut('Z').1 else ""}" } else { copy word })
   words.join(" ")
+}
+
+// Services that report in rounds.
+data Fleet {
+  tasks: Map<Text, List<Task>> = Map(),
+  receipts: Map<Text, Text> = Map(),
+  seq: Size = 0,
+}
+
+// Gives a service its one task, written as in "t holds x awaits any p q".
+fn Fleet.set(edit self, service: Str, text: Str) { @tasks[service] = [samples.task(text)] }
+
+// In a round, each service sends one snapshot, in order of name, quoting its last receipt.
+fn Fleet.play(edit self, rounds: Size) {
+  for _ in 0..rounds {
+    @seq += 1
+    for service in @tasks.keys().sorted() {
+      after = @receipts.get(service)
+      snapshot = Snapshot { service, boot: 1, seq: @seq, after, tasks: @tasks[service] }
+      answer = send(service, json.encode(snapshot))
+      expect answer.starts_with("ok ")
+      @receipts[service] = answer[3..].trim_end()
+    }
+  }
 }
 
 test "operators see the latest snapshot from each service" {
@@ -290,6 +317,64 @@ test "a reader that waits to write is behind the other reader, and isn't deadloc
     _ = accepted("b", 1, `{"name":"t","holds":["row"]}`)
     expect ask("deadlocks") == "end\n"
     expect ask("blockers") == "1 delayed by task b/t, which holds row\nend\n"
+  })
+}
+
+test "readers are deadlocked once they both wait to write, and not before" {
+  with_server(() => {
+    var fleet = Fleet {}
+    fleet.set("a", "t holds row awaits all row")
+    fleet.set("b", "t holds row")
+    fleet.play(3)
+    expect ask("deadlocks").starts_with("confirmed deadlock a/t (1 task)\n")
+
+    fleet.set("a", "t holds row upgrades all row")
+    fleet.play(3)
+    expect ask("deadlocks") == "end\n"
+    expect ask("blockers") == "1 delayed by task b/t, which holds row\nend\n"
+
+    fleet.set("b", "t holds row upgrades all row")
+    fleet.set("c", "t awaits all row")
+    fleet.play(3)
+    expect ask("blockers") == "3 delayed by confirmed deadlock a/t (2 tasks)\nend\n"
+    expect evidence() == """
+      confirmed deadlock a/t (2 tasks)
+        a/t awaits all of row (wait 1, upgrade)
+          first seen in snapshot 4 (receipt 7 at T, taken after receipt 5)
+          seen again in snapshot 9 (receipt 19 at T, taken after receipt 16)
+        b/t awaits all of row (wait 1, upgrade)
+          first seen in snapshot 7 (receipt 14 at T, taken after receipt 12)
+          seen again in snapshot 9 (receipt 20 at T, taken after receipt 17)
+        row is held by a/t b/t
+      end
+
+      """
+  })
+}
+
+test "an upgrade of a thing that nobody else holds is put down to that thing" {
+  with_server(() => {
+    var fleet = Fleet {}
+    fleet.set("a", "t holds row upgrades any row spare")
+    fleet.set("b", "t holds spare awaits all row")
+    fleet.set("c", "t holds log")
+    fleet.play(3)
+    expect ask("deadlocks") == "end\n"
+    expect ask("blockers") == "2 delayed by thing row, which nobody else reports holding\nend\n"
+
+    fleet.set("a", "t holds row upgrades all row dns")
+    fleet.play(1)
+    expect ask("blockers") == """
+      2 delayed by thing row, which nobody else reports holding
+      2 delayed by thing dns, which nobody reports holding
+      end
+
+      """
+
+    // The thing is no root while its holder is waiting for someone else.
+    fleet.set("a", "t holds row upgrades all row log")
+    fleet.play(1)
+    expect ask("blockers") == "2 delayed by task c/t, which holds log\nend\n"
   })
 }
 

@@ -40,6 +40,7 @@ pub fn list_blockers(known: [Frozen<Service>], limit: Size?) -> Text {
       :deadlock(at) => title(found[at])
       :running(at, awaited) => "task {sightings[at].label()}, which holds {awaited.join(" ")}"
       :unheld(thing) => "thing {thing}, which nobody reports holding"
+      :unshared(thing) => "thing {thing}, which nobody else reports holding"
     }
 
     text.add("{blocker.delayed} delayed by {root}\n")
@@ -66,7 +67,8 @@ fn evidence(deadlock: Deadlock) -> Text {
   for member in deadlock.members {
     wait = member.task.awaits else panic("a deadlock's members all wait")
     things = wait.of.keys().sorted()
-    text.add("  {member.label()} awaits {wait.needs} of {things.join(" ")} (wait {wait.id})\n")
+    text.add("  {member.label()} awaits {wait.needs} of {things.join(" ")} ")
+    text.add(if wait.upgrade { "(wait {wait.id}, upgrade)\n" } else { "(wait {wait.id})\n" })
     text.add("    first seen in {describe(member.first.value)}\n")
     if member.spans(round_end) {
       text.add("    seen again in {describe(member.latest.value)}\n")

@@ -14,7 +14,8 @@ pub type WaitGraph {
   pub readonly edges: Graph,
   pub readonly task_count: Size,
   pub readonly things: List<Name>,
-  needs_any: List<Bool>,  // for each task
+  needs_any: List<Bool>,     // for each task
+  is_upgrading: List<Bool>,  // for each task
 }
 
 pub spec fn has_edge(edges: Graph, from: Int, to: Int) -> Bool {
@@ -26,8 +27,10 @@ pub spec fn WaitGraph.describes(self, tasks: [Task]) -> Bool {
   count = tasks.size
   @task_count == count
     and @needs_any.size == count
+    and @is_upgrading.size == count
     and @edges.node_count == count + @things.size
     and (every at, task in tasks { @needs_any[at] == (task.awaits?.needs == :any) })
+    and (every at, task in tasks { @is_upgrading[at] == task.is_upgrading() })
     and (every j in 0..@things.size {
       every i in 0..j { @things[i] != @things[j] }
     })
@@ -103,13 +106,19 @@ pub fn WaitGraph.of(tasks: [Task], group: [Int]) -> WaitGraph {
   }
 
   needs_any = group.map(index => tasks[index].awaits?.needs == :any)
-  WaitGraph { edges, task_count: group.size, things: things.keys(), needs_any }
+  is_upgrading = group.map(index => tasks[index].is_upgrading())
+  WaitGraph { edges, task_count: group.size, things: things.keys(), needs_any, is_upgrading }
 }
 
 pub fn WaitGraph.thing_name(self, node: Size) -> Name { @things[node - @task_count] }
 
 // Whether one free successor is enough for this node. A thing needs all of its holders to let go.
 pub fn WaitGraph.has_choice(self, node: Size) -> Bool { node < @task_count and @needs_any[node] }
+
+// Whether a thing counts as held for this task's wait. An upgrade doesn't wait for its own task.
+pub fn WaitGraph.is_held_against(self, task: Size, thing: Size) -> Bool {
+  @edges.successors(thing).any(holder => holder != task or not @is_upgrading[task])
+}
 
 // Flags the nodes that would still be stuck if every task that can go on did so, and let go.
 fn WaitGraph.stuck_nodes(self) -> List<Bool> {
@@ -119,20 +128,35 @@ fn WaitGraph.stuck_nodes(self) -> List<Bool> {
     @edges.successors(node).size
   })
 
-  var freed = List<Int>()
-  for node, count in missing {
-    if count == 0 { freed.push(node) }
+  waiters = @edges.reversed()
+  var helped = List<u32>()  // a node for each wait that's met, but not yet taken off `missing`
+  for node in 0..missing.size {
+    @help_waiters(node, waiters.successors(node), missing, edit helped)
   }
 
-  waiters = @edges.reversed()
-  while freed.pop() is some(node) {
-    for waiter in waiters.successors(node) {
-      missing[waiter] -= 1
-      if missing[waiter] == 0 { freed.push(waiter) }
-    }
+  while helped.pop() is some(node) {
+    missing[node] -= 1
+    @help_waiters(node, waiters.successors(node), missing, edit helped)
   }
 
   missing.map(count => count > 0)
+}
+
+// A node that misses nothing is free for all of its waiters. A thing with one holder left is free
+// for that holder alone, if it's upgrading.
+fn WaitGraph.help_waiters(
+  self,
+  node: Size,
+  waiters: [u32],
+  missing: [Int],
+  edit helped: List<u32>,
+) {
+  if missing[node] == 0 {
+    helped.extend(waiters)
+  } else if missing[node] == 1 and node >= @task_count {
+    last = @edges.successors(node).first_where(holder => missing[holder] > 0) else return
+    if @is_upgrading[last] and waiters.has(last) { helped.push(last) }
+  }
 }
 
 // Returns the tasks of each strongly connected component of stuck nodes that has a cycle.

@@ -42,6 +42,15 @@ test "a cycle behind a knot is one itself only if it would outlast that knot" {
   expect named_knots([a_for_b, b_for_a, "c holds C awaits any D A", d]) == "a b"
 }
 
+test "an upgrade waits for the other holders, but not for its own task" {
+  a = "a holds A upgrades all A"
+  expect named_knots([a]) == ""
+  expect named_knots([a, "b holds A"]) == ""
+  expect named_knots([a, "b holds A upgrades all A", "c awaits all A"]) == "a b"
+  expect named_knots([a, "b holds A awaits all A"]) == "a b"
+  expect named_knots([a, "b holds A B awaits all B"]) == "b"
+}
+
 test "the knots are the largest groups that the model finds" (seed: u32) {
   var rng = random.new(seed)
   for _ in 0..10 {

@@ -23,10 +23,12 @@ def server(expiry="10m", **variables):
         process.kill()
 
 
-def task(name, holds=(), needs="all", of=()):
+def task(name, holds=(), needs="all", of=(), upgrade=False):
     result = {"name": name, "holds": list(holds)}
     if of:
         result["awaits"] = {"id": 1, "needs": needs, "of": list(of)}
+    if upgrade:
+        result["awaits"]["upgrade"] = True
     return result
 
 

@@ -85,6 +85,20 @@ def many_readers_of_one_lock():
     assert len(lines) == 24_900 and all(line.startswith("24900 delayed by task") for line in lines)
 
 
+def many_readers_who_all_upgrade():
+    report([task(f"r{at}", ["lock"], of=["lock"], upgrade=True) for at in range(33_000)])
+    assert ask("blockers") == ["33000 delayed by confirmed deadlock s0/r0 (33000 tasks)"]
+    assert len(ask("deadlocks")) == 2 + 3 * 33_000
+
+
+def upgrades_of_many_things_that_nobody_shares():
+    rows = lambda at: [f"{at}.{row}" for row in range(2_490)]
+    report([task(f"t{at}", rows(at), of=rows(at), upgrade=True) for at in range(20)], 1)
+    lines = ask("blockers")
+    assert len(lines) == 49_800 and all(line.endswith("nobody else reports holding") for line in lines)
+    assert ask("deadlocks") == []
+
+
 def many_roots_of_one_long_chain():
     roots = [task(f"r{at}", ["c0", f"own{at}"]) for at in range(12_000)]
     owners = [task(f"o{at}", of=[f"own{at + i}" for i in range(10)]) for at in range(0, 12_000, 10)]
@@ -127,6 +141,8 @@ for check in [
     operators_who_poll_many_services,
     operators_who_poll_a_large_graph,
     many_readers_of_one_lock,
+    many_readers_who_all_upgrade,
+    upgrades_of_many_things_that_nobody_shares,
     many_roots_of_one_long_chain,
     knots_inside_knots,
 ]:

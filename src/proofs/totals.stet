@@ -23,9 +23,7 @@ spec fn is_cause(tasks: [Task], things: [Name], from: Int, to: Int) -> Bool {
   (tasks.get(from) is some(holder)
       and things.get(to - tasks.size) is some(held)
       and holder.holds.has(held))
-    or (things.get(from - tasks.size) is some(thing)
-      and tasks.get(to) is some(task)
-      and blames(task, thing, tasks))
+    or (things.get(from - tasks.size) is some(thing) and blames(to, thing, tasks))
 }
 
 proof fn unheld_is_right(all: WaitGraph, tasks: [Task], at: Int) {
@@ -37,15 +35,53 @@ proof fn unheld_is_right(all: WaitGraph, tasks: [Task], at: Int) {
   if all.edges.successors(node).first() is some(to) { prove has_edge(all.edges, node, to) }
 }
 
+proof fn held_against_is_right(all: WaitGraph, tasks: [Task], waiter: Int, at: Int) {
+  require all.describes(tasks), 0 <= waiter < tasks.size, 0 <= at < all.things.size
+  claim if all.is_held_against(waiter, tasks.size + at) returns answer {
+    answer == is_held_against(waiter, all.things[at], tasks)
+  }
+
+  node = tasks.size + at
+  prove every to in all.edges.successors(node) { has_edge(all.edges, node, to) }
+  prove every holder, task in tasks {
+    if task.holds.has(all.things[at]) { has_edge(all.edges, node, holder) }
+  }
+}
+
+proof fn unshared_is_right(all: WaitGraph, delays: Graph, tasks: [Task], at: Int) {
+  require all.describes(tasks), is_delay_graph(delays, all.things, tasks), 0 <= at < all.things.size
+  claim if delays_its_only_holder(all, delays, tasks.size + at) returns answer {
+    answer == is_blamed_by_only_holder(all.things[at], tasks)
+  }
+
+  node = tasks.size + at
+  thing = all.things[at]
+  prove every holder in 0..tasks.size {
+    if all.is_held_against(holder, node) returns answer {
+      answer == is_held_against(holder, thing, tasks)
+    }
+  } by {
+    held_against_is_right(all, tasks, holder, at)
+  }
+
+  prove every to in all.edges.successors(node) { has_edge(all.edges, node, to) }
+  prove every holder, task in tasks {
+    has_edge(all.edges, node, holder) == task.holds.has(thing)
+      and has_edge(delays, node, holder) == blames(holder, thing, tasks)
+  }
+}
+
 proof fn needs_no_holder_is_right(all: WaitGraph, tasks: [Task], at: Int) {
   require all.describes(tasks), 0 <= at < tasks.size, tasks[at].awaits is not none
-  claim if needs_no_holder(all, at) returns answer { answer == could_go_on(tasks[at], tasks) }
+  claim if needs_no_holder(all, at) returns answer { answer == could_go_on(at, tasks) }
 
   count = tasks.size
   prove every p in 0..all.things.size {
-    is_unheld(all, count + p) == not is_held(all.things[p], tasks)
+    if all.is_held_against(at, count + p) returns answer {
+      answer == is_held_against(at, all.things[p], tasks)
+    }
   } by {
-    unheld_is_right(all, tasks, p)
+    held_against_is_right(all, tasks, at, p)
   }
 
   prove every to in all.edges.successors(at) {
@@ -61,8 +97,8 @@ spec fn are_starts(starts: [Int], source: Source, things: [Name], tasks: [Task])
     things.get(node - tasks.size) is some(thing) and keeps(source, thing, tasks)
   })
     and every at, thing in things {
-      every task in tasks {
-        if keeps(source, thing, tasks) and blames(task, thing, tasks) {
+      every waiter in 0..tasks.size {
+        if keeps(source, thing, tasks) and blames(waiter, thing, tasks) {
           starts.has(tasks.size + at)
         }
       }
@@ -121,7 +157,7 @@ proof fn a_chain_is_a_path(
   }
 
   prove every position, thing in things {
-    if blames(tasks[at], thing, tasks)
+    if blames(at, thing, tasks)
         and (keeps(source, thing, tasks)
           or links > 0 and any holder in 0..tasks.size {
             tasks[holder].holds.has(thing) and is_behind(source, holder, tasks, links - 1)
