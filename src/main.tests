@@ -3,7 +3,8 @@ import json
 import tasks
 import time
 import server/scenarios {
-  checkpoint, kill, run_command, send_sigterm, start, udp_connect_to, wait, write_bytes,
+  checkpoint, kill, run_command, send_sigterm, start, udp_connect_to, udp_listen_at, wait,
+  write_bytes,
 }
 import ./samples
 import ./snapshot { Snapshot, Task }
@@ -16,6 +17,11 @@ fn with_server(scenario: fn()) {
     settings: ["--snapshots", "127.0.0.1:8091", "--operators", "127.0.0.1:8090"],
     scenario,
   )
+}
+
+fn with_expiry(expiry: Str, scenario: fn()) {
+  settings = ["--snapshots", "127.0.0.1:8091", "--operators", "127.0.0.1:8090", "--expiry", expiry]
+  scenarios.run(main, settings: settings, scenario)
 }
 
 // Sends a datagram from the named socket, and returns the answer.
@@ -225,6 +231,58 @@ test "a bad snapshot changes nothing, and its answer is no longer than it was" {
     expect send("stranger", "\{   }") == "bad \n"
     expect send("stranger", "ok\n") == ""
     expect ask("services").starts_with("shop: 1 task, 1 waiting, in snapshot 1 ")
+  })
+}
+
+// Returns the JSON of `count` tasks. In `shape`, each # stands for the task's number.
+fn numbered(count: Size, shape: Str) -> Text {
+  List.filled_by(count, at => shape.replace("#", "{at}")).join(",")
+}
+
+test "operators are told when a deadlock's service is being refused as full" {
+  with_server(() => {
+    var fleet = Fleet {}
+    fleet.tasks["db"] = [
+      samples.task("tx1 holds r1 awaits all r2"),
+      samples.task("tx2 holds r2 awaits all r1"),
+    ]
+    fleet.play(3)
+    pool = numbered(100, `"c#"`)
+    requests = numbered(70, `{"name":"t#","awaits":{"id":1,"needs":"any","of":[` + pool + "]}}")
+    for at in 0..14 { _ = accepted("web{at}", 1, requests) }
+
+    before = ask("deadlocks")
+    expect before.starts_with("confirmed deadlock db/tx1 (2 tasks)\n")
+    expect report("db", 4, numbered(400, `{"name":"t#","holds":["a#","b#"]}`)) == "full"
+    warning = "warning: a snapshot from db was refused as full (0s ago)\n"
+    expect ask("deadlocks") == warning + before
+    expect ask("blockers 1")
+      == "{warning}980 delayed by thing c0, which nobody reports holding\nand 100 more\nend\n"
+    behind = "db: 2 tasks, 2 waiting, in snapshot 3 (0s ago), but a newer one was refused as full\n"
+    expect ask("services").starts_with(warning + behind)
+
+    _ = accepted("db", 5, after: fleet.receipts["db"])
+    expect ask("deadlocks") == "{warning}end\n"
+    expect ask("services").starts_with("{warning}db: 0 tasks, 0 waiting, in snapshot 5 (0s ago)\n")
+  })
+}
+
+test "operators are told of a bad snapshot until --expiry has passed, but not of a stale one" {
+  with_expiry("2s", () => {
+    _ = accepted("warning", 1)
+    expect report("warning", 1) == "stale"
+    listed = " warning: 0 tasks, 0 waiting, in snapshot 1 (0s ago), which quoted no receipt\nend\n"
+    expect ask("services") == listed
+
+    udp_listen_at("db", 5555)
+    reason = `"tasks[0].name": must be 1 to 200 visible ASCII characters`
+    expect report("db", 1, `{"name":"nightly report"}`) == "bad {reason}"
+    warning = "warning: a snapshot from 127.0.0.1:5555 was refused as bad (0s ago): {reason}\n"
+    expect ask("services") == warning + listed
+    for command in ["blockers", "deadlocks"] { expect ask(command) == "{warning}end\n" }
+
+    wait(4s)
+    for command in ["blockers", "deadlocks", "services"] { expect ask(command) == "end\n" }
   })
 }
 
