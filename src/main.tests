@@ -1,5 +1,6 @@
 // These tests run the real main on a simulated network and clock.
 import json
+import random
 import tasks
 import time
 import server/scenarios {
@@ -111,15 +112,20 @@ test "a service named error isn't taken for an error" {
   })
 }
 
-// Reads a reply as README.md tells operators to. Returns none if it's an error, or has no end.
+// Reads a reply as README.md tells operators to, and counts the lines that aren't warnings. Returns
+// none if it's an error, or has no end.
 fn lines_read(reply: Str) -> Int? {
   lines = reply.lines()
   last = try lines.find_where(line => line == "end" or line.starts_with("error:"))
-  if lines[last] == "end" { last } else { none }
+  if lines[last] == "end" {
+    lines[..last].count(line => not line.starts_with("warning:"))
+  } else {
+    none
+  }
 }
 
 test "operators read the whole of each reply, whatever services, tasks and things are named" {
-  name = each("end", "error", "and") + each("", ":", ":x", "s")
+  name = each("end", "error", "warning", "and") + each("", ":", ":x", "s")
   stuck = `{"name":"NAME","holds":["NAME"],"awaits":{"id":1,"needs":"all","of":["NAME"]}}`
   behind = `{"name":"~","awaits":{"id":1,"needs":"all","of":["NAME~"]}}`
   with_server(() => {
@@ -283,6 +289,101 @@ test "operators are told of a bad snapshot until --expiry has passed, but not of
 
     wait(4s)
     for command in ["blockers", "deadlocks", "services"] { expect ask(command) == "end\n" }
+  })
+}
+
+fn reason_refused(datagram: Str) -> Text {
+  _ = snapshot.parse(datagram) catch invalid { return invalid.reason }
+  panic("it should have been refused")
+}
+
+test "a warning is one line with the whole reason, whatever the datagram held" {
+  datagram = each(
+    "\{",
+    "\{\nend\n",
+    `{"a\nend\n\u001b[2J":1}`,
+    `{"service":"a\nend"}`,
+    `{"tasks":[{"awaits":{"needs":"\nend\n\u001b[2J"}}]}`,
+  )
+  with_server(() => {
+    udp_listen_at("db", 5555)
+    reason = reason_refused(datagram)
+    expect reason.bytes.all(byte => byte is ' '..='~')
+    expect send("db", datagram) == "bad {reason}".first_bytes(datagram.size - 1) + "\n"
+    expect ask("deadlocks")
+      == "warning: a snapshot from 127.0.0.1:5555 was refused as bad (0s ago): {reason}\nend\n"
+  })
+}
+
+// One snapshot's answer, as its service saw it. `era` counts the long waits before it.
+data Answered { service: Text, version: (Int, Int), answer: Text, era: Int }
+
+// In the next test, --expiry is two and a half eras.
+fn is_recent(each: Answered, era: Int) -> Bool { era - each.era <= 2 }
+
+fn expected_warnings(history: [Answered], era: Int) -> List<Text> {
+  recent = history.filter(each => is_recent(each, era))
+  var lines = List<Text>()
+  if recent.last_where(each => each.answer == "full") is some(full) {
+    lines.push("warning: a snapshot from {full.service} was refused as full")
+  }
+
+  if recent.last_where(each => each.answer.starts_with("bad ")) is some(bad) {
+    lines.push("warning: a snapshot from 127.0.0.1:5555 was refused as bad: {bad.answer[4..]}")
+  }
+
+  lines
+}
+
+fn expect_refusals_shown(history: [Answered], era: Int) {
+  for command in ["blockers 0", "deadlocks", "services"] {
+    lines = ask(command).lines().map(line => {
+      (before, rest) = line.cut_text(" (")
+      before + (rest?.cut_text(" ago)").1 else "")
+    })
+
+    warnings = expected_warnings(history, era)
+    expect lines.first_items(warnings.size) == warnings
+    expect not lines[warnings.size].starts_with("warning:")
+    if command != "services" { continue }
+    for line in lines[warnings.size..lines.size - 1] {
+      own = history.filter(each => line.starts_with("{each.service}:"))
+      kept = own.last_where(each => each.answer.starts_with("ok "))
+      is_behind = kept is some(latest)
+        and own.any(each => each.answer == "full" and each.version > latest.version)
+      expect line.ends_with(", but a newer one was refused as full") == is_behind
+    }
+  }
+}
+
+test "every report tells of just the refusals that services were answered with" (seed: u32) {
+  with_expiry("10m", () => {
+    var rng = random.new(seed), history = List<Answered>()
+    udp_listen_at("mangled", 5555)
+    hoarder = `{"name":"a","holds":[` + numbered(4_997, `"#"`) + "]}"
+    for era in 0..5 {
+      // These leave room for 20 entries, and are sent often enough not to expire.
+      if era % 2 == 0 {
+        for at in 0..20 { _ = accepted("s{at}", era, hoarder) }
+      }
+
+      // Each era has services of its own, whose snapshots arrive in any order.
+      for _ in 0..rng.below(3) * 5 {
+        (service, boot, seq) = ("db{era}.{rng.below(2)}", rng.below(6) / 5, rng.below(6))
+        answer = match rng.below(6) {
+          0 => send(service, "not a snapshot")
+          1 | 2 => report(service, seq, "", boot)
+          3 | 4 => report(service, seq, numbered(20, `{"name":"t#"}`), boot)
+          else => report("mangled", seq, numbered(2, "\{\"name\":\"t{seq}\"}"))
+        }
+
+        history.push(Answered { service, version: (boot, seq), answer, era })
+        expect_refusals_shown(history, era)
+      }
+
+      wait(4m)
+      expect_refusals_shown(history, era + 1)
+    }
   })
 }
 

@@ -16,7 +16,7 @@ def server(expiry="10m", **variables):
     process = subprocess.Popen(command, stdout=subprocess.PIPE, env={**os.environ, **variables})
     try:
         assert process.stdout.readline().startswith(b"listening")
-        yield
+        yield process
         process.terminate()
         assert process.wait(10) == 0
     finally:

@@ -1,0 +1,56 @@
+#!/usr/bin/env python3
+"""Has the built server refuse a flood of snapshots, and some while its memory is short."""
+from harness import ask, encode, report, ring, send, server, task
+
+
+def resident_mb(process):
+    with open(f"/proc/{process.pid}/status") as status:
+        return next(int(line.split()[1]) for line in status if line.startswith("VmRSS")) / 1024
+
+
+def refuse(numbers):
+    for at in numbers:
+        assert send(encode(str(at).zfill(200), 1, [task("t")])) == ["full"]
+        assert send(encode("db", 1, [task(str(at).zfill(200))] * 2))[0] == "bad"
+
+
+# Each refusal has a name of its own. Keeping those would take over 10 MB.
+def refusals_take_no_more_memory(process):
+    report([task(str(at)) for at in range(99_900)], per_service=999, rounds=1)
+    refuse(range(5_000))
+    before = resident_mb(process)
+    refuse(range(5_000, 55_000))
+    assert resident_mb(process) < before + 3
+    full, bad = ask("deadlocks")
+    assert full.startswith(f"warning: a snapshot from {'54999'.zfill(200)} was refused as full")
+    assert bad.endswith(f"ago): two tasks are named {'54999'.zfill(200)}")
+
+
+# The quota is filled with short names, which then grow until snapshots are dropped.
+def fill_quota_and_memory():
+    report(ring(33_000), per_service=90, rounds=1)
+    tasks = ring(33_000, width=200)
+    for at in range(0, 33_000, 90):
+        try:
+            assert send(encode(f"s{at}", 1, tasks[at:at + 90]), timeout=3)[0] == "ok"
+        except TimeoutError:
+            return
+    raise AssertionError("memory didn't run short")
+
+
+def refusals_are_answered_and_shown_when_memory_is_short():
+    fill_quota_and_memory()
+    assert send(encode("s0", 2, ring(400))) == ["full"]
+    assert send(encode("s0", 3, [task("a b")]))[0] == "bad"
+    full, bad, *services = ask("services")
+    assert full.startswith("warning: a snapshot from s0 was refused as full")
+    assert bad.startswith("warning: a snapshot from 127.0.0.1:") and len(services) == 367
+
+
+print("refusals_take_no_more_memory")
+with server() as process:
+    refusals_take_no_more_memory(process)
+
+print("refusals_are_answered_and_shown_when_memory_is_short")
+with server(STET_MEMORY="32M"):
+    refusals_are_answered_and_shown_when_memory_is_short()
