@@ -1,7 +1,10 @@
 # Notes
 
 ## Open questions
-None.
+- **How many refusals should be remembered for services that aren't kept?** One matters only if an
+  older, smaller snapshot is then accepted, whose line in `services` should say that a newer one was
+  refused. Remembering them all would break rule 8. So here one is remembered for `--expiry`, and
+  only if fewer than 1,000 services have one. The warning, and kept services, have no such limit.
 
 ## Rules that must always hold
 1. A deadlock is confirmed only when the same waits persist through a second round of snapshots.
@@ -14,6 +17,8 @@ None.
 5. Every waiting task is traced to at least one root blocker.
 6. An old or bad snapshot never replaces a newer or good one, and never stops the collector.
 7. A task whose wait is an upgrade is never called deadlocked on account of its own holds.
+8. While snapshots are being refused as full or bad, every report says so, and no number of refusals
+   makes the server's memory grow without bound.
 
 ## Other rules
 - Several holders share a thing, as readers share a lock, and a waiter needs all of them to let go.
@@ -37,12 +42,19 @@ None.
 - A deadlock stays listed until a newer snapshot breaks it or one of its services expires. Expiry is
   checked once a second, `--expiry` is at least 1s, and a refused snapshot doesn't put it off.
 - An expired service is forgotten altogether, so any `boot` and `seq` are then accepted from it.
+  Only a warning can outlast it.
+- A refusal changes no task, receipt, verdict or expiry.
+- An error has no warnings before it.
+- A line of `services` can say both that it quoted no receipt and that a newer one was refused, in
+  that order.
 - Only the receipt in a service's latest snapshot counts. If that's missing, or from before the
   deadlock formed, a confirmed deadlock is suspected again until a later one is quoted.
 - A receipt that this run of the server didn't issue counts as none. After a restart, deadlocks have
   to be confirmed again.
 - An answer is cut to the size of its datagram, and a datagram that doesn't begin with `{` gets none.
-- Near the process's memory limit, snapshots are dropped with no answer until services expire.
+- Near the process's memory limit, snapshots are dropped with no answer until services expire, and
+  those give no warning. One that's refused as `full` then gives its warning, but may not mark its
+  line in `services`.
 - A report that takes over a minute gives an error, and not part of an answer.
 - An operator's line has at most 256 bytes, and a longer one closes the connection.
 - An operator who is silent for 15 minutes is disconnected.

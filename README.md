@@ -80,13 +80,25 @@ a service that never quotes a receipt are never confirmed.
 ## For operators
 
 Send a line, and read up to the line `end`. After a line that begins `error:`, the connection closes.
-A line of a report that would begin that way, as for a service named `error`, is indented by a space.
 
 | Command | Reply |
 |-|-|
 | `blockers`, `blockers N` | All the root blockers, or the first N, with the largest total first |
 | `deadlocks` | The confirmed deadlocks and then the suspected ones, each with its evidence |
 | `services` | Each service, the age of its snapshot, and whether that quoted no receipt |
+
+**While snapshots are being refused, a report may be out of date.** So each reply begins with the
+latest refusal as `full` and the latest as `bad`, until `--expiry` has passed since each:
+
+    warning: a snapshot from db was refused as full (4s ago)
+    warning: a snapshot from 10.0.0.7:41234 was refused as bad (0s ago): two tasks are named a
+
+These don't count toward N. The reason is whole, even if the service's answer was cut. A stale
+snapshot, or a datagram that gets no answer, gives no warning. In `services`, a line ends
+`, but a newer one was refused as full` for as long as that's so of the snapshot that's kept.
+
+Any other line of a report that would begin `error:` or `warning:`, as for a service of that name, is
+indented by a space.
 
 A root blocker is a running task, a deadlock, or an awaited thing that nobody reports holding:
 
@@ -128,7 +140,8 @@ Proved, of confirming a deadlock:
 
 Proved, of what's kept:
 - A snapshot that parses is stale exactly when it isn't newer than the one that's kept. If it is
-  newer, it's accepted unless it would take the server past 100,000 entries. A refusal changes nothing.
+  newer, it's accepted unless it would take the server past 100,000 entries. A refusal changes
+  no task, receipt or expiry.
 - An accepted snapshot's tasks are exactly what's kept for its service, no two have one name, and
   other services are left alone.
 - The quota's count is always the total of what's kept, through replacement and expiry.
@@ -152,6 +165,8 @@ Only tested:
   This is compared with a true history, with locks changing hands, with datagrams lost, repeated,
   delayed and reordered, and with restarts on both sides.
 - That a bad snapshot is refused and doesn't stop the server, and the options.
+- That reports tell of just the refusals that services were answered with, and that a flood of
+  refusals doesn't make memory grow (test/refusals.py).
 - That an operator is cut off for a long line or 15 minutes of silence, and is told when the server
   is busy or a report was stopped. That stop is tested with a limit far shorter than the real minute.
 - The built server at its quota and with many operators (test/load.py), and under limits on its

@@ -3,10 +3,13 @@ part proofs/evidence
 
 import shared_state { SharedState, Table, Visitor }
 import ./sighting { Arrival, Sighting, tasks_of }
-import ./snapshot { Snapshot, Task, have_distinct_names }
+import ./snapshot { Counter, Snapshot, Task, have_distinct_names }
 
 // The quota, which bounds both memory and the time that a report takes.
 const max_entries = 100_000
+
+// Services that aren't kept are outside the quota, so their refusals need a bound of their own.
+const max_refused = 1_000
 
 pub shared port Shared = SharedState<Collector>
 
@@ -45,11 +48,15 @@ spec fn awaited_count(task: Task) -> Int {
   if task.awaits is some(wait) { wait.of.size } else { 0 }
 }
 
+// The newest of a service's snapshots to have been refused as full.
+data Refused { boot: Counter, seq: Counter, at: MonotonicTime }
+
 pub type Collector {
   run: Text,  // tells this process's receipts from those of an earlier one
   last_receipt: Size = 0,
   services: Table<Text, Frozen<Service>> = Table(),
   entries: Int = 0,  // the total of the services' entries
+  refused: Table<Text, Refused> = Table(),
 
   // A proof can't add up a Table, so it adds up this copy of each service's entries.
   charges: ProofOnly<SpecMap<Text, Int>> = proof_only(SpecMap<Text, Int>()),
@@ -89,7 +96,10 @@ spec fn was_reported(task: Task, arrival: Arrival, run: Str, accepted: [Snapshot
 
 pub type Refusal = stale | full
 
-fn Collector.visit_tables(edit self, edit visitor: Visitor) { @services.visit(edit visitor) }
+fn Collector.visit_tables(edit self, edit visitor: Visitor) {
+  @services.visit(edit visitor)
+  @refused.visit(edit visitor)
+}
 
 pub fn Collector.new(run: Str) -> Collector { Collector { run } }
 
@@ -287,8 +297,47 @@ pub fn Collector.forget_silent(edit self, now: MonotonicTime, expiry: Duration) 
 
     @entries -= @services.at(name).entries
     @services.remove(name)
+    @refused.remove(name)
     @charges = proof_only(@charges.without(name))
   }
+}
+
+// Remembers that `accept` refused this snapshot as full. That matters even if the service isn't
+// kept, since an older and smaller snapshot may still be on its way.
+pub fn Collector.note_full(edit self, snapshot: Snapshot, now: MonotonicTime) {
+  claim identical(self, Collector { ..old self, refused: @refused })
+
+  should_note = match @refused.get(snapshot.service) {
+    some(known) => (snapshot.boot, snapshot.seq) > (known.boot, known.seq)
+    none => @services.has(snapshot.service) or @refused.size() < max_refused
+  }
+
+  if should_note {
+    @refused.put(snapshot.service, Refused { boot: snapshot.boot, seq: snapshot.seq, at: now })
+  }
+}
+
+fn Collector.is_outdated(self, name: Text, refused: Refused) -> Bool {
+  @services.get(name) is some(kept)
+    and (refused.boot, refused.seq) > (kept.latest.boot, kept.latest.seq)
+}
+
+// The services that have had a snapshot refused as full that's newer than the one that's kept.
+pub fn Collector.outdated_names(self) -> List<Text> {
+  @refused.keys_where((name, refused) => @is_outdated(name, refused))
+}
+
+// The services that have caught up with their refusal, or haven't got in within `expiry` of it.
+pub fn Collector.spent_refusals(self, now: MonotonicTime, expiry: Duration) -> List<Text> {
+  @refused.keys_where((name, refused) => {
+    if @services.has(name) { not @is_outdated(name, refused) } else { now - refused.at > expiry }
+  })
+}
+
+pub fn Collector.forget_spent_refusals(edit self, now: MonotonicTime, expiry: Duration) {
+  claim identical(self, Collector { ..old self, refused: @refused })
+
+  for name in @spent_refusals(now, expiry) { @refused.remove(name) }
 }
 
 pub fn Collector.sum(self, measure: fn(Service) -> Int) -> Int {

@@ -6,6 +6,7 @@ import tasks
 import server/listener
 import server/slots
 import ./collector { Collector, Service, Shared }
+import ./refusals { Refusals }
 import ./reports
 
 const max_line_size = 256
@@ -34,6 +35,7 @@ fn parse_command(line: [u8]) -> Command? {
 
 pub fn handle_connection(
   edit connection: listener.Connection,
+  expiry: Duration,
   report_time: Duration = max_report_time,
 ) {
   loop {
@@ -45,7 +47,7 @@ pub fn handle_connection(
       else return connection.send("error: try blockers [N], deadlocks or services\n")
     needed = read_in_turn(state => state.sum(service => memory_needed(command, service)))
     connection.reserve_memory(needed else fail listener.EndReason.full)
-    reply = compute_reply(command, report_time) catch stop {
+    reply = compute_reply(command, expiry, report_time) catch stop {
       Log.line("a report was stopped: {stop}")
       return connection.send("error: the report couldn't be finished\n")
     }
@@ -66,12 +68,13 @@ fn memory_needed(command: Command, service: Service) -> Int {
 
 // This runs on another thread, so that snapshots aren't dropped while a report is worked out.
 // Returns none if the server is too busy, or is shutting down.
-fn compute_reply(command: Command, time_limit: Duration) -> Text? {
-  services = try read_in_turn(state => state.list())
+fn compute_reply(command: Command, expiry: Duration, time_limit: Duration) -> Text? {
+  (services, outdated) = try read_in_turn(state => (state.list(), state.outdated_names()))
   now = Clock.monotonic()
+  warnings = reports.list_warnings(Refusals.recent(now, expiry), now)
   tasks.isolated(
     limits: tasks.Limits { cpu: :total(time_limit) },
-    () => cores.compute(() => as_reply(run_command(command, services, now))),
+    () => cores.compute(() => as_reply(warnings, run_command(command, services, outdated, now))),
   )
 }
 
@@ -87,20 +90,27 @@ fn read_in_turn<R: Owned>(look: pure fn(Collector) -> R) -> R? {
   })
 }
 
-fn run_command(command: Command, services: [Frozen<Service>], now: MonotonicTime) -> Text {
+fn run_command(
+  command: Command,
+  services: [Frozen<Service>],
+  outdated: [Text],
+  now: MonotonicTime,
+) -> Text {
   match command {
     :blockers(limit) => reports.list_blockers(services, limit)
     :deadlocks => reports.list_deadlocks(services)
-    :services => reports.list_services(services, now)
+    :services => reports.list_services(services, Set.of(outdated), now)
   }
 }
 
-// A line may begin with a name that a service chose. If it would read as an error, it's indented.
-fn as_reply(report: Str) -> Text {
+// A line may begin with a name that a service chose. If it would read as an error or a warning,
+// it's indented.
+fn as_reply(warnings: Str, report: Str) -> Text {
   var reply = ""
-  reply.reserve(report.size + "end\n".size)
+  reply.reserve(warnings.size + report.size + "end\n".size)
+  reply.add(warnings)
   for line in report.lines() {
-    if line.starts_with("error:") { reply.add(" ") }
+    if line.starts_with("error:") or line.starts_with("warning:") { reply.add(" ") }
     reply.add("{line}\n")
   }
 

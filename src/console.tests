@@ -2,6 +2,7 @@
 import sim
 import server/scenarios { checkpoint, close, write_bytes }
 import ./collector
+import ./refusals
 import ./samples
 import ./snapshot { Snapshot }
 
@@ -16,7 +17,7 @@ fn slow_pileup() -> Snapshot {
 }
 
 fn serve(limits: listener.Options, report_time: Duration) -> u8 {
-  with Shared = collector.new("run") {
+  with Shared = collector.new("run"), Refusals = refusals.Latest {} {
     (now, time) = (Clock.monotonic(), Clock.now())
     pileup = slow_pileup()
     _ = shared_state.change(Shared, (state, _) => state.accept(pileup, now, time)) catch _ {
@@ -28,7 +29,7 @@ fn serve(limits: listener.Options, report_time: Duration) -> u8 {
       8090,
       limits,
       listening_at => Console.line("listening on {listening_at}"),
-      connection => handle_connection(edit connection, report_time),
+      connection => handle_connection(edit connection, 30s, report_time),
       send_goodbye,
     )
     if has_listened { 0 } else { 1 }

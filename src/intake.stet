@@ -4,7 +4,8 @@ import shared_state
 import sockets { Datagrams }
 import tasks
 import ./collector { Shared }
-import ./snapshot
+import ./refusals { Bad, Full, Refusals }
+import ./snapshot { Snapshot }
 
 const max_datagram_size = 65_535      // UDP carries no more.
 const receive_buffer_size = 16 << 20  // The system may allow less.
@@ -40,20 +41,35 @@ fn next_datagram(socket: net.Socket) -> tasks.Next<Datagram> {
 // that isn't a JSON object, such as another collector's answer, gets none.
 fn handle_datagram(socket: net.Socket, datagram: Datagram) {
   if not datagram.bytes.trim_start().starts_with("\{") { return }
-  answer = take_snapshot(datagram.bytes)
+  answer = take_snapshot(datagram)
   line = "{answer.first_bytes(datagram.bytes.size - 1)}\n"
   _ = Udp.reply(socket, datagram.sender, line)  // Services have to expect lost answers anyway.
 }
 
-fn take_snapshot(bytes: [u8]) -> Text {
-  parsed = snapshot.parse(bytes) catch invalid { return "bad {invalid.reason}" }
+fn take_snapshot(datagram: Datagram) -> Text {
+  parsed = snapshot.parse(datagram.bytes) catch invalid {
+    sender = datagram.sender.endpoint() else panic("a UDP sender has an address")
+    Refusals.note_bad(Bad { sender, reason: invalid.reason, at: Clock.monotonic() })
+    return "bad {invalid.reason}"
+  }
+
   (now, time) = (Clock.monotonic(), Clock.now())
   receipt = shared_state.change(
     Shared,
     (state, _) => state.accept(parsed, now, time),
   ) catch refusal {
+    if refusal is :full { note_full(parsed, now) }
     return refusal.name
   }
 
   "ok {receipt}"
+}
+
+fn note_full(refused: Snapshot, now: MonotonicTime) {
+  Refusals.note_full(Full { service: refused.service, at: now })
+
+  // When memory is short this change panics, and the service still has to get its answer.
+  tasks.isolated(
+    () => shared_state.change(Shared, (state, _) => state.note_full(refused, now))
+  ) catch _ {}
 }

@@ -11,6 +11,7 @@ import server/listener
 import ./collector { Shared }
 import ./console
 import ./intake
+import ./refusals { Refusals }
 
 data Options is cli.Cli {
   snapshots: net.Address,  // where services send snapshots, over UDP
@@ -23,13 +24,13 @@ fn main() {
   Options { snapshots, operators, expiry } = cli.read<Options>("waiting")
   if expiry < 1s { fail cli.invalid("waiting", "--expiry must be at least 1s") }
   socket = net.listen_udp(snapshots.host, snapshots.port)
-  with Shared = collector.new(run: codec.hex(Random.bytes(8))) {
+  with Shared = collector.new(run: codec.hex(Random.bytes(8))), Refusals = refusals.Latest {} {
     has_listened = listener.serve(
       operators.host,
       operators.port,
       console.options,
       port => Console.line("listening on {operators.line_with_port(port)}"),
-      connection => console.handle_connection(edit connection),
+      connection => console.handle_connection(edit connection, expiry),
       console.send_goodbye,
       background: () => tasks.cancel_when(() => collect(socket), () => expire(expiry)),
     )
@@ -54,6 +55,10 @@ fn expire(expiry: Duration) {
     // server.
     if shared_state.read(Shared, state => state.has_silent(now, expiry)) {
       shared_state.change(Shared, (state, _) => state.forget_silent(now, expiry))
+    }
+
+    if not shared_state.read(Shared, state => state.spent_refusals(now, expiry)).is_empty() {
+      shared_state.change(Shared, (state, _) => state.forget_spent_refusals(now, expiry))
     }
   }
 }

@@ -225,7 +225,11 @@ test "a snapshot that is over the quota is answered with full, and changes nothi
 
     expect report("late", 1) == "full"
     expect report("s0", 2, "{hoarder},{b_awaits_x}") == "full"
-    expect ask("services").starts_with("s0: 1 task, 0 waiting, in snapshot 1 ")
+    expect ask("services").lines()[..2] == [
+      "warning: a snapshot from s0 was refused as full (0s ago)",
+      "s0: 1 task, 0 waiting, in snapshot 1 (0s ago), which quoted no receipt"
+        + ", but a newer one was refused as full",
+    ]
     _ = accepted("s0", 2, hoarder)
   })
 }
@@ -236,7 +240,9 @@ test "a bad snapshot changes nothing, and its answer is no longer than it was" {
     expect report("shop", 2, "{a_awaits_y},{a_awaits_y}") == "bad two tasks are named a"
     expect send("stranger", "\{   }") == "bad \n"
     expect send("stranger", "ok\n") == ""
-    expect ask("services").starts_with("shop: 1 task, 1 waiting, in snapshot 1 ")
+    [warning, shop, _] = ask("services").lines() else panic("it has three lines")
+    expect warning.ends_with(`was refused as bad (0s ago): "service": is needed`)
+    expect shop.starts_with("shop: 1 task, 1 waiting, in snapshot 1 ")
   })
 }
 

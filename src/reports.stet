@@ -2,16 +2,33 @@
 import ./blockers
 import ./collector { Service }
 import ./deadlocks { Deadlock }
+import ./refusals
 import ./sighting { Arrival, Sighting }
 
-pub fn list_services(known: [Frozen<Service>], now: MonotonicTime) -> Text {
+pub fn list_warnings(recent: refusals.Latest, now: MonotonicTime) -> Text {
+  var text = ""
+  if recent.full is some(full) {
+    text.add("warning: a snapshot from {full.service} was refused as full {ago(full.at, now)}\n")
+  }
+
+  if recent.bad is some(bad) {
+    text.add("warning: a snapshot from {bad.sender} was refused as bad {ago(bad.at, now)}: ")
+    text.add("{bad.reason}\n")
+  }
+
+  text
+}
+
+pub fn list_services(known: [Frozen<Service>], outdated: Set<Text>, now: MonotonicTime) -> Text {
   var text = ""
   for service in known {
     tasks = service.sightings
     waiting = tasks.count(each => each.task.awaits is not none)
     text.add("{service.latest.service}: {task_count(tasks.size)}, ")
     text.add("{waiting} waiting, in snapshot {service.latest.seq} {ago(service.heard_at, now)}")
-    text.add(if service.latest.after == 0 { ", which quoted no receipt\n" } else { "\n" })
+    if service.latest.after == 0 { text.add(", which quoted no receipt") }
+    if outdated.has(service.latest.service) { text.add(", but a newer one was refused as full") }
+    text.add("\n")
   }
 
   text
