@@ -63,6 +63,8 @@ fn evidence() -> Text {
 data Fleet {
   tasks: Map<Text, List<Task>> = Map(),
   receipts: Map<Text, Text> = Map(),
+  pause: Duration = 0s,           // after each round
+  unanswered: Set<Text> = Set(),  // the services whose answers are lost
   seq: Size = 0,
 }
 
@@ -78,8 +80,10 @@ fn Fleet.play(edit self, rounds: Size) {
       snapshot = Snapshot { service, boot: 1, seq: @seq, after, tasks: @tasks[service] }
       answer = send(service, json.encode(snapshot))
       expect answer.starts_with("ok ")
-      @receipts[service] = answer[3..].trim_end()
+      if not @unanswered.has(service) { @receipts[service] = answer[3..].trim_end() }
     }
+
+    wait(@pause)
   }
 }
 
@@ -584,6 +588,44 @@ test "a lock that changed hands between snapshots fakes a deadlock, which is nev
     _ = accepted("shop", 3, after: shop)
     expect evidence() == "end\n"
     expect ask("blockers") == "1 delayed by task mail/c, which holds x\nend\n"
+  })
+}
+
+// The members of each confirmed deadlock, by their services, as in ["a b", "c"].
+fn confirmed_services() -> List<Text> {
+  var groups = List<List<Text>>()
+  for line in ask("deadlocks").lines() {
+    match line.words().list() {
+      ["confirmed", ..] => groups.push([])
+      ["suspected", ..] => break
+      [member, "awaits", ..] => groups[groups.size - 1].push(member.cut('/').0)
+      else => {}
+    }
+  }
+
+  groups.map(group => group.join(" "))
+}
+
+test "a service that gets no more answers hides a newer deadlock only until --expiry" {
+  with_expiry("2s", () => {
+    var fleet = Fleet { pause: 250ms }
+    fleet.set("a", "t holds p awaits all x y")
+    fleet.set("b", "t holds x awaits all p")
+    fleet.play(3)
+    fleet.unanswered.add("b")
+    fleet.set("d", "t holds y awaits all p")
+    fleet.play(4)
+    expect confirmed_services() == ["a b"]
+
+    fleet.play(12)
+    expect confirmed_services() == ["a d"]
+    expect ask("blockers") == "3 delayed by confirmed deadlock a/t (2 tasks)\nend\n"
+    expect ask("services").lines()[1]
+      == "b: 1 task, 1 waiting, in snapshot 19 (0s ago), which quoted no receipt"
+
+    fleet.unanswered.clear()
+    fleet.play(3)
+    expect ask("blockers") == "3 delayed by confirmed deadlock a/t (3 tasks)\nend\n"
   })
 }
 
