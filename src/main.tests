@@ -629,6 +629,32 @@ test "a service that gets no more answers hides a newer deadlock only until --ex
   })
 }
 
+test "the deadlocks of services that get answers are confirmed in the end, whoever else gets none" (
+  seed: u32,
+) {
+  with_expiry("2s", () => {
+    var rng = random.new(seed), fleet = Fleet { pause: 500ms }
+    world = samples.random_tasks(edit rng)
+
+    // Services join one by one, and meanwhile some lose their answers or get them back.
+    for task in world {
+      fleet.tasks[task.name] = [task]
+      fleet.play(rng.below(6))
+      other = world[rng.below(fleet.tasks.size)].name
+      if not fleet.unanswered.add(other) { fleet.unanswered.swap_remove(other) }
+    }
+
+    fleet.play(6)
+    knots = samples.all_knots(world)
+      .filter(knot => { not knot.any(at => fleet.unanswered.has(world[at].name)) })
+
+    largest =
+      knots.filter(knot => not knots.any(other => other.size > knot.size and other.has(knot[0])))
+    expect confirmed_services()
+      == largest.sorted().map(knot => knot.map(at => world[at].name).join(" "))
+  })
+}
+
 test "a receipt from before the collector restarted confirms nothing" {
   with_server(() => {
     both = "{a_awaits_y},{b_awaits_x}"
