@@ -11,14 +11,16 @@
    Late, repeated or reordered snapshots never confirm waits that didn't all exist at one moment.
 2. A task with an available alternative is never called deadlocked.
 3. Each blocked task counts once in a blocker's total, however many paths connect them.
-4. No deadlock is missed: one that lasts is confirmed with all of its members, whatever comes and
-   goes around it. It only gives way to a confirmed one that shares a task with it, and has a member
-   that isn't known to have been seen since it formed.
+4. No deadlock is missed: one that lasts, among services that quote new receipts, is confirmed with
+   all of its members, whatever comes and goes around it. It only gives way to a confirmed one that
+   shares a task with it, and has a member that isn't known to have been seen since it formed.
 5. Every waiting task is traced to at least one root blocker.
 6. An old or bad snapshot never replaces a newer or good one, and never stops the collector.
 7. A task whose wait is an upgrade is never called deadlocked on account of its own holds.
 8. While snapshots are being refused as full or bad, every report says so, and no number of refusals
    makes the server's memory grow without bound.
+9. A lasting deadlock among services that quote new receipts is confirmed in the end, even beside a
+   service that gets no answers.
 
 ## Other rules
 - Several holders share a thing, as readers share a lock, and a waiter needs all of them to let go.
@@ -49,6 +51,9 @@
   that order.
 - Only the receipt in a service's latest snapshot counts. If that's missing, or from before the
   deadlock formed, a confirmed deadlock is suspected again until a later one is quoted.
+- A receipt lapses at the moment that README.md gives, even in a snapshot that's already kept. Only
+  accepted snapshots raise a service's highest receipt, and a new `boot` doesn't reset it. Evidence
+  still says which receipt a wait's first sighting quoted.
 - A receipt that this run of the server didn't issue counts as none. After a restart, deadlocks have
   to be confirmed again.
 - An answer is cut to the size of its datagram, and a datagram that doesn't begin with `{` gets none.

@@ -77,6 +77,10 @@ server. A snapshot's arriving late doesn't show that, but the receipt that it qu
 need for clocks to agree. Confirming takes two or three snapshots from each service. The waits of
 a service that never quotes a receipt are never confirmed.
 
+Keep quoting new ones. Once the highest receipt that a service has quoted hasn't risen for longer
+than `--expiry`, its snapshots count as quoting none, until one quotes a higher receipt. Otherwise a
+service that gets no more answers could hide a newer deadlock behind its own.
+
 ## For operators
 
 Send a line, and read up to the line `end`. After a line that begins `error:`, the connection closes.
@@ -135,8 +139,10 @@ Proved, of confirming a deadlock:
   its own service, and that listed the task just as it is.
 - A wait keeps its first sighting exactly when the service's previous snapshot had the same task,
   holding and awaiting the same things, in the same boot.
-- A run never issues a receipt twice, and a quoted receipt counts exactly when this run had already
-  issued it. Runs are told apart by 8 random bytes, which is only tested.
+- A run never issues a receipt twice, and a quoted receipt is recorded exactly when this run had
+  already issued it. Runs are told apart by 8 random bytes, which is only tested.
+- A recorded receipt stops counting exactly while the service's highest hasn't risen for longer than
+  `--expiry`. That reports go by this is only tested.
 
 Proved, of what's kept:
 - A snapshot that parses is stale exactly when it isn't newer than the one that's kept. If it is
@@ -164,6 +170,7 @@ Only tested:
 - That only deadlocks that really existed are confirmed, from the services' tasks to the verdict.
   This is compared with a true history, with locks changing hands, with datagrams lost, repeated,
   delayed and reordered, and with restarts on both sides.
+- That a lasting deadlock is confirmed in the end beside services that get no answers.
 - That a bad snapshot is refused and doesn't stop the server, and the options.
 - That reports tell of just the refusals that services were answered with, and that a flood of
   refusals doesn't make memory grow (test/refusals.py).

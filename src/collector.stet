@@ -13,16 +13,45 @@ const max_refused = 1_000
 
 pub shared port Shared = SharedState<Collector>
 
+// The highest receipt that a service has quoted, in any boot, and when it first did so.
+data Quote { receipt: Int, since: MonotonicTime }
+
 pub type Service {
   pub readonly latest: Frozen<Arrival>,
   pub readonly heard_at: MonotonicTime,
-  pub readonly sightings: List<Sighting>,
+  pub readonly sightings: List<Sighting>,  // as reported, so a report has to use `sightings_at`
   pub readonly entries: Size,
+  highest: Quote,
 }
   // No task is listed twice, and they all come from one snapshot.
   claim have_distinct_names(tasks_of(@sightings))
   claim every each in @sightings { identical(each.latest, @latest) }
   claim @entries == entries_for(tasks_of(@sightings))
+
+// The receipt that the latest snapshot counts as quoting, or 0. A service that gets no more answers
+// keeps quoting an old one, and its deadlock would then outrank every newer one for good.
+pub fn Service.quoted_receipt(self, now: MonotonicTime, expiry: Duration) -> Int {
+  if now - @highest.since > expiry { 0 } else { @latest.after }
+}
+
+// The service's sightings, as they count at this time.
+pub fn Service.sightings_at(self, now: MonotonicTime, expiry: Duration) -> List<Sighting> {
+  // The quoted receipt stops counting exactly when the highest hasn't risen for longer than
+  // `expiry`, and nothing else changes.
+  spec has_lapsed = now - @highest.since > expiry
+  claim result.size == @sightings.size
+  claim every at, each in result {
+    identical(each.task, @sightings[at].task)
+      and each.first == @sightings[at].first
+      and each.latest.value
+        == if has_lapsed { Arrival { ..@latest.value, after: 0 } } else { @latest.value }
+  }
+
+  after = @quoted_receipt(now, expiry)
+  if after == @latest.after { return @sightings }
+  latest = Frozen.of(Arrival { ..@latest.value, after })
+  @sightings.map(each => Sighting { ..each, latest })
+}
 
 // The size of the longest name of the service, its tasks and their things.
 pub fn Service.longest_name(self) -> Size {
@@ -151,7 +180,7 @@ pub fn Collector.accept(edit self, snapshot: Snapshot, now: MonotonicTime, time:
       and identical(@accepted, old @accepted + [snapshot])
   }
 
-  // A quoted receipt counts exactly when it's one that this run had already issued.
+  // A quoted receipt is recorded exactly when it's one that this run had already issued.
   claim if succeeds {
     @services.get(snapshot.service) is some(kept)
       and kept.latest.receipt == @last_receipt
@@ -173,6 +202,15 @@ pub fn Collector.accept(edit self, snapshot: Snapshot, now: MonotonicTime, time:
       and kept.latest.time == time
       and kept.heard_at == now
       and is_permutation(tasks_of(kept.sightings), snapshot.tasks)
+  }
+
+  // The time of the highest quoted receipt moves exactly when a higher one is quoted.
+  claim if succeeds {
+    @services.get(snapshot.service) is some(kept)
+      and kept.highest == match previous {
+        some(before) if kept.latest.after <= before.highest.receipt => before.highest
+        else => Quote { receipt: kept.latest.after, since: now }
+      }
   }
 
   // Each task is matched with its own sighting in this service's previous snapshot.
@@ -202,6 +240,12 @@ pub fn Collector.accept(edit self, snapshot: Snapshot, now: MonotonicTime, time:
     time,
   })
 
+  highest = if known is some(service) and service.highest.receipt >= latest.after {
+    service.highest
+  } else {
+    Quote { receipt: latest.after, since: now }
+  }
+
   earlier: [Sighting] = if known is some(service) { service.sightings } else { [] }
   sightings = follow_tasks(earlier, snapshot, latest)
 
@@ -222,7 +266,8 @@ pub fn Collector.accept(edit self, snapshot: Snapshot, now: MonotonicTime, time:
   @charges = proof_only(@charges.with_entry(snapshot.service, entries))
   @last_receipt = latest.receipt
   @accepted = proof_only(@accepted + [snapshot])
-  @services.put(snapshot.service, Frozen.of(Service { latest, heard_at: now, sightings, entries }))
+  updated = Service { latest, heard_at: now, sightings, entries, highest }
+  @services.put(snapshot.service, Frozen.of(updated))
   "{@run}-{@last_receipt}"
 }
 

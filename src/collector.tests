@@ -127,6 +127,30 @@ test "a receipt that this run didn't issue shows nothing" {
   expect state.only_sighting().latest.after == 0
 }
 
+// The receipt that the shop's only task counts as quoting, with an expiry of 30s.
+fn Collector.counted(self, now: MonotonicTime) -> Int {
+  @list()[0].sightings_at(now, 30s)[0].latest.after
+}
+
+test "receipts stop counting once the highest hasn't risen for longer than the expiry" {
+  var state = Collector("run")
+  for seq in 1..=3 { _ = state.offer(shop(seq, [task(waiter)])) }
+
+  _ = state.offer(shop(4, [task(waiter)], after: "run-3"))
+  _ = state.offer(shop(5, [task(waiter)], after: "run-1"), start + 10s)
+  _ = state.offer(shop(6, [task(waiter)], after: "run-2"), start + 20s)
+  expect state.counted(start + 30s) == 2 and state.counted(start + 30s + 1us) == 0
+
+  // Neither the same receipt, a restart, a receipt that wasn't issued nor a stale snapshot helps.
+  _ = state.offer(shop(1, [task(waiter)], boot: 2, after: "run-99"), start + 40s)
+  _ = state.offer(shop(2, [task(waiter)], boot: 2, after: "run-3"), start + 40s)
+  expect state.offer(shop(2, [task(waiter)], boot: 2, after: "run-8"), start + 40s) fails :stale
+  expect state.counted(start + 40s) == 0
+
+  _ = state.offer(shop(3, [task(waiter)], boot: 2, after: "run-4"), start + 50s)
+  expect state.counted(start + 80s) == 4
+}
+
 test "a service's longest name may be its own, a task's or a thing's" {
   (text, longest) = each(
     ("a", 4),

@@ -7,7 +7,7 @@ import server/listener
 import server/slots
 import ./collector { Collector, Service, Shared }
 import ./refusals { Refusals }
-import ./reports
+import ./reports { View }
 
 const max_line_size = 256
 
@@ -71,10 +71,11 @@ fn memory_needed(command: Command, service: Service) -> Int {
 fn compute_reply(command: Command, expiry: Duration, time_limit: Duration) -> Text? {
   (services, outdated) = try read_in_turn(state => (state.list(), state.outdated_names()))
   now = Clock.monotonic()
+  view = View { services, outdated, now, expiry }
   warnings = reports.list_warnings(Refusals.recent(now, expiry), now)
   tasks.isolated(
     limits: tasks.Limits { cpu: :total(time_limit) },
-    () => cores.compute(() => as_reply(warnings, run_command(command, services, outdated, now))),
+    () => cores.compute(() => as_reply(warnings, run_command(command, view))),
   )
 }
 
@@ -90,16 +91,11 @@ fn read_in_turn<R: Owned>(look: pure fn(Collector) -> R) -> R? {
   })
 }
 
-fn run_command(
-  command: Command,
-  services: [Frozen<Service>],
-  outdated: [Text],
-  now: MonotonicTime,
-) -> Text {
+fn run_command(command: Command, view: View) -> Text {
   match command {
-    :blockers(limit) => reports.list_blockers(services, limit)
-    :deadlocks => reports.list_deadlocks(services)
-    :services => reports.list_services(services, Set.of(outdated), now)
+    :blockers(limit) => reports.list_blockers(view, limit)
+    :deadlocks => reports.list_deadlocks(view)
+    :services => reports.list_services(view)
   }
 }
 

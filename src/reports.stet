@@ -5,6 +5,14 @@ import ./deadlocks { Deadlock }
 import ./refusals
 import ./sighting { Arrival, Sighting }
 
+// What the collector knew when an operator asked.
+pub data View {
+  services: List<Frozen<Service>>,
+  outdated: List<Text>,  // the services that have had a newer snapshot refused as full
+  now: MonotonicTime,
+  expiry: Duration,
+}
+
 pub fn list_warnings(recent: refusals.Latest, now: MonotonicTime) -> Text {
   var text = ""
   if recent.full is some(full) {
@@ -19,14 +27,15 @@ pub fn list_warnings(recent: refusals.Latest, now: MonotonicTime) -> Text {
   text
 }
 
-pub fn list_services(known: [Frozen<Service>], outdated: Set<Text>, now: MonotonicTime) -> Text {
+pub fn list_services(view: View) -> Text {
+  (now, outdated) = (view.now, Set.of(view.outdated))
   var text = ""
-  for service in known {
+  for service in view.services {
     tasks = service.sightings
     waiting = tasks.count(each => each.task.awaits is not none)
     text.add("{service.latest.service}: {task_count(tasks.size)}, ")
     text.add("{waiting} waiting, in snapshot {service.latest.seq} {ago(service.heard_at, now)}")
-    if service.latest.after == 0 { text.add(", which quoted no receipt") }
+    if service.quoted_receipt(now, view.expiry) == 0 { text.add(", which quoted no receipt") }
     if outdated.has(service.latest.service) { text.add(", but a newer one was refused as full") }
     text.add("\n")
   }
@@ -42,12 +51,12 @@ fn task_count(count: Size) -> Text {
 fn ago(then: MonotonicTime, now: MonotonicTime) -> Text { "({(now - then).seconds()}s ago)" }
 
 // The result is in order of service, and then of task.
-fn all_sightings(known: [Frozen<Service>]) -> List<Sighting> {
-  known.flat_map(service => service.sightings)
+fn all_sightings(view: View) -> List<Sighting> {
+  view.services.flat_map(service => service.sightings_at(view.now, view.expiry))
 }
 
-pub fn list_blockers(known: [Frozen<Service>], limit: Size?) -> Text {
-  sightings = all_sightings(known)
+pub fn list_blockers(view: View, limit: Size?) -> Text {
+  sightings = all_sightings(view)
   found = deadlocks.find(sightings)
   ranked = blockers.find(sightings, found)
   shown = ranked.first_items(limit else ranked.size)
@@ -67,8 +76,8 @@ pub fn list_blockers(known: [Frozen<Service>], limit: Size?) -> Text {
   text
 }
 
-pub fn list_deadlocks(known: [Frozen<Service>]) -> Text {
-  deadlocks.find(all_sightings(known)).map(deadlock => evidence(deadlock)).join("")
+pub fn list_deadlocks(view: View) -> Text {
+  deadlocks.find(all_sightings(view)).map(deadlock => evidence(deadlock)).join("")
 }
 
 // A deadlock is named after its first member, so it keeps its name from one report to the next.
