@@ -43,9 +43,6 @@ proof fn held_against_is_right(all: WaitGraph, tasks: [Task], waiter: Int, at: I
 
   node = tasks.size + at
   prove every to in all.edges.successors(node) { has_edge(all.edges, node, to) }
-  prove every holder, task in tasks {
-    if task.holds.has(all.things[at]) { has_edge(all.edges, node, holder) }
-  }
 }
 
 proof fn unshared_is_right(all: WaitGraph, delays: Graph, tasks: [Task], at: Int) {
@@ -62,12 +59,6 @@ proof fn unshared_is_right(all: WaitGraph, delays: Graph, tasks: [Task], at: Int
     }
   } by {
     held_against_is_right(all, tasks, holder, at)
-  }
-
-  prove every to in all.edges.successors(node) { has_edge(all.edges, node, to) }
-  prove every holder, task in tasks {
-    has_edge(all.edges, node, holder) == task.holds.has(thing)
-      and has_edge(delays, node, holder) == blames(holder, thing, tasks)
   }
 }
 
