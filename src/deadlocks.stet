@@ -48,6 +48,19 @@ fn Deadlock.of(sightings: [Sighting], positions: [Int]) -> Deadlock {
 // The positions of the first and the last member that hold a thing.
 data Holders { first: Int, last: Int }
 
+spec fn is_between(at: Int, holders: Map<Name, Holders>, thing: Name) -> Bool {
+  holders.get(thing) is some(found) and found.first <= at <= found.last
+}
+
+// Whether none of the first `count` members is left out.
+spec fn has_holders(holders: Map<Name, Holders>, members: [Sighting], count: Int) -> Bool {
+  every at in 0..count {
+    every thing: Name {
+      if holds(at, thing, members) { is_between(at, holders, thing) }
+    }
+  }
+}
+
 fn holders_by_thing(members: [Sighting]) -> Map<Name, Holders> {
   claim every thing: Name {
     if result.get(thing) is some(found) {
@@ -55,9 +68,18 @@ fn holders_by_thing(members: [Sighting]) -> Map<Name, Holders> {
     }
   }
 
+  claim has_holders(result, members, members.size)
+
   var holders = Map<Name, Holders>()
   for at, member in members {
+    invariant has_holders(holders, members, at)
+    invariant every _, found in holders { found.first <= at }
+
     for thing in member.task.holds {
+      invariant has_holders(holders, members, at)
+      invariant every _, found in holders { found.first <= at }
+      invariant every done in member.task.holds { _rest.has(done) or is_between(at, holders, done) }
+
       holders.get_or_insert(thing, Holders { first: at, last: at }).last = at
     }
   }

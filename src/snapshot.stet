@@ -20,7 +20,7 @@ pub data Wait { id: Counter, needs: Needs, of: Set<Name>, upgrade: Bool = false 
 
 pub data Task { name: Name, holds: Set<Name> = Set(), awaits: Wait? = none }
 
-pub fn Task.is_upgrading(self) -> Bool { @awaits is some(wait) and wait.upgrade }
+pub spec fn Task.is_upgrading(self) -> Bool { @awaits is some(wait) and wait.upgrade }
 
 pub spec fn is_awaiting(task: Task, thing: Name) -> Bool {
   task.awaits is some(wait) and wait.of.has(thing)

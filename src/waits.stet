@@ -106,7 +106,7 @@ pub fn WaitGraph.of(tasks: [Task], group: [Int]) -> WaitGraph {
   }
 
   needs_any = group.map(index => tasks[index].awaits?.needs == :any)
-  is_upgrading = group.map(index => tasks[index].is_upgrading())
+  is_upgrading = group.map(index => tasks[index].awaits?.upgrade == true)
   WaitGraph { edges, task_count: group.size, things: things.keys(), needs_any, is_upgrading }
 }
 
