@@ -54,9 +54,10 @@ def one_ring_with_the_longest_names():
     report(ring(33_000, width=200), per_service=90)
     assert send(encode("more", 1, [task(f"t{at}") for at in range(1000)])) == ["full"]
     with ThreadPoolExecutor(4) as operators:
-        for lines in operators.map(ask, ["deadlocks"] * 4):
+        for warning, *lines in operators.map(ask, ["deadlocks"] * 4):
+            assert warning.startswith("warning: a snapshot from more was refused as full ")
             assert lines[0].startswith("confirmed") and len(lines) == 1 + 4 * 33_000
-    assert ask("blockers")[0].startswith("33000 delayed by confirmed deadlock")
+    assert ask("blockers")[1].startswith("33000 delayed by confirmed deadlock")
 
 
 def a_service_for_each_task():
@@ -131,7 +132,9 @@ def the_largest_datagram():
     datagram = encode("shop", 1, ring(800))
     assert send(datagram.ljust(65_507))[0] == "ok"
     assert send(b'{"tasks":' + b"[" * 65_000)[0] == "bad"
-    assert ask("blockers") == ["800 delayed by suspected deadlock shop/0 (800 tasks)"]
+    warning, *roots = ask("blockers")
+    assert warning.startswith("warning: a snapshot from 127.0.0.1:") and " was refused as bad " in warning
+    assert roots == ["800 delayed by suspected deadlock shop/0 (800 tasks)"]
 
 
 for check in [
