@@ -366,7 +366,11 @@ fn expect_refusals_shown(history: [Answered], era: Int) {
   }
 }
 
-test "every report tells of just the refusals that services were answered with" (seed: u32) {
+// Each run has to fill the real quota, which takes seconds, so there are only a few.
+type FewSeeds = u32 where it < 24
+
+test "every report tells of just the refusals that services were answered with" (seed: FewSeeds) {
+  set_time_limit(120s)
   with_expiry("10m", () => {
     var rng = random.new(seed), history = List<Answered>()
     udp_listen_at("mangled", 5555)
