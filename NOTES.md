@@ -1,10 +1,7 @@
 # Notes
 
 ## Open questions
-- **How many refusals should be remembered for services that aren't kept?** One matters only if an
-  older, smaller snapshot is then accepted, whose line in `services` should say that a newer one was
-  refused. Remembering them all would break rule 8. So here one is remembered for `--expiry`, and
-  only if fewer than 1,000 services have one. The warning, and kept services, have no such limit.
+None.
 
 ## Rules that must always hold
 1. A deadlock is confirmed only when the same waits persist through a second round of snapshots.
@@ -21,6 +18,12 @@
    makes the server's memory grow without bound.
 9. A lasting deadlock among services that quote new receipts is confirmed in the end, even beside a
    service that gets no answers.
+10. `victims` names only members of confirmed deadlocks. Ending a deadlock's victims leaves no
+    deadlock among its other members, and sparing any one of them would leave one.
+11. `without` counts each task at most once, and never says that a task would go on while it still
+    needs something that a remaining task holds.
+12. A cost that keeps changing never delays or undoes a confirmation.
+13. Neither `victims` nor `without` ends a task or changes any later answer.
 
 ## Other rules
 - Several holders share a thing, as readers share a lock, and a waiter needs all of them to let go.
@@ -46,6 +49,9 @@
 - An expired service is forgotten altogether, so any `boot` and `seq` are then accepted from it.
   Only a warning can outlast it.
 - A refusal changes no task, receipt, verdict or expiry.
+- A refusal as `full` of a service that isn't kept is remembered for `--expiry`, and only if fewer
+  than 1,000 services have one. It marks the line in `services` if an older snapshot is then
+  accepted. The warning, and kept services, have no such limit.
 - An error has no warnings before it.
 - A line of `services` can say both that it quoted no receipt and that a newer one was refused, in
   that order.
@@ -60,6 +66,11 @@
 - Near the process's memory limit, snapshots are dropped with no answer until services expire, and
   those give no warning. One that's refused as `full` then gives its warning, but may not mark its
   line in `services`.
+- Where ending any of several members alone would do, `victims` names the last in its ranking.
+- In `without`, a thing becomes unheld for an upgrade when its last other holder lets go. One that
+  never had another holder can help to meet the wait, but doesn't set the task going.
+- A repeated name that isn't reported gets one `no such task` line. One name that no task could have
+  makes the whole line an error.
 - A report that takes over a minute gives an error, and not part of an answer.
-- An operator's line has at most 256 bytes, and a longer one closes the connection.
+- An operator's line has at most 4,096 bytes, and a longer one closes the connection.
 - An operator who is silent for 15 minutes is disconnected.
