@@ -66,6 +66,7 @@ None.
 - Near the process's memory limit, snapshots are dropped with no answer until services expire, and
   those give no warning. One that's refused as `full` then gives its warning, but may not mark its
   line in `services`.
+- A cost is written like a snapshot's other numbers, so `2.0` and `1e3` are `bad`.
 - Where ending any of several members alone would do, `victims` names the last in its ranking.
 - In `without`, a thing becomes unheld for an upgrade when its last other holder lets go. One that
   never had another holder can help to meet the wait, but doesn't set the task going.

@@ -57,6 +57,7 @@ of them, or it's taken for two tasks.
 | `tasks[].awaits` | Left out if the task is running. Otherwise `needs` is `"all"` or `"any"`, and `of` lists the things that it still lacks |
 | `tasks[].awaits.id` | A number that changes whenever the task begins a wait, even a retry, or lets go of something. It never comes back, for that task name in that boot |
 | `tasks[].awaits.upgrade` | `true` if the task only waits for *other* holders, as a reader does that wants to write. Keep the lock in `holds`, where it still blocks everyone else. Left out, it's `false` |
+| `tasks[].cost` | What it would cost to end the task, as a whole number from 1 to 1,000,000,000. Left out, it's 1. Only the latest counts, and changing it doesn't make a new wait |
 
 Tasks that hold the same thing share it, as readers do, and a waiter needs all of them to let go. So
 **report a pool as a wait for any of its slots,** each with a name of its own. Under one name, its

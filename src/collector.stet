@@ -3,7 +3,7 @@ part proofs/evidence
 
 import shared_state { SharedState, Table, Visitor }
 import ./sighting { Arrival, Sighting, tasks_of }
-import ./snapshot { Counter, Snapshot, Task, have_distinct_names }
+import ./snapshot { Counter, Snapshot, Task, have_distinct_names, is_same_but_for_cost }
 
 // The quota, which bounds both memory and the time that a report takes.
 const max_entries = 100_000
@@ -97,7 +97,8 @@ pub type Collector {
   claim every name: Text { @charges.get(name) == @services.get(name)?.entries }
   claim @entries == @charges.entry_list().sum(charge => charge.value)
   // The evidence is never made up. A task's first and latest sightings both name a snapshot that
-  // was really accepted, from one boot of its own service, and that listed it just as it is.
+  // was really accepted, from one boot of its own service, and that listed it just as it is. Only
+  // the cost may have been different in the first.
   claim @accepted.size == @last_receipt
   claim every name: Text {
     if @services.get(name) is some(service) {
@@ -111,6 +112,8 @@ spec fn has_evidence(sightings: [Sighting], name: Str, run: Str, accepted: [Snap
       and each.first.boot == each.latest.boot
       and was_reported(each.task, each.first.value, run, accepted)
       and was_reported(each.task, each.latest.value, run, accepted)
+      and accepted.get(each.latest.receipt - 1) is some(sent)
+      and sent.tasks.has(each.task)
   }
 }
 
@@ -119,7 +122,7 @@ spec fn was_reported(task: Task, arrival: Arrival, run: Str, accepted: [Snapshot
     and sent.service == arrival.service
     and sent.boot == arrival.boot
     and sent.seq == arrival.seq
-    and sent.tasks.has(task)
+    and (any listed in sent.tasks { is_same_but_for_cost(listed, task) })
     and (arrival.after == 0 or sent.after is some(quoted) and quoted == "{run}-{arrival.after}")
 }
 
@@ -272,7 +275,7 @@ pub fn Collector.accept(edit self, snapshot: Snapshot, now: MonotonicTime, time:
 }
 
 spec fn is_unchanged(each: Sighting, known: Sighting) -> Bool {
-  known.task == each.task and known.latest.boot == each.latest.boot
+  is_same_but_for_cost(known.task, each.task) and known.latest.boot == each.latest.boot
 }
 
 // If the same task was there before, in the same state and boot, its first sighting is kept.

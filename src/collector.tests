@@ -83,7 +83,16 @@ test "a wait that persists keeps its first sighting, in whatever order its thing
   expect seen.first.seq == 1 and seen.latest.seq == 5 and seen.spans(1) and not seen.spans(2)
 }
 
-test "any change to a task starts its sighting again" {
+test "a new cost replaces the old one, but makes no new wait and takes no entry" {
+  var state = Collector("run")
+  for seq, cost in [1, 50, 7, 1] {
+    _ = state.offer(shop(seq, [Task { ..task(waiter), cost }]))
+    expect state.only_sighting().task.cost == cost and state.only_sighting().first.seq == 0
+    expect state.entries == 5
+  }
+}
+
+test "any other change to a task starts its sighting again" {
   var retried = task(waiter)
   if edit retried.awaits is some(wait) { wait.id = 2 }
   second = each(

@@ -3,7 +3,7 @@
 // Clocks differ and datagrams are delayed, so time is told by *receipts*. The collector numbers the
 // snapshots that it accepts, and answers each with its number. A service quotes the last receipt
 // that it had before it took a snapshot, which shows that the snapshot is no older than that.
-import ./snapshot { Counter, Task }
+import ./snapshot { Counter, Task, is_same_but_for_cost }
 
 // One accepted snapshot. It was taken after receipt `after` was issued, and before `receipt` was.
 pub data Arrival {
@@ -15,7 +15,8 @@ pub data Arrival {
   time: Moment,  // only for people to read
 } where 0 <= after < receipt
 
-// The task was exactly like this in each accepted snapshot from `first` to `latest`.
+// The task was like this in each accepted snapshot from `first` to `latest`, except that its cost
+// is the latest one.
 pub data Sighting { task: Task, first: Frozen<Arrival>, latest: Frozen<Arrival> }
 
 pub spec fn tasks_of(sightings: [Sighting]) -> [Task] { sightings.map(each => each.task) }
@@ -24,14 +25,17 @@ pub spec fn tasks_of(sightings: [Sighting]) -> [Task] { sightings.map(each => ea
 pub fn Sighting.next(earlier: read Sighting?, task: Task, arrival: Frozen<Arrival>) -> Sighting {
   claim identical(result.task, task) and identical(result.latest, arrival)
 
-  // A sighting is extended exactly when nothing has changed, and otherwise it starts again.
+  // A sighting is extended exactly when nothing but the cost has changed. Otherwise it restarts.
   claim result.first == match earlier {
-    some(known) if known.task == task and known.latest.boot == arrival.boot => known.first
+    some(known) if is_same_but_for_cost(known.task, task) and known.latest.boot == arrival.boot =>
+      known.first
     else => arrival
   }
 
   // A wait's id only means something within one boot.
-  if earlier is some(known) and known.latest.boot == arrival.boot and known.task == task {
+  if earlier is some(known)
+      and known.latest.boot == arrival.boot
+      and known.task.has_same_state(task) {
     Sighting { task, first: known.first, latest: arrival }
   } else {
     Sighting { task, first: arrival, latest: arrival }

@@ -18,7 +18,19 @@ pub type Needs = all | any
 pub data Wait { id: Counter, needs: Needs, of: Set<Name>, upgrade: Bool = false }
   where not of.is_empty(), "must await at least one thing"
 
-pub data Task { name: Name, holds: Set<Name> = Set(), awaits: Wait? = none }
+// What it would cost to end a task.
+pub type Cost = Int where 1 <= it <= 1_000_000_000
+
+pub data Task { name: Name, holds: Set<Name> = Set(), awaits: Wait? = none, cost: Cost = 1 }
+
+// A cost isn't part of a task's state, since it may change while the task waits.
+pub fn Task.has_same_state(self, other: Task) -> Bool {
+  @name == other.name and @holds == other.holds and @awaits == other.awaits
+}
+
+pub spec fn is_same_but_for_cost(one: Task, other: Task) -> Bool {
+  Task { ..one, cost: other.cost } == other
+}
 
 pub spec fn Task.is_upgrading(self) -> Bool { @awaits is some(wait) and wait.upgrade }
 

@@ -36,6 +36,16 @@ test "an upgrade is true or false, and nothing else" {
   expect parse(with_upgrade(each("null", "1", "0", `"true"`, "[]"))) fails Invalid { .. }
 }
 
+fn with_cost(cost: Str) -> Text { with_tasks(`{"name":"a","cost":` + cost + "}") }
+
+test "a cost is a whole number from 1 to 1,000,000,000, and 1 if it's left out" {
+  expect parse(with_tasks(`{"name":"a"}`)).tasks[0].cost == 1
+  for cost in [1, 1_000_000_000] { expect parse(with_cost("{cost}")).tasks[0].cost == cost }
+
+  bad = each("0", "-1", "1.5", "1000000001", "18446744073709551617", "null", "true", `"2"`, "[2]")
+  expect parse(with_cost(bad)) fails Invalid { .. }
+}
+
 test "a name has at most 200 characters" {
   expect parse(with_tasks("\{\"name\":\"{"a".repeat(200)}\"}")).tasks.size == 1
   expect parse(with_tasks("\{\"name\":\"{"a".repeat(201)}\"}")) fails Invalid { .. }

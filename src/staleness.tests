@@ -143,12 +143,15 @@ fn World.pass_locks(edit self, service: Int, edit rng: random.Rng) {
   if is_new_wait { reporter.number_wait(at) }
 }
 
-// A snapshot lists its tasks in any order, and leaves out those that hold and await nothing.
+// A snapshot lists its tasks in any order, and leaves out those that hold and await nothing. Their
+// costs are different each time, which mustn't affect any verdict.
 fn World.take_snapshot(edit self, service: Int, edit rng: random.Rng) {
   @reporters[service].seq += 1
   Reporter { tasks, boot, seq, receipt, .. } = @reporters[service]
   var busy = tasks.filter(task => task.awaits is not none or not task.holds.is_empty())
   rng.shuffle(edit busy)
+  for edit task in busy { task.cost = seq }
+
   snapshot = Snapshot { service: "s{service}", boot, seq, after: receipt, tasks: busy }
   @snapshots_sent.push((service, snapshot))
 }
@@ -224,7 +227,8 @@ fn World.verdicts(self) -> List<Deadlock> {
 
 fn true_members(deadlock: Deadlock) -> List<TrueTask> {
   deadlock.members.map(each => {
-    TrueTask { service: each.latest.service, boot: each.latest.boot, task: each.task }
+    task = Task { ..each.task, cost: 1 }  // The history has no costs.
+    TrueTask { service: each.latest.service, boot: each.latest.boot, task }
   })
 }
 
