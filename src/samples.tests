@@ -132,3 +132,17 @@ pub fn all_knots(tasks: [Task]) -> List<List<Int>> {
 
   groups.filter(group => is_knot(tasks, group))
 }
+
+// Returns the tasks that would remain if some were ended, following the words of README.md.
+pub fn remaining_without(tasks: [Task], ended: [Int]) -> List<Int> {
+  everyone = List.filled_by(tasks.size, at => at)
+  free_at_first = everyone.map(at => free_things(at, tasks, everyone))
+  var left = everyone.filter(at => not ended.has(at))
+  loop {
+    next = left.find_where(at => {
+      free_things(at, tasks, left) != free_at_first[at] and can_go_on(at, tasks, left)
+    })
+
+    left.remove(next else return left)
+  }
+}

@@ -128,18 +128,27 @@ fn WaitGraph.stuck_nodes(self) -> List<Bool> {
     @edges.successors(node).size
   })
 
-  waiters = @edges.reversed()
+  _ = @free_from(List.filled_by(missing.size, node => node), @edges.reversed(), edit missing)
+  missing.map(count => count > 0)
+}
+
+// `missing` says how many more of its successors each node needs to be free. This takes off those
+// of `starts` that are free, and then each node that's freed in turn, and returns the latter in
+// order. `waiters` has the edges reversed.
+pub fn WaitGraph.free_from(self, starts: [Int], waiters: Graph, edit missing: [Int]) -> List<Int> {
   var helped = List<u32>()  // a node for each wait that's met, but not yet taken off `missing`
-  for node in 0..missing.size {
+  for node in starts {
     @help_waiters(node, waiters.successors(node), missing, edit helped)
   }
 
+  var freed = List<Int>()
   while helped.pop() is some(node) {
     missing[node] -= 1
+    if missing[node] == 0 { freed.push(node) }
     @help_waiters(node, waiters.successors(node), missing, edit helped)
   }
 
-  missing.map(count => count > 0)
+  freed
 }
 
 // A node that misses nothing is free for all of its waiters. A thing with one holder left is free
