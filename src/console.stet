@@ -8,8 +8,9 @@ import server/slots
 import ./collector { Collector, Service, Shared }
 import ./refusals { Refusals }
 import ./reports { View }
+import ./snapshot { Name, ServiceName }
 
-const max_line_size = 256
+const max_line_size = 4_096
 
 // Most reports take time in proportion to the graph, but a contrived graph can take far longer.
 const max_report_time = 60s
@@ -21,16 +22,27 @@ pub const options: listener.Options = listener.Options {
   limits: tasks.Limits { cpu: :per_slice(10s), memory: 512 << 20 },
 }
 
-type Command = blockers(limit: Size?) | deadlocks | services
+type Command = blockers(limit: Size?) | deadlocks | services | without(labels: Set<Text>)
+
+const usage = "error: try blockers [N], deadlocks, services or without SERVICE/TASK ...\n"
 
 fn parse_command(line: [u8]) -> Command? {
-  match (try line.utf8()).words().list() {
+  words = (try line.utf8()).words().list()
+  match words {
     ["blockers"] => :blockers(none)
     ["blockers", limit] => :blockers(try Size.of(try limit.parse_digits(10)))
     ["deadlocks"] => :deadlocks
     ["services"] => :services
+    ["without", _, ..] if words[1..].all(word => is_label(word)) =>
+      :without(Set.of<Text>(words[1..].map(word => copy word)))
     else => none
   }
+}
+
+// Whether a task could have this label. A task's own name may have more slashes.
+fn is_label(word: Str) -> Bool {
+  (service, task) = word.cut('/')
+  ServiceName.of(service) is not none and task is some(name) and Name.of(name) is not none
 }
 
 pub fn handle_connection(
@@ -43,8 +55,7 @@ pub fn handle_connection(
     line = connection.read_line(max_line_size)
 
     // A bad line closes the connection, since the client may be speaking some other protocol.
-    command = parse_command(line)
-      else return connection.send("error: try blockers [N], deadlocks or services\n")
+    command = parse_command(line) else return connection.send(usage)
     needed = read_in_turn(state => state.sum(service => memory_needed(command, service)))
     connection.reserve_memory(needed else fail listener.EndReason.full)
     reply = compute_reply(command, expiry, report_time) catch stop {
@@ -60,7 +71,7 @@ pub fn handle_connection(
 fn memory_needed(command: Command, service: Service) -> Int {
   (entries, longest_name) = match command {
     :services => (1, service.latest.service.size)
-    :blockers(_) | :deadlocks => (Int(service.entries), service.longest_name())
+    :blockers(_) | :deadlocks | :without(_) => (Int(service.entries), service.longest_name())
   }
 
   entries * (600 + 7 * longest_name)
@@ -96,6 +107,7 @@ fn run_command(command: Command, view: View) -> Text {
     :blockers(limit) => reports.list_blockers(view, limit)
     :deadlocks => reports.list_deadlocks(view)
     :services => reports.list_services(view)
+    :without(labels) => reports.list_without(view, labels)
   }
 }
 

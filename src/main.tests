@@ -694,17 +694,91 @@ test "root blockers are ranked across services" {
   })
 }
 
-test "an unknown command closes the connection" {
+// The web's requests are behind both a migration and a deadlock, and the mail is behind neither.
+fn pileup() -> Fleet {
+  var fleet = Fleet {}
+  fleet.tasks["db"] = [
+    samples.task("migrate holds ddl"),
+    samples.task("q holds c1 awaits all ddl"),
+    samples.task("tx1 holds r1 c2 awaits all r2"),
+    samples.task("tx2 holds r2 c3 awaits all r1"),
+  ]
+  fleet.tasks["mail"] = List.filled_by(3, at => samples.task("m{at + 1} awaits all smtp"))
+  fleet.tasks["web"] = List.filled_by(3, at => samples.task("w{at + 1} awaits any c1 c2 c3"))
+  fleet
+}
+
+test "without says who would go on and what would still block the rest, and changes nothing" {
   with_server(() => {
-    reply = write_bytes("operator", "hello\nservices\n", 1s)
-    expect reply.bytes() == "error: try blockers [N], deadlocks or services\n" and reply.is_closed()
+    var fleet = pileup()
+    fleet.play(3)
+    before = ask("blockers") + ask("deadlocks")
+    expect ask("without db/migrate") == """
+      would go on: 4 of 9 waiting
+      3 delayed by thing smtp, which nobody reports holding
+      2 delayed by confirmed deadlock db/tx1 (2 tasks)
+      end
+
+      """
+    expect ask("without db/tx2 db/gone db/tx2") == """
+      no such task db/gone
+      would go on: 4 of 8 waiting
+      3 delayed by thing smtp, which nobody reports holding
+      1 delayed by task db/migrate, which holds ddl
+      end
+
+      """
+    expect ask("blockers") + ask("deadlocks") == before
+  })
+}
+
+test "each name that isn't reported is listed once, in the order given" {
+  with_server(() => {
+    expect ask("without z/t  a// z/t")
+      == "no such task z/t\nno such task a//\nwould go on: 0 of 0 waiting\nend\n"
+  })
+}
+
+test "without takes the longest name, which splits at its first slash" {
+  with_server(() => {
+    (service, name) = ("s".repeat(200), "n/".repeat(100))
+    var fleet = Fleet {}
+    fleet.set(service, "{name} holds x")
+    fleet.set("b", "t awaits all x dns")
+    fleet.set("c", "t awaits any x dns")
+    fleet.set("d", "t awaits all dns")
+    fleet.play(3)
+    expect ask("without {service}/{name}")
+      == "would go on: 2 of 3 waiting\n1 delayed by thing dns, which nobody reports holding\nend\n"
+  })
+}
+
+test "an unknown command, or a name that no task could have, closes the connection" {
+  long = "n".repeat(201)
+  command = each(
+    "hello",
+    "without",
+    "without db",
+    "without db/",
+    "without /t",
+    "without db/t db",
+    "without db/é",
+    "without db/{Char(u8(27))}[2J",
+    "without db/{long}",
+    "without {long}/t",
+  )
+  with_server(() => {
+    reply = write_bytes("operator", "{command}\nservices\n", 1s)
+    expect reply.is_closed()
+    expect reply.bytes()
+      == "error: try blockers [N], deadlocks, services or without SERVICE/TASK ...\n"
   })
 }
 
 test "a line that is too long closes the connection, and others are still answered" {
   with_server(() => {
-    expect ask("services".pad_end(256)) == "end\n"
-    reply = write_bytes("operator", "{"services".pad_end(257)}\nservices\n", 1s)
+    expect ask("services".pad_end(4_096)) == "end\n"
+    reply = write_bytes("operator", "{"services".pad_end(4_097)}\nservices\n", 1s)
     expect reply.bytes() == "error: that line is too long\n" and reply.is_closed()
     expect write_bytes("another", "services\n", 1s).bytes() == "end\n"
   })

@@ -2,6 +2,7 @@
 import ./blockers
 import ./collector { Service }
 import ./deadlocks { Deadlock }
+import ./endings
 import ./refusals
 import ./sighting { Arrival, Sighting }
 
@@ -55,8 +56,9 @@ fn all_sightings(view: View) -> List<Sighting> {
   view.services.flat_map(service => service.sightings_at(view.now, view.expiry))
 }
 
-pub fn list_blockers(view: View, limit: Size?) -> Text {
-  sightings = all_sightings(view)
+pub fn list_blockers(view: View, limit: Size?) -> Text { blocker_lines(all_sightings(view), limit) }
+
+fn blocker_lines(sightings: [Sighting], limit: Size?) -> Text {
   found = deadlocks.find(sightings)
   ranked = blockers.find(sightings, found)
   shown = ranked.first_items(limit else ranked.size)
@@ -78,6 +80,31 @@ pub fn list_blockers(view: View, limit: Size?) -> Text {
 
 pub fn list_deadlocks(view: View) -> Text {
   deadlocks.find(all_sightings(view)).map(deadlock => evidence(deadlock)).join("")
+}
+
+// What would follow if the tasks with these labels were ended.
+pub fn list_without(view: View, labels: Set<Text>) -> Text {
+  sightings = all_sightings(view)
+  var named = Map<Text, Int>(), text = ""
+  for at, each in sightings {
+    label = each.label()
+    if labels.has(label) { named[label] = at }
+  }
+
+  for label in labels {
+    if not named.has(label) { text.add("no such task {label}\n") }
+  }
+
+  fates = endings.fates(sightings.map(each => each.task), named.values())
+  var remaining = List<Sighting>()
+  for at, each in take sightings {
+    if fates[at] is :remains { remaining.push(each) }
+  }
+
+  going_on = fates.count(fate => fate is :goes_on(_))
+  still_waiting = remaining.count(each => each.task.awaits is not none)
+  text.add("would go on: {going_on} of {going_on + still_waiting} waiting\n")
+  text + blocker_lines(remaining, none)
 }
 
 // A deadlock is named after its first member, so it keeps its name from one report to the next.
