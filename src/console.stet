@@ -22,9 +22,9 @@ pub const options: listener.Options = listener.Options {
   limits: tasks.Limits { cpu: :per_slice(10s), memory: 512 << 20 },
 }
 
-type Command = blockers(limit: Size?) | deadlocks | services | without(labels: Set<Text>)
+type Command = blockers(limit: Size?) | deadlocks | services | victims | without(labels: Set<Text>)
 
-const usage = "error: try blockers [N], deadlocks, services or without SERVICE/TASK ...\n"
+const usage = "error: try blockers [N], deadlocks, services, victims or without SERVICE/TASK ...\n"
 
 fn parse_command(line: [u8]) -> Command? {
   words = (try line.utf8()).words().list()
@@ -33,6 +33,7 @@ fn parse_command(line: [u8]) -> Command? {
     ["blockers", limit] => :blockers(try Size.of(try limit.parse_digits(10)))
     ["deadlocks"] => :deadlocks
     ["services"] => :services
+    ["victims"] => :victims
     ["without", _, ..] if words[1..].all(word => is_label(word)) =>
       :without(Set.of<Text>(words[1..].map(word => copy word)))
     else => none
@@ -71,7 +72,8 @@ pub fn handle_connection(
 fn memory_needed(command: Command, service: Service) -> Int {
   (entries, longest_name) = match command {
     :services => (1, service.latest.service.size)
-    :blockers(_) | :deadlocks | :without(_) => (Int(service.entries), service.longest_name())
+    :blockers(_) | :deadlocks | :victims | :without(_) =>
+      (Int(service.entries), service.longest_name())
   }
 
   entries * (600 + 7 * longest_name)
@@ -107,6 +109,7 @@ fn run_command(command: Command, view: View) -> Text {
     :blockers(limit) => reports.list_blockers(view, limit)
     :deadlocks => reports.list_deadlocks(view)
     :services => reports.list_services(view)
+    :victims => reports.list_victims(view)
     :without(labels) => reports.list_without(view, labels)
   }
 }

@@ -5,6 +5,7 @@ import ./deadlocks { Deadlock }
 import ./endings
 import ./refusals
 import ./sighting { Arrival, Sighting }
+import ./victims
 
 // What the collector knew when an operator asked.
 pub data View {
@@ -80,6 +81,17 @@ fn blocker_lines(sightings: [Sighting], limit: Size?) -> Text {
 
 pub fn list_deadlocks(view: View) -> Text {
   deadlocks.find(all_sightings(view)).map(deadlock => evidence(deadlock)).join("")
+}
+
+pub fn list_victims(view: View) -> Text {
+  found = deadlocks.find(all_sightings(view))
+  found.map(deadlock => "{title(deadlock)}: {advice(deadlock)}\n").join("")
+}
+
+fn advice(deadlock: Deadlock) -> Text {
+  chosen = victims.choose(deadlock) else return "end nothing yet"
+  cost = chosen.sum(at => deadlock.members[at].task.cost)
+  "for a cost of {cost}, end {chosen.map(at => deadlock.members[at].label()).join(" ")}"
 }
 
 // What would follow if the tasks with these labels were ended.

@@ -30,7 +30,8 @@ fn propose(tasks: [Task], ranking: [Int]) -> List<Int> {
 fn spare_in_turn(tasks: [Task], ranking: [Int]) -> List<Int> {
   var spared = List<Int>(), unspared = List<Int>()
   for at in ranking {
-    if waits.knots(tasks, spared + [at]).is_empty() { spared.push(at) } else { unspared.push(at) }
+    spared.push(at)
+    if not waits.knots(tasks, spared).is_empty() { unspared.push(spared.remove(spared.size - 1)) }
   }
 
   unspared
