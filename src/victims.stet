@@ -3,7 +3,7 @@ import ./deadlocks { Deadlock }
 import ./endings { Standstill }
 import ./sighting { Sighting }
 import ./snapshot { Task }
-import ./waits
+import ./sparing
 
 // Returns the victims as sorted positions in `members`, or none if the deadlock is only suspected.
 pub fn choose(deadlock: Deadlock) -> List<Int>? {
@@ -20,23 +20,26 @@ fn dearest_first(members: [Sighting]) -> List<Int> {
 
 fn propose(tasks: [Task], ranking: [Int]) -> List<Int> {
   standstill = Standstill.of(tasks)
-  unspared = spare_in_turn(tasks, ranking)
+  unspared = sparing.unspared(standstill, ranking)
   total = unspared.sum(at => tasks[at].cost)
-  candidates = ranking.filter(at => tasks[at].cost <= total)
+
+  // There's a deadlock among the members down to the first victim, so no later one would do alone.
+  first = ranking.find(unspared[0]) else panic("every member is ranked")
+  candidates = ranking[..first + 1].filter(at => tasks[at].cost <= total)
   if last_that_frees_all(standstill, candidates) is some(only) { [only] } else { unspared.sorted() }
 }
 
-// Returns the tasks that can't be spared, in the order of the ranking.
-fn spare_in_turn(tasks: [Task], ranking: [Int]) -> List<Int> {
-  var spared = List<Int>(), unspared = List<Int>()
-  for at in ranking {
-    spared.push(at)
-    if not waits.knots(tasks, spared).is_empty() { unspared.push(spared.remove(spared.size - 1)) }
+fn last_that_frees_all(standstill: Standstill, candidates: [Int]) -> Int? {
+  count = standstill.all.task_count
+  var is_ruled_out = List.filled(count, false)
+  for at in reverse candidates {
+    if is_ruled_out[at] { continue }
+    freed = standstill.freed_by([at])
+    if freed.size == count - 1 { return at }
+
+    // These let go too, and a deadlock was still left.
+    for other in freed { is_ruled_out[other] = true }
   }
 
-  unspared
-}
-
-fn last_that_frees_all(standstill: Standstill, candidates: [Int]) -> Int? {
-  candidates.last_where(at => standstill.freed_by([at]).size == standstill.all.task_count - 1)
+  none
 }

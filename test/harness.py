@@ -44,13 +44,18 @@ def send(datagram, timeout=30):
         return sender.recv(65536).decode().split()
 
 
-def report(tasks, per_service=500, rounds=3, width=1):
+def play(services, rounds=3):
     receipts = {}
     for seq in range(rounds):
-        for at in range(0, len(tasks), per_service):
-            answer = send(encode(f"s{at}".ljust(width, "-"), seq, tasks[at:at + per_service], receipts.get(at)))
+        for service, tasks in services.items():
+            answer = send(encode(service, seq, tasks, receipts.get(service)))
             assert answer[0] == "ok", answer
-            receipts[at] = answer[1]
+            receipts[service] = answer[1]
+
+
+def report(tasks, per_service=500, rounds=3, width=1):
+    starts = range(0, len(tasks), per_service)
+    play({f"s{at}".ljust(width, "-"): tasks[at:at + per_service] for at in starts}, rounds)
 
 
 def ask(command):
@@ -60,7 +65,7 @@ def ask(command):
         lines = []
         for line in connection.makefile():
             if line == "end\n":
-                print(f"  {command}: {len(lines)} lines in {time.monotonic() - started:.2f}s")
+                print(f"  {command[:40]}: {len(lines)} lines in {time.monotonic() - started:.2f}s")
                 return lines
             lines.append(line.rstrip("\n"))
     raise AssertionError(f"{command} was cut short: {lines[-1:]}")

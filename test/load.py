@@ -6,7 +6,7 @@ import threading
 import time
 from concurrent.futures import ThreadPoolExecutor
 
-from harness import ADDRESS, ask, encode, report, ring, send, server, task
+from harness import ADDRESS, ask, encode, play, report, ring, send, server, task
 
 
 # How many snapshots the server takes in a second, when 100 are always waiting for it.
@@ -128,6 +128,54 @@ def knots_inside_knots():
     assert sum(line.startswith("confirmed") for line in ask("deadlocks")) == count
 
 
+# Services from s000 on each get tasks t00 to t99. `shape` makes a task from its name and number.
+def report_fleet(shape, count=30_000):
+    play({f"s{s:03}": [shape(f"t{t:02}", 100 * s + t) for t in range(100)] for s in range(count // 100)})
+
+
+def label(number):
+    return f"s{number // 100:03}/t{number % 100:02}"
+
+
+def ask_promptly(command):
+    started = time.monotonic()
+    lines = ask(command)
+    assert time.monotonic() - started < 10
+    return lines
+
+
+def expect_victims(numbers, count=30_000):
+    advice = f"for a cost of {len(numbers)}, end {' '.join(map(label, numbers))}"
+    assert ask_promptly("victims") == [f"confirmed deadlock s000/t00 ({count} tasks): {advice}"]
+
+
+def victims_of_a_ring():
+    report_fleet(lambda name, at: task(name, [f"x{at}"], of=[f"x{(at + 1) % 30_000}"]))
+    expect_victims([29_999])
+    assert ask_promptly("without s299/t99") == ["would go on: 29999 of 29999 waiting"]
+    longest_line = " ".join(["without", *map(label, range(454))]).ljust(4_096)
+    assert ask_promptly(longest_line) == ["would go on: 29546 of 29546 waiting"]
+
+
+def victims_among_upgrades():
+    report_fleet(lambda name, _: task(name, ["row"], of=["row"], upgrade=True))
+    expect_victims(range(1, 30_000))
+    assert ask_promptly("without s299/t99") == [
+        "would go on: 0 of 29999 waiting",
+        "29999 delayed by confirmed deadlock s000/t00 (29999 tasks)",
+    ]
+
+
+# Such a task takes four entries, so fewer fit in the quota.
+def neighbors(at):
+    return [f"x{(at + step) % 24_000}" for step in (-1, 1)]
+
+
+def victims_who_need_both_neighbors():
+    report_fleet(lambda name, at: task(name, [f"x{at}"], "all", neighbors(at)), 24_000)
+    expect_victims(range(1, 24_000, 2), 24_000)
+
+
 def the_largest_datagram():
     datagram = encode("shop", 1, ring(800))
     assert send(datagram.ljust(65_507))[0] == "ok"
@@ -148,6 +196,9 @@ for check in [
     upgrades_of_many_things_that_nobody_shares,
     many_roots_of_one_long_chain,
     knots_inside_knots,
+    victims_of_a_ring,
+    victims_among_upgrades,
+    victims_who_need_both_neighbors,
 ]:
     print(check.__name__)
     with server():

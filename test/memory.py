@@ -25,13 +25,13 @@ def costly_shapes(width):
 
 # A command mustn't be refused for memory that it wouldn't use, nor run out of what it reserved.
 def commands_that_fit_are_answered():
-    everything = ["services", "blockers", "deadlocks"]
+    everything = ["services", "blockers", "deadlocks", "victims", "without FIRST"]
     for width, limit, commands in [(36, "256M", everything), (200, "128M", ["services"]), (200, "400M", everything)]:
         for tasks, per_service in costly_shapes(width):
             with server(STET_MEMORY=limit):
                 report(tasks, per_service, width=width)
                 for command in commands:
-                    ask(command)
+                    ask(command.replace("FIRST", "s0".ljust(width, "-") + "/" + tasks[0]["name"]))
 
 
 # Services that are already known grow, which takes memory further than new ones are allowed to.
