@@ -73,11 +73,37 @@ fn Spared.add(edit self, task: Int, standstill: Standstill) -> Bool {
   @is_present[task]
 }
 
-// Goes through the tasks in this order, and returns those that can't be spared.
+// How many of a deadlock's members come before the first that can't be spared.
+fn count_before_deadlock(standstill: Standstill, ranking: [Int]) -> Size {
+  counts = List.filled_by(ranking.size, at => at + 1)
+  counts.partition_point(count => standstill.freed_by(ranking[count..]).size == count)
+}
+
+// All that the graph says about a task. If one can't be spared, nor can a later one in its role, so
+// the many readers of one lock need only one search.
+data Role { holds: List<u32>, awaits: List<u32>, has_choice: Bool, is_upgrading: Bool }
+
+fn Role.of(task: Int, standstill: Standstill) -> Role {
+  Role {
+    holds: standstill.waiters.successors(task),
+    awaits: standstill.all.edges.successors(task),
+    has_choice: standstill.all.has_choice(task),
+    is_upgrading: standstill.all.is_upgrading[task],
+  }
+}
+
+// Goes through a deadlock's members in this order, and returns those that can't be spared.
 pub fn unspared(standstill: Standstill, ranking: [Int]) -> List<Int> {
-  var spared = Spared.nobody(standstill), refused = List<Int>()
-  for task in ranking {
-    if not spared.add(task, standstill) { refused.push(task) }
+  var spared = Spared.nobody(standstill), refused = List<Int>(), refused_roles = Set<Role>()
+  safe = count_before_deadlock(standstill, ranking)
+  for task in ranking[..safe] { spared.is_present[task] = true }
+
+  for task in ranking[safe..] {
+    role = Role.of(task, standstill)
+    if refused_roles.has(role) or not spared.add(task, standstill) {
+      refused.push(task)
+      refused_roles.add(role)
+    }
   }
 
   refused

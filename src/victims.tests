@@ -72,6 +72,23 @@ test "that also holds in a crowd" (seed: u32) {
   expect_right_victims(samples.random_crowd(edit rng), edit rng)
 }
 
+test "that also holds when many tasks are alike, or differ only in their kind of wait" (seed: u32) {
+  var rng = random.new(seed)
+  for _ in 0..10 {
+    world = samples.random_tasks(edit rng)
+    var twins = copy world
+    for edit twin in twins {
+      twin.name = "{twin.name}b"
+      if edit twin.awaits is some(wait) {
+        if rng.below(3) == 0 { wait.upgrade = not wait.upgrade }
+        if rng.below(3) == 0 { wait.needs = :any }
+      }
+    }
+
+    expect_right_victims(world + twins, edit rng)
+  }
+}
+
 test "the choice isn't always the cheapest possible" {
   hubs = ["h0 holds p0 awaits all x", "h1 holds p1 awaits all x"]
   readers = List.filled_by(3, at => "r{at} holds x awaits all p0 p1")

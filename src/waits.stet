@@ -14,8 +14,8 @@ pub type WaitGraph {
   pub readonly edges: Graph,
   pub readonly task_count: Size,
   pub readonly things: List<Name>,
-  needs_any: List<Bool>,     // for each task
-  is_upgrading: List<Bool>,  // for each task
+  needs_any: List<Bool>,                  // for each task
+  pub readonly is_upgrading: List<Bool>,  // for each task
 }
 
 pub spec fn has_edge(edges: Graph, from: Int, to: Int) -> Bool {

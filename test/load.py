@@ -176,6 +176,16 @@ def victims_who_need_both_neighbors():
     expect_victims(range(1, 24_000, 2), 24_000)
 
 
+def victims_who_need_either_neighbor():
+    report_fleet(lambda name, at: task(name, [f"x{at}"], "any", neighbors(at)), 24_000)
+    expect_victims([23_999], 24_000)
+
+
+def victims_among_the_readers_of_two_locks():
+    report_fleet(lambda name, at: task(name, [f"x{at // 15_000}"], of=[f"x{1 - at // 15_000}"]))
+    expect_victims(range(15_000, 30_000))
+
+
 def the_largest_datagram():
     datagram = encode("shop", 1, ring(800))
     assert send(datagram.ljust(65_507))[0] == "ok"
@@ -199,6 +209,8 @@ for check in [
     victims_of_a_ring,
     victims_among_upgrades,
     victims_who_need_both_neighbors,
+    victims_who_need_either_neighbor,
+    victims_among_the_readers_of_two_locks,
 ]:
     print(check.__name__)
     with server():
