@@ -13,7 +13,7 @@ proof fn evidence_lasts(
   claim has_evidence(sightings, name, run, accepted + [next])
 }
 
-// A new sighting's first evidence is either the new snapshot, or that of an equal, earlier one.
+// A new sighting's first evidence is either the new snapshot, or that of an unchanged, earlier one.
 proof fn evidence_follows(
   sightings: [Sighting],
   earlier: [Sighting],
@@ -24,6 +24,7 @@ proof fn evidence_follows(
 ) {
   require has_evidence(earlier, snapshot.service, run, accepted)
   require latest.service == snapshot.service
+  require accepted.get(latest.receipt - 1) is some(sent) and identical(sent, snapshot)
   require every task in snapshot.tasks { was_reported(task, latest.value, run, accepted) }
   require is_permutation(tasks_of(sightings), snapshot.tasks)
   require every each in sightings { identical(each.latest, latest) and follows(each, earlier) }
