@@ -37,7 +37,7 @@ pub fn Standstill.freed_by(self, ended: [Int]) -> List<Int> {
   @all.free_from(ended, @waiters, edit missing).filter(node => node < @all.task_count)
 }
 
-pub spec fn has_let_go(fate: Fate, turn: Int) -> Bool {
+spec fn has_let_go(fate: Fate, turn: Int) -> Bool {
   match fate {
     :ended => true
     :goes_on(own) => own < turn
@@ -46,7 +46,7 @@ pub spec fn has_let_go(fate: Fate, turn: Int) -> Bool {
 }
 
 // Whether each holder of a thing has let go before this turn. An upgrade only waits for others.
-pub spec fn is_free_for(waiter: Int, thing: Name, turn: Int, tasks: [Task], found: [Fate]) -> Bool {
+spec fn is_free_for(waiter: Int, thing: Name, turn: Int, tasks: [Task], found: [Fate]) -> Bool {
   every at, task in tasks {
     if task.holds.has(thing) and (at != waiter or not task.is_upgrading()) {
       found.get(at) is some(fate) and has_let_go(fate, turn)
@@ -65,6 +65,7 @@ pub spec fn is_met(waiter: Int, turn: Int, tasks: [Task], found: [Fate]) -> Bool
 pub fn fates(tasks: [Task], ended: [Int]) -> List<Fate> {
   // Each task has one fate, so none is counted twice.
   claim result.size == tasks.size
+  claim every at in ended { 0 <= at < tasks.size }
   claim every at, fate in result { (fate is :ended) == ended.has(at) }
 
   // No task goes on while it needs something that a remaining task holds, or one that's yet to go

@@ -1,15 +1,43 @@
 // Chooses which members of a deadlock to end. Only the members' own holds count.
+part proofs/enough
+
 import ./deadlocks { Deadlock }
-import ./endings { Standstill }
-import ./sighting { Sighting }
-import ./snapshot { Task }
+import ./endings { Fate, Standstill }
+import ./sighting { Sighting, tasks_of }
+import ./snapshot { Name, Task }
 import ./sparing
 
 // Returns the victims as sorted positions in `members`, or none if the deadlock is only suspected.
 pub fn choose(deadlock: Deadlock) -> List<Int>? {
+  // Only members of confirmed deadlocks are named.
+  claim (result is not none) == deadlock.is_confirmed()
+  claim if result is some(named) {
+    every at in named { 0 <= at < deadlock.members.size }
+  }
+
+  // Ending them leaves no deadlock among the other members.
+  claim if result is some(named) {
+    every group: List<Int> {
+      if is_stuck(group, tasks_of(deadlock.members)) {
+        any at in group { named.has(at) }
+      }
+    }
+  }
+
   if not deadlock.is_confirmed() { return none }
   tasks = deadlock.members.map(member => member.task)
-  propose(tasks, dearest_first(deadlock.members))
+  chosen = propose(tasks, dearest_first(deadlock.members))
+  fates = endings.fates(tasks, chosen)
+  if fates.has(:remains) { panic("the victims would have left a deadlock") }
+  prove every group: List<Int> {
+    if is_stuck(group, tasks) {
+      any at in group { chosen.has(at) }
+    }
+  } by {
+    if is_stuck(group, tasks) { one_is_ended(group, tasks, fates) }
+  }
+
+  chosen
 }
 
 // Members are in order of service and task, which settles any tie that's left.
