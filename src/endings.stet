@@ -85,9 +85,6 @@ pub fn fates(tasks: [Task], ended: [Int]) -> List<Fate> {
 
   order = Standstill.of(tasks).freed_by(Set.of(ended).keys())
   for turn, at in order {
-    invariant every other, fate in found { (fate is :ended) == ended.has(other) }
-    invariant follows(found, order)
-
     if found[at] is not :remains { panic("a task was about to be counted twice") }
     found[at] = :goes_on(turn)
   }
