@@ -274,6 +274,8 @@ test "operators are told when a deadlock's service is being refused as full" {
     expect report("db", 4, numbered(400, `{"name":"t#","holds":["a#","b#"]}`)) == "full"
     warning = "warning: a snapshot from db was refused as full (0s ago)\n"
     expect ask("deadlocks") == warning + before
+    expect ask("victims").starts_with("{warning}confirmed deadlock db/tx1 (2 tasks): ")
+    expect ask("without db/tx2").starts_with("{warning}would go on: 1 of 981 waiting\n")
     expect ask("blockers 1")
       == "{warning}980 delayed by thing c0, which nobody reports holding\nand 100 more\nend\n"
     behind = "db: 2 tasks, 2 waiting, in snapshot 3 (0s ago), but a newer one was refused as full\n"
@@ -826,6 +828,8 @@ test "without says who would go on and what would still block the rest, and chan
       end
 
       """
+    expect ask("without db/tx2 db/migrate")
+      == "would go on: 5 of 8 waiting\n3 delayed by thing smtp, which nobody reports holding\nend\n"
     expect ask("without db/tx2 db/gone db/tx2") == """
       no such task db/gone
       would go on: 4 of 8 waiting
@@ -835,6 +839,21 @@ test "without says who would go on and what would still block the rest, and chan
 
       """
     expect ask("blockers") + ask("deadlocks") == before
+  })
+}
+
+test "operators who try different endings together don't affect each other" {
+  with_server(() => {
+    var fleet = pileup()
+    fleet.play(3)
+    commands = ["without db/tx2", "without db/migrate", "victims"]
+    alone = commands.map(command => ask(command))
+    together = simulate(only: [], () => tasks.map_index(3, i => {
+      _ = accepted("idle-{i}", 1)
+      write_bytes("operator-{i}", "{commands[i]}\n", 1s).bytes().utf8_lossy()
+    }))
+
+    expect together == alone
   })
 }
 
