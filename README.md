@@ -2,7 +2,7 @@
 
 Services send UDP snapshots of what each of their tasks holds and awaits. This server joins them
 into one graph. Operators ask it, over TCP, for the root blockers, how many tasks each is delaying,
-and the evidence for every deadlock.
+the evidence for every deadlock, which tasks to end, and who would then go on.
 
     stet build
     tmp/main --snapshots 127.0.0.1:7400 --operators 127.0.0.1:7401
@@ -84,13 +84,16 @@ service that gets no more answers could hide a newer deadlock behind its own.
 
 ## For operators
 
-Send a line, and read up to the line `end`. After a line that begins `error:`, the connection closes.
+Send a line of at most 4,096 bytes, and read up to the line `end`. After a line that begins `error:`,
+the connection closes.
 
 | Command | Reply |
 |-|-|
 | `blockers`, `blockers N` | All the root blockers, or the first N, with the largest total first |
 | `deadlocks` | The confirmed deadlocks and then the suspected ones, each with its evidence |
 | `services` | Each service, the age of its snapshot, and whether that quoted no receipt |
+| `victims` | A line for each deadlock, in the order of `deadlocks`, with the members to end if it's confirmed |
+| `without SERVICE/TASK ...` | How many tasks would go on if these were ended, and the blockers that would be left |
 
 **While snapshots are being refused, a report may be out of date.** So each reply begins with the
 latest refusal as `full` and the latest as `bad`, until `--expiry` has passed since each:
@@ -115,8 +118,48 @@ A root blocker is a running task, a deadlock, or an awaited thing that nobody re
 The last is a thing whose only holder awaits it as an upgrade. In evidence, such a wait is shown as
 `(wait 1, upgrade)`.
 
-At the full quota, most reports take under a second. A contrived graph can take over a minute, and
-then the report is stopped. Snapshots are taken in meanwhile, however many operators are asking.
+### Deciding whom to end
+
+Ask `victims` for advice, and try it out with `without`. Neither ends a task or changes any later
+answer. Here the operator's lines are marked `>`:
+
+    > victims
+    confirmed deadlock db/tx1 (2 tasks): for a cost of 1, end db/tx2
+    end
+    > without db/tx2
+    would go on: 4 of 8 waiting
+    3 delayed by thing smtp, which nobody reports holding
+    1 delayed by task db/migrate, which holds ddl
+    end
+    > without db/tx2 db/migrate
+    would go on: 5 of 8 waiting
+    3 delayed by thing smtp, which nobody reports holding
+    end
+
+For a suspected deadlock, `victims` says `end nothing yet`. For a confirmed one:
+- It ranks the members from dearest to cheapest, by `cost`. Of equal costs, the wait first seen under
+  the earlier receipt is dearer, and then the earlier by service and task.
+- Going down that ranking, it spares each member, unless there would be a deadlock among it and those
+  already spared. The others are the victims, and the cost is their total.
+- But if ending one member alone would do, and costs no more than that total, it names only the
+  cheapest such member.
+
+**This isn't always the cheapest choice possible.** It also goes by the members' holds alone, so those
+that are spared may still be blocked by other tasks, or deadlocked with them. `without` shows that.
+
+In `without`, the named tasks let go of all that they hold, whether they're running or waiting. A
+waiting task goes on once a thing that it awaits has become unheld, and unheld things can meet its
+wait. It then finishes and lets go too. Every other task stays as reported, so a running one keeps
+what it holds. The count is out of the waiting tasks that weren't named.
+
+A name splits at its first `/`, and counts once if it's repeated. One that isn't reported gets a line
+`no such task NAME` before the count, and the others still count.
+
+### Time and memory
+
+At the full quota, most reports take under a second, though `victims` can take 15 s on a tangled
+deadlock of 20,000 tasks. A contrived graph can take over a minute, and then the report is stopped.
+Snapshots are taken in meanwhile, however many operators are asking.
 
 A report first reserves 0.6 to 2 KB for each entry, by the length of the names, and waits up to 30 s
 for that before it says `error: the server is busy`. For a full quota, allow the server 256 MB if
@@ -137,9 +180,9 @@ Proved, of confirming a deadlock:
   was taken after every member's wait first arrived. So one snapshot is never enough and, if
   services fill in `after` and `id` as above, no member's wait ended before another's began.
 - A task's first and latest sightings both name a snapshot that this run accepted, from one boot of
-  its own service, and that listed the task just as it is.
+  its own service, and that listed the task just as it is. Only its cost may differ in the first.
 - A wait keeps its first sighting exactly when the service's previous snapshot had the same task,
-  holding and awaiting the same things, in the same boot.
+  holding and awaiting the same things, in the same boot, whatever its cost.
 - A run never issues a receipt twice, and a quoted receipt is recorded exactly when this run had
   already issued it. Runs are told apart by 8 random bytes, which is only tested.
 - A recorded receipt stops counting exactly while the service's highest hasn't risen for longer than
@@ -163,6 +206,12 @@ Checked on every report, by a check that's proved: no member of a deadlock, susp
 has an available alternative. Its wait can't be met until a member lets go of something, and for an
 upgrade that has to be another member.
 
+Checked in the same way, on every `victims` and `without`:
+- Ending a deadlock's victims leaves no deadlock among its other members. Victims are members, and
+  are chosen exactly when the deadlock is confirmed.
+- Each task is just one of ended, going on and remaining, and none goes on while it still needs
+  something that a remaining task holds. Looking up the names and adding up the reply are only tested.
+
 Only tested:
 - That no deadlock is missed, that a deadlock's members all wait on each other, that no task is in
   two deadlocks, and that every waiting task has a root. These are compared with plain models on
@@ -170,7 +219,10 @@ Only tested:
   Deadlocks that share a task are listed as one, or else one of them gives way, as NOTES.md says.
 - That only deadlocks that really existed are confirmed, from the services' tasks to the verdict.
   This is compared with a true history, with locks changing hands, with datagrams lost, repeated,
-  delayed and reordered, and with restarts on both sides.
+  delayed and reordered, with restarts on both sides, and with costs that keep changing.
+- That the victims are the ones that the ranking gives, that sparing any one would leave a deadlock,
+  and that `without` frees just the tasks that it should. These are compared with plain models too.
+- That `victims` and `without` change no later answer.
 - That a lasting deadlock is confirmed in the end beside services that get no answers.
 - That a bad snapshot is refused and doesn't stop the server, and the options.
 - That reports tell of just the refusals that services were answered with, and that a flood of

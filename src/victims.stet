@@ -27,6 +27,8 @@ pub fn choose(deadlock: Deadlock) -> List<Int>? {
   if not deadlock.is_confirmed() { return none }
   tasks = deadlock.members.map(member => member.task)
   chosen = propose(tasks, dearest_first(deadlock.members))
+
+  // The search only proposes victims. They're enough if every other member would then go on.
   fates = endings.fates(tasks, chosen)
   if fates.has(:remains) { panic("the victims would have left a deadlock") }
   prove every group: List<Int> {
