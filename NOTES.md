@@ -24,6 +24,10 @@ None.
     needs something that a remaining task holds.
 12. A cost that keeps changing never delays or undoes a confirmation.
 13. Neither `victims` nor `without` ends a task or changes any later answer.
+14. In `blockers by service`, every running task that `blockers` lists is folded into the line of
+    its own service, and no other task is.
+15. `blockers by service` lists just the deadlocks and things that `blockers` does, with the same
+    totals.
 
 ## Other rules
 - Several holders share a thing, as readers share a lock, and a waiter needs all of them to let go.
@@ -41,6 +45,8 @@ None.
   other's remaining tasks count as behind it.
 - A deadlock is named after its first member, in order of service and then task.
 - A task behind several roots counts once for each, so totals can add up to more than the tasks.
+- In `blockers by service`, a service is one blocker, so rule 3 holds of its "combined total". A task
+  behind several of its running tasks counts once, and the total can be less than their lines' sum.
 - A task whose wait could be met by unheld things counts for those things, and for no holder. Any
   other waiting task counts only for the roots behind the held things that it awaits. For an
   upgrade, a thing is unheld unless another task holds it.
