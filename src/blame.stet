@@ -75,6 +75,7 @@ spec fn is_right(blocker: Blocker, tasks: [Task], found: [Deadlock]) -> Bool {
     :running(at, _) => tasks.get(at) is some(task)
       and task.awaits is none
       and blocker.delayed == total_of(:holders([at]), tasks)
+    :service(_, folded) => blocker.delayed == total_of(:holders(folded), tasks)
     :unheld(thing) =>
       not is_held(thing, tasks) and blocker.delayed == total_of(:thing(thing), tasks)
     :unshared(thing) =>
@@ -86,8 +87,13 @@ spec fn lists_deadlock(blockers: [Blocker], at: Int) -> Bool {
   any blocker in blockers { blocker.root is :deadlock(position) and position == at }
 }
 
-spec fn lists_task(blockers: [Blocker], at: Int) -> Bool {
-  any blocker in blockers { blocker.root is :running(position, _) and position == at }
+spec fn lists_task(blockers: [Blocker], at: Int, grouping: Grouping) -> Bool {
+  any blocker in blockers {
+    match grouping {
+      :by_task => blocker.root is :running(position, _) and position == at
+      :by_service => blocker.root is :service(_, folded) and folded.has(at)
+    }
+  }
 }
 
 spec fn lists_thing(blockers: [Blocker], thing: Name) -> Bool {

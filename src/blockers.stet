@@ -10,10 +10,14 @@ import ./waits { WaitGraph, has_edge }
 pub type Root =
   | deadlock(Size)                            // its position in the list of deadlocks
   | running(task: Size, awaited: List<Name>)  // its position, and what it holds that's awaited
+  | service(name: Text, folded: List<Int>)    // the positions of its running tasks that are roots
   | unheld(thing: Name)                       // awaited, though nobody reports holding it
   | unshared(thing: Name)                     // awaited as an upgrade by its only holder
 
 pub data Blocker { root: Root, delayed: Size }
+
+// Whether each running task is a blocker of its own, or is folded into one for its service.
+pub type Grouping = by_task | by_service
 
 // Counts the tasks behind some things. Its edges lead from each node to those that it delays.
 type Counter {
@@ -27,8 +31,13 @@ type Counter {
   claim every things, total in @known { total == reached_count(@delays, things, @task_count) }
 
 // Returns every root that delays a task, with those that delay the most first. A deadlock delays
-// its own members, too.
-pub fn find(sightings: [Sighting], found: [Deadlock]) -> List<Blocker> {
+// its own members, too. Of equal totals, deadlocks come first, then running tasks or their services
+// in the order of `sightings`, and then things.
+pub fn find(
+  sightings: [Sighting],
+  found: [Deadlock],
+  grouping: Grouping = :by_task,
+) -> List<Blocker> {
   proved require every deadlock in found { deadlock.is_among(sightings) }
   spec known = tasks_of(sightings)
 
@@ -41,7 +50,9 @@ pub fn find(sightings: [Sighting], found: [Deadlock]) -> List<Blocker> {
   }
 
   claim every at, task in known {
-    task.awaits is not none or lists_task(result, at) or total_of(:holders([at]), known) == 0
+    task.awaits is not none
+      or lists_task(result, at, grouping)
+      or total_of(:holders([at]), known) == 0
   }
 
   claim every thing: Name {
@@ -70,12 +81,20 @@ pub fn find(sightings: [Sighting], found: [Deadlock]) -> List<Blocker> {
     blockers.push(Blocker { root: :deadlock(position), delayed: counter.count(things) })
   }
 
+  if grouping is :by_service {
+    // One task may be behind several of a service's, so their own totals can't just be added up.
+    for name, folded in running_roots_by_service(sightings, counter) {
+      things = counter.things_held_by(folded)
+      blockers.push(Blocker { root: :service(name, folded), delayed: counter.count(things) })
+    }
+  }
+
   for node in 0..all.edges.node_count {
     invariant identical(counter.delays, delays) and counter.task_count == tasks.size
     invariant every blocker in blockers { is_right(blocker, tasks, found) }
     invariant every at in 0..found.size { lists_deadlock(blockers, at) }
     invariant every at, task in tasks {
-      at >= node or task.awaits is not none or lists_task(blockers, at)
+      at >= node or task.awaits is not none or lists_task(blockers, at, grouping)
     }
 
     invariant every at, thing in all.things {
@@ -98,7 +117,7 @@ pub fn find(sightings: [Sighting], found: [Deadlock]) -> List<Blocker> {
     }
 
     if node < all.task_count {
-      if not all.edges.successors(node).is_empty() { continue }
+      if grouping is :by_service or not all.edges.successors(node).is_empty() { continue }
       things = counter.things_held_by([node])
       proof total_of_holders(delays, all.things, tasks, [node], things)
       root = Root.running(node, things.map(thing => all.thing_name(thing)).sorted())
@@ -132,6 +151,14 @@ pub fn find(sightings: [Sighting], found: [Deadlock]) -> List<Blocker> {
   blockers.retain(blocker => blocker.delayed > 0)
   blockers.sort_by(blocker => -blocker.delayed)
   blockers
+}
+
+// The positions of the running tasks that delay a task, under the names of their services.
+fn running_roots_by_service(sightings: [Sighting], counter: Counter) -> Map<Text, List<Int>> {
+  List
+    .filled_by(sightings.size, at => at)
+    .filter(at => sightings[at].task.awaits is none and not counter.things_held_by([at]).is_empty())
+    .group_by(at => sightings[at].latest.service)
 }
 
 fn is_unheld(all: WaitGraph, thing: Size) -> Bool { all.edges.successors(thing).is_empty() }

@@ -1,21 +1,25 @@
 import random
 import ./deadlocks
 import ./samples { seen }
+import ./sighting { Arrival }
 import ./snapshot { Task }
 
 fn root_name(root: Root, tasks: [Task], found: [Deadlock]) -> Text {
   match root {
     :deadlock(at) => found[at].members.map(member => member.task.name).join("+")
     :running(at, _) => tasks[at].name
+    :service(name, folded) => "{name}({folded.map(at => tasks[at].name).join(",")})"
     :unheld(thing) | :unshared(thing) => thing
   }
 }
 
-// Returns each root and its total, as in "a=3" or, for a deadlock, "a+b=2".
-fn totals(sightings: [Sighting]) -> List<Text> {
+// Returns each root and its total, as in "a=3", "a+b=2" for a deadlock or "db(a,b)=2" for a
+// service.
+fn totals(sightings: [Sighting], grouping: Grouping = :by_task) -> List<Text> {
   tasks = sightings.map(each => each.task)
   found = deadlocks.find(sightings)
-  find(sightings, found).map(each => "{root_name(each.root, tasks, found)}={each.delayed}")
+  find(sightings, found, grouping)
+    .map(each => "{root_name(each.root, tasks, found)}={each.delayed}")
 }
 
 fn ranking(texts: [Str]) -> Text {
@@ -145,4 +149,78 @@ test "these crowds have long queues behind both kinds of deadlock" {
   }
 
   expect confirmed > 30 and suspected > 30
+}
+
+fn in_service(service: Str, each: Sighting) -> Sighting {
+  first = Frozen.of(Arrival { ..each.first.value, service })
+  Sighting { task: each.task, first, latest: Frozen.of(Arrival { ..each.latest.value, service }) }
+}
+
+// Each task is written with its service, as in "db/a holds X".
+fn ranking_by_service(texts: [Str]) -> Text {
+  sightings = texts.map(text => {
+    (service, task) = text.cut('/')
+    in_service(service, seen(samples.task(task else panic("it has no service"))))
+  })
+
+  totals(sightings, :by_service).join(" ")
+}
+
+test "a task counts once for a service, however many of its running tasks it's behind" {
+  expect ranking_by_service(["db/a holds X", "db/b holds X", "web/w awaits all X"]) == "db(a,b)=1"
+  expect ranking_by_service([
+    "db/a holds A",
+    "db/b holds B",
+    "web/left holds L awaits all A",
+    "web/pool awaits any A B",
+    "web/right holds R awaits all B",
+    "web/tail awaits all L R",
+  ]) == "db(a,b)=4"
+}
+
+test "a task isn't folded if it's waiting, or if nobody is delayed by what it holds" {
+  expect ranking_by_service([
+    "db/a holds A",
+    "db/idle holds I",
+    "db/spare holds S",
+    "db/waiting holds W awaits all A",
+    "web/v awaits any S F",
+    "web/w awaits all W",
+  ]) == "db(a)=2 F=1"
+}
+
+// Folds the ranking by task, following the words of README.md.
+fn model_by_service(sightings: [Sighting]) -> List<Text> {
+  tasks = sightings.map(each => each.task)
+  found = deadlocks.find(sightings)
+  pileups = model_pileups(tasks, found)
+  var cycles = List<(Text, Int)>(), things = List<(Text, Int)>(), folded = Map<Text, List<Text>>()
+  for blocker in find(sightings, found) {
+    name = root_name(blocker.root, tasks, found)
+    match blocker.root {
+      :deadlock(_) => cycles.push((name, blocker.delayed))
+      :running(at, _) => folded.get_or_insert(sightings[at].latest.service, []).push(name)
+      :service(_, _) => panic("a ranking by task has no services")
+      :unheld(_) | :unshared(_) => things.push((name, blocker.delayed))
+    }
+  }
+
+  services = folded.keys().sorted().map(service => {
+    behind = tasks.count(task => folded[service].any(root => pileups[root].has(task)))
+    ("{service}({folded[service].sorted().join(",")})", Int(behind))
+  })
+
+  lines = cycles + services + things
+  lines.sorted_by(((_, total)) => -total).map(((name, total)) => "{name}={total}")
+}
+
+test "the ranking by service matches a plain folding of the ranking by task" (seed: u32) {
+  var rng = random.new(seed)
+  for tasks in [samples.random_tasks(edit rng), samples.random_crowd(edit rng)] {
+    service_count = 1 + rng.below(4)
+    sightings = samples.seen_at_random(tasks, edit rng)
+      .map(each => in_service("s{rng.below(service_count)}", each))
+      .sorted_by(each => each.label())
+    expect totals(sightings, :by_service) == model_by_service(sightings)
+  }
 }

@@ -46,8 +46,8 @@ pub fn list_services(view: View) -> Text {
 }
 
 // Scripts read these numbers too, so they have no commas.
-fn task_count(count: Size) -> Text {
-  if count == 1 { "1 task" } else { "{count} tasks" }
+fn task_count(count: Size, noun: Str = "task") -> Text {
+  if count == 1 { "1 {noun}" } else { "{count} {noun}s" }
 }
 
 fn ago(then: MonotonicTime, now: MonotonicTime) -> Text { "({(now - then).seconds()}s ago)" }
@@ -68,6 +68,7 @@ fn blocker_lines(sightings: [Sighting], limit: Size?) -> Text {
     root = match blocker.root {
       :deadlock(at) => title(found[at])
       :running(at, awaited) => "task {sightings[at].label()}, which holds {awaited.join(" ")}"
+      :service(name, folded) => "service {name} ({task_count(folded.size, "running task")})"
       :unheld(thing) => "thing {thing}, which nobody reports holding"
       :unshared(thing) => "thing {thing}, which nobody else reports holding"
     }
