@@ -90,6 +90,7 @@ the connection closes.
 | Command | Reply |
 |-|-|
 | `blockers`, `blockers N` | All the root blockers, or the first N, with the largest total first |
+| `blockers by service`, `blockers by service N` | The same, with each service's running tasks folded into one blocker |
 | `deadlocks` | The confirmed deadlocks and then the suspected ones, each with its evidence |
 | `services` | Each service, the age of its snapshot, and whether that quoted no receipt |
 | `victims` | A line for each deadlock, in the order of `deadlocks`, with the members to end if it's confirmed |
@@ -118,10 +119,34 @@ A root blocker is a running task, a deadlock, or an awaited thing that nobody re
 The last is a thing whose only holder awaits it as an upgrade. In evidence, such a wait is shown as
 `(wait 1, upgrade)`.
 
+### Deciding which team to call
+
+One slow service can fill `blockers` with small lines. `blockers by service` folds the lines for a
+service's running tasks into one, and says how many there were. Here the operator's lines are
+marked `>`:
+
+    > blockers
+    3 delayed by task batch/export, which holds file
+    2 delayed by task db/a, which holds r1
+    2 delayed by task db/b, which holds r2
+    1 delayed by task db/c, which holds r3
+    end
+    > blockers by service
+    5 delayed by service db (3 running tasks)
+    3 delayed by service batch (1 running task)
+    end
+
+**A service's total can be less than the sum of its lines,** since a task that's behind several of
+them counts once. Sixty readers who keep one writer waiting have a total of 1.
+
+The lines for deadlocks and things stay as they are, even if a deadlock is all in one service. Of
+equal totals, deadlocks come first, then services in order of name, and then things. N, and the line
+`and K more`, count the lines after folding.
+
 ### Deciding whom to end
 
 Ask `victims` for advice, and try it out with `without`. Neither ends a task or changes any later
-answer. Here the operator's lines are marked `>`:
+answer:
 
     > victims
     confirmed deadlock db/tx1 (2 tasks): for a cost of 1, end db/tx2

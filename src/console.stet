@@ -5,6 +5,7 @@ import shared_state
 import tasks
 import server/listener
 import server/slots
+import ./blockers { Grouping }
 import ./collector { Collector, Service, Shared }
 import ./refusals { Refusals }
 import ./reports { View }
@@ -22,15 +23,23 @@ pub const options: listener.Options = listener.Options {
   limits: tasks.Limits { cpu: :per_slice(10s), memory: 512 << 20 },
 }
 
-type Command = blockers(limit: Size?) | deadlocks | services | victims | without(labels: Set<Text>)
+type Command =
+  | blockers(grouping: Grouping, limit: Size?)
+  | deadlocks
+  | services
+  | victims
+  | without(labels: Set<Text>)
 
-const usage = "error: try blockers [N], deadlocks, services, victims or without SERVICE/TASK ...\n"
+const usage =
+  "error: try blockers [by service] [N], deadlocks, services, victims or without SERVICE/TASK ...\n"
 
 fn parse_command(line: [u8]) -> Command? {
   words = (try line.utf8()).words().list()
   match words {
-    ["blockers"] => :blockers(none)
-    ["blockers", limit] => :blockers(try Size.of(try limit.parse_digits(10)))
+    ["blockers"] => :blockers(:by_task, none)
+    ["blockers", limit] => :blockers(:by_task, try parse_limit(limit))
+    ["blockers", "by", "service"] => :blockers(:by_service, none)
+    ["blockers", "by", "service", limit] => :blockers(:by_service, try parse_limit(limit))
     ["deadlocks"] => :deadlocks
     ["services"] => :services
     ["victims"] => :victims
@@ -39,6 +48,8 @@ fn parse_command(line: [u8]) -> Command? {
     else => none
   }
 }
+
+fn parse_limit(word: Str) -> Size? { Size.of(try word.parse_digits(10)) }
 
 // Whether a task could have this label. A task's own name may have more slashes.
 fn is_label(word: Str) -> Bool {
@@ -72,7 +83,7 @@ pub fn handle_connection(
 fn memory_needed(command: Command, service: Service) -> Int {
   (entries, longest_name) = match command {
     :services => (1, service.latest.service.size)
-    :blockers(_) | :deadlocks | :victims | :without(_) =>
+    :blockers(_, _) | :deadlocks | :victims | :without(_) =>
       (Int(service.entries), service.longest_name())
   }
 
@@ -106,7 +117,7 @@ fn read_in_turn<R: Owned>(look: pure fn(Collector) -> R) -> R? {
 
 fn run_command(command: Command, view: View) -> Text {
   match command {
-    :blockers(limit) => reports.list_blockers(view, limit)
+    :blockers(grouping, limit) => reports.list_blockers(view, grouping, limit)
     :deadlocks => reports.list_deadlocks(view)
     :services => reports.list_services(view)
     :victims => reports.list_victims(view)

@@ -71,6 +71,10 @@ data Fleet {
 // Gives a service its one task, written as in "t holds x awaits any p q".
 fn Fleet.set(edit self, service: Str, text: Str) { @tasks[service] = [samples.task(text)] }
 
+fn Fleet.set_all(edit self, service: Str, texts: [Str]) {
+  @tasks[service] = texts.map(text => samples.task(text))
+}
+
 // In a round, each service sends one snapshot, in order of name, quoting its last receipt.
 fn Fleet.play(edit self, rounds: Size) {
   for _ in 0..rounds {
@@ -632,6 +636,7 @@ test "a service that gets no more answers hides a newer deadlock only until --ex
     expect ask("victims") == "confirmed deadlock a/t (2 tasks): for a cost of 1, end d/t\nend\n"
     expect ask("without d/t").contains("2 delayed by suspected deadlock a/t (2 tasks)")
     expect ask("blockers") == "3 delayed by confirmed deadlock a/t (2 tasks)\nend\n"
+    expect ask("blockers by service") == ask("blockers")
     expect ask("services").lines()[1]
       == "b: 1 task, 1 waiting, in snapshot 19 (0s ago), which quoted no receipt"
 
@@ -699,6 +704,128 @@ test "root blockers are ranked across services" {
       == "3 delayed by suspected deadlock bank/b (2 tasks)\nand 2 more\nend\n"
     expect ask("blockers 4") == ask("blockers")
     expect ask("blockers -1").starts_with("error: ")
+  })
+}
+
+test "a service's running tasks are folded into one blocker, and N counts the folded lines" {
+  with_server(() => {
+    var fleet = Fleet {}
+    fleet.set_all("batch", [
+      "export holds file",
+      "j1 awaits all file",
+      "j2 awaits all file",
+      "j3 awaits all file",
+    ])
+    fleet.set_all("db", ["a holds r1", "b holds r2", "c holds r3", "idle holds r4"])
+    fleet.tasks["web"] = List.filled_by(5, at => samples.task("w{at + 1} awaits all r{at / 2 + 1}"))
+    fleet.play(3)
+    db = "5 delayed by service db (3 running tasks)\n"
+    expect ask("blockers by service") == "{db}3 delayed by service batch (1 running task)\nend\n"
+    expect ask("blockers 1")
+      == "3 delayed by task batch/export, which holds file\nand 3 more\nend\n"
+    expect ask("blockers by service 1") == "{db}and 1 more\nend\n"
+    expect ask("blockers by service 0") == "and 2 more\nend\n"
+    expect ask("blockers by service 2") == ask("blockers by service")
+
+    fleet.tasks["db"][0] = samples.task("a holds r1 awaits all file")
+    fleet.tasks.retain((service, _) => service == "db")  // Only db reports again.
+    fleet.play(1)
+    expect ask("blockers by service") == """
+      6 delayed by service batch (1 running task)
+      3 delayed by service db (2 running tasks)
+      end
+
+      """
+  })
+}
+
+test "a task behind two services counts for each" {
+  with_server(() => {
+    var fleet = Fleet {}
+    fleet.set_all("a", ["t holds x", "u awaits all z"])
+    fleet.set("b", "t holds y")
+    fleet.set("c", "t holds z awaits all x y")
+    fleet.play(3)
+    expect ask("blockers by service")
+      == "2 delayed by service a (1 running task)\n2 delayed by service b (1 running task)\nend\n"
+  })
+}
+
+test "sixty readers who delay one writer don't outrank a service that delays two tasks" {
+  with_server(() => {
+    var fleet = Fleet {}
+    fleet.set_all("batch", ["export holds file", "j1 awaits all file", "j2 awaits all file"])
+    fleet.tasks["db"] = List.filled_by(60, at => samples.task("r{at} holds row"))
+    fleet.set("web", "w awaits all row")
+    fleet.play(3)
+    expect ask("blockers by service") == """
+      2 delayed by service batch (1 running task)
+      1 delayed by service db (60 running tasks)
+      end
+
+      """
+  })
+}
+
+test "of equal totals, deadlocks come first, then services and then things" {
+  with_server(() => {
+    var fleet = Fleet {}
+    fleet.set_all("app", ["m1 awaits all cache", "m2 awaits all cache"])
+    fleet.set_all("db", [
+      "tx1 holds r1 awaits all r2",
+      "tx2 holds r2 awaits all r1",
+      "m1 holds p",
+      "m2 holds q",
+    ])
+    fleet.set_all("web", ["w1 awaits all p", "w2 awaits all q"])
+    fleet.play(3)
+    expect ask("blockers by service") == """
+      2 delayed by confirmed deadlock db/tx1 (2 tasks)
+      2 delayed by service db (2 running tasks)
+      2 delayed by thing cache, which nobody reports holding
+      end
+
+      """
+  })
+}
+
+test "services with equal totals are in order of name, and not of label or of arrival" {
+  with_server(() => {
+    for service in ["db2", "db-2", "db"] { _ = accepted(service, 1, `{"name":"t","holds":["y"]}`) }
+
+    _ = accepted("web", 1, a_awaits_y)
+    expect ask("blockers by service") == """
+      1 delayed by service db (1 running task)
+      1 delayed by service db-2 (1 running task)
+      1 delayed by service db2 (1 running task)
+      end
+
+      """
+  })
+}
+
+test "with nothing reported, blockers by service gives only the warnings" {
+  with_server(() => {
+    expect ask("blockers by service") == "end\n"
+    udp_listen_at("db", 5555)
+    reason = "two tasks are named a"
+    expect report("db", 1, "{a_awaits_y},{a_awaits_y}") == "bad {reason}"
+    for command in ["blockers by service", "blockers by service 0"] {
+      expect ask(command)
+        == "warning: a snapshot from 127.0.0.1:5555 was refused as bad (0s ago): {reason}\nend\n"
+    }
+  })
+}
+
+test "blockers by service doesn't go by a receipt that has lapsed" {
+  with_expiry("2s", () => {
+    var fleet = Fleet { pause: 500ms }
+    fleet.set("a", "t holds x awaits all x")
+    fleet.play(3)
+    expect ask("blockers by service") == "1 delayed by confirmed deadlock a/t (1 task)\nend\n"
+    fleet.unanswered.add("a")
+    fleet.play(6)
+    expect ask("blockers by service") == "1 delayed by suspected deadlock a/t (1 task)\nend\n"
   })
 }
 
@@ -846,9 +973,9 @@ test "operators who try different endings together don't affect each other" {
   with_server(() => {
     var fleet = pileup()
     fleet.play(3)
-    commands = ["without db/tx2", "without db/migrate", "victims"]
+    commands = ["without db/tx2", "without db/migrate", "victims", "blockers by service"]
     alone = commands.map(command => ask(command))
-    together = simulate(only: [], () => tasks.map_index(3, i => {
+    together = simulate(only: [], () => tasks.map_index(commands.size, i => {
       _ = accepted("idle-{i}", 1)
       write_bytes("operator-{i}", "{commands[i]}\n", 1s).bytes().utf8_lossy()
     }))
@@ -882,6 +1009,11 @@ test "an unknown command, or a name that no task could have, closes the connecti
   long = "n".repeat(201)
   command = each(
     "hello",
+    "blockers by",
+    "blockers by task",
+    "blockers 1 by service",
+    "blockers by service -1",
+    "blockers by service 1 2",
     "victims 1",
     "without",
     "without db",
@@ -897,7 +1029,8 @@ test "an unknown command, or a name that no task could have, closes the connecti
     reply = write_bytes("operator", "{command}\nservices\n", 1s)
     expect reply.is_closed()
     expect reply.bytes()
-      == "error: try blockers [N], deadlocks, services, victims or without SERVICE/TASK ...\n"
+      == "error: try blockers [by service] [N], deadlocks, services, victims "
+        + "or without SERVICE/TASK ...\n"
   })
 }
 

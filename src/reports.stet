@@ -1,5 +1,5 @@
 // The text that operators read.
-import ./blockers
+import ./blockers { Grouping }
 import ./collector { Service }
 import ./deadlocks { Deadlock }
 import ./endings
@@ -57,11 +57,13 @@ fn all_sightings(view: View) -> List<Sighting> {
   view.services.flat_map(service => service.sightings_at(view.now, view.expiry))
 }
 
-pub fn list_blockers(view: View, limit: Size?) -> Text { blocker_lines(all_sightings(view), limit) }
+pub fn list_blockers(view: View, grouping: Grouping, limit: Size?) -> Text {
+  blocker_lines(all_sightings(view), grouping, limit)
+}
 
-fn blocker_lines(sightings: [Sighting], limit: Size?) -> Text {
+fn blocker_lines(sightings: [Sighting], grouping: Grouping, limit: Size?) -> Text {
   found = deadlocks.find(sightings)
-  ranked = blockers.find(sightings, found)
+  ranked = blockers.find(sightings, found, grouping)
   shown = ranked.first_items(limit else ranked.size)
   var text = ""
   for blocker in shown {
@@ -117,7 +119,7 @@ pub fn list_without(view: View, labels: Set<Text>) -> Text {
   going_on = fates.count(fate => fate is :goes_on(_))
   still_waiting = remaining.count(each => each.task.awaits is not none)
   text.add("would go on: {going_on} of {going_on + still_waiting} waiting\n")
-  text + blocker_lines(remaining, none)
+  text + blocker_lines(remaining, :by_task, none)
 }
 
 // A deadlock is named after its first member, so it keeps its name from one report to the next.
