@@ -60,6 +60,13 @@ test "the same report is finished within the usual limit" {
   })
 }
 
+test "a report by service makes no search for each running task" {
+  with_server(options, 50ms, () => {
+    expect ask("ann", "blockers by service").bytes()
+      == "4000 delayed by service shop (2000 running tasks)\nend\n"
+  })
+}
+
 test "an operator is told when the server is busy, and gets in once another has left" {
   one_slot = listener.Options { ..options, max_connections: 1 }
   with_server(one_slot, max_report_time, () => {

@@ -84,6 +84,16 @@ def many_readers_of_one_lock():
     report(readers + [task(f"w{at}", of=["lock"]) for at in range(24_900)])
     lines = ask("blockers")
     assert len(lines) == 24_900 and all(line.startswith("24900 delayed by task") for line in lines)
+    readers_by_service = sorted((f"s{at}", len(readers[at:at + 500])) for at in range(0, 24_900, 500))
+    assert ask_promptly("blockers by service") == [
+        f"24900 delayed by service {name} ({count} running tasks)" for name, count in readers_by_service
+    ]
+
+
+def a_service_for_each_reader():
+    names = [str(at).zfill(200) for at in range(33_332)]
+    play({**{name: [task("r", ["lock"])] for name in names}, "web": [task("w", of=["lock"])]}, rounds=1)
+    assert ask_promptly("blockers by service") == [f"1 delayed by service {name} (1 running task)" for name in names]
 
 
 def many_readers_who_all_upgrade():
@@ -115,6 +125,8 @@ def many_roots_of_one_long_chain():
     assert seq > 100
     lines = reply.result()
     assert len(lines) == 12_000 and all(line.startswith("16001 delayed by task") for line in lines)
+    names = sorted(f"s{at}" for at in range(0, 12_000, 300))
+    assert ask_promptly("blockers by service") == [f"16030 delayed by service {name} (300 running tasks)" for name in names]
 
 
 # Each knot only comes apart from the rest once the one before it has, so the time that this
@@ -202,6 +214,7 @@ for check in [
     operators_who_poll_many_services,
     operators_who_poll_a_large_graph,
     many_readers_of_one_lock,
+    a_service_for_each_reader,
     many_readers_who_all_upgrade,
     upgrades_of_many_things_that_nobody_shares,
     many_roots_of_one_long_chain,

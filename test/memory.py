@@ -25,13 +25,20 @@ def costly_shapes(width):
 
 # A command mustn't be refused for memory that it wouldn't use, nor run out of what it reserved.
 def commands_that_fit_are_answered():
-    everything = ["services", "blockers", "deadlocks", "victims", "without FIRST"]
+    everything = ["services", "blockers", "blockers by service", "deadlocks", "victims", "without FIRST"]
     for width, limit, commands in [(36, "256M", everything), (200, "128M", ["services"]), (200, "400M", everything)]:
         for tasks, per_service in costly_shapes(width):
             with server(STET_MEMORY=limit):
                 report(tasks, per_service, width=width)
                 for command in commands:
                     ask(command.replace("FIRST", "s0".ljust(width, "-") + "/" + tasks[0]["name"]))
+
+
+def a_line_for_each_of_the_most_services():
+    for width, limit in [(36, "256M"), (200, "400M")]:
+        with server(STET_MEMORY=limit):
+            report([task("r", ["lock"])] * 33_332 + [task("w", of=["lock"])], 1, rounds=1, width=width)
+            assert len(ask("blockers by service")) == 33_332
 
 
 # Services that are already known grow, which takes memory further than new ones are allowed to.
@@ -69,6 +76,9 @@ with server(STET_MEMORY="256M"):
 
 print("commands_that_fit_are_answered")
 commands_that_fit_are_answered()
+
+print("a_line_for_each_of_the_most_services")
+a_line_for_each_of_the_most_services()
 
 print("a_shortage_of_memory")
 with server(expiry="15s", STET_MEMORY="32M"):
