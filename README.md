@@ -200,6 +200,15 @@ Proved, of a blocker's total:
   holder's way. The proof takes the list of deadlocks as given. That no root is ranked twice, and the
   things that a running task is said to hold, are only tested.
 
+Proved, of `blockers by service`:
+- Every running task that delays a task is folded, once, into a blocker for its own service, and no
+  other task is.
+- A service's total is the number of tasks that any of those delay, with each counted once. So it's
+  never more than the number of waiting tasks.
+- The deadlocks and things are just those of `blockers`, with the same totals.
+- The largest total comes first. The order of equal totals, that no service is listed twice, and
+  what N leaves out are only tested.
+
 Proved, of confirming a deadlock:
 - A deadlock counts as confirmed exactly when the receipts show that each member's latest snapshot
   was taken after every member's wait first arrived. So one snapshot is never enough and, if

@@ -83,6 +83,39 @@ spec fn is_right(blocker: Blocker, tasks: [Task], found: [Deadlock]) -> Bool {
   }
 }
 
+spec fn waiting_count(tasks: [Task]) -> Int {
+  range_list(0, tasks.size).count(at => tasks.get(at) is some(task) and task.awaits is not none)
+}
+
+spec fn is_running_root(at: Int, tasks: [Task]) -> Bool {
+  tasks.get(at) is some(task) and task.awaits is none and total_of(:holders([at]), tasks) > 0
+}
+
+spec fn is_root_of(service: Text, at: Int, sightings: [Sighting]) -> Bool {
+  sightings.get(at) is some(each)
+    and each.latest.service == service
+    and is_running_root(at, tasks_of(sightings))
+}
+
+// Whether `folded` has just the service's running roots among the first `count` tasks, once each.
+spec fn are_roots_of(service: Text, folded: [Int], sightings: [Sighting], count: Int) -> Bool {
+  folded.size > 0
+    and (every at in folded { at < count and is_root_of(service, at, sightings) })
+    and (every at in 0..count { not is_root_of(service, at, sightings) or folded.has(at) })
+    and every j in 0..folded.size {
+      every i in 0..j { folded[i] != folded[j] }
+    }
+}
+
+spec fn is_grouped(root: Root, sightings: [Sighting], grouping: Grouping) -> Bool {
+  match root {
+    :running(_, _) => grouping is :by_task
+    :service(name, folded) =>
+      grouping is :by_service and are_roots_of(name, folded, sightings, sightings.size)
+    :deadlock(_) | :unheld(_) | :unshared(_) => true
+  }
+}
+
 spec fn lists_deadlock(blockers: [Blocker], at: Int) -> Bool {
   any blocker in blockers { blocker.root is :deadlock(position) and position == at }
 }

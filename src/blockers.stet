@@ -1,5 +1,5 @@
 // Finds the roots of pileups, and counts the tasks that each one is delaying.
-part blame, proofs/search, proofs/totals
+part blame, proofs/folding, proofs/search, proofs/totals
 
 import graph { Graph }
 import ./deadlocks { Deadlock }
@@ -44,6 +44,11 @@ pub fn find(
   // Each blocked task counts once in a blocker's total, however many paths connect them.
   claim every blocker in result { is_right(blocker, known, found) and blocker.delayed > 0 }
 
+  // However many tasks are folded, no blocker is said to delay more tasks than are waiting.
+  claim every blocker in result { blocker.delayed <= waiting_count(known) }
+
+  claim every blocker in result { is_grouped(blocker.root, sightings, grouping) }
+
   // No root that delays a task is left out.
   claim every at, deadlock in found {
     lists_deadlock(result, at) or total_of(:holders(deadlock.positions), known) == 0
@@ -74,6 +79,7 @@ pub fn find(
   for position, deadlock in found {
     invariant identical(counter.delays, delays) and counter.task_count == tasks.size
     invariant every blocker in blockers { is_right(blocker, tasks, found) }
+    invariant every blocker in blockers { is_grouped(blocker.root, sightings, grouping) }
     invariant every at in 0..position { lists_deadlock(blockers, at) }
 
     things = counter.things_held_by(deadlock.positions)
@@ -82,9 +88,23 @@ pub fn find(
   }
 
   if grouping is :by_service {
+    proof delays_a_task_is_right(counter, all.things, tasks)
+    services = running_roots_by_service(sightings, counter)
+
     // One task may be behind several of a service's, so their own totals can't just be added up.
-    for name, folded in running_roots_by_service(sightings, counter) {
+    for name, folded in services {
+      invariant identical(counter.delays, delays) and counter.task_count == tasks.size
+      invariant every blocker in blockers { is_right(blocker, tasks, found) }
+      invariant every blocker in blockers { is_grouped(blocker.root, sightings, grouping) }
+      invariant every at in 0..found.size { lists_deadlock(blockers, at) }
+      invariant every at, each in sightings {
+        not is_running_root(at, tasks)
+          or _rest.has(each.latest.service)
+          or lists_task(blockers, at, grouping)
+      }
+
       things = counter.things_held_by(folded)
+      proof total_of_holders(delays, all.things, tasks, folded, things)
       blockers.push(Blocker { root: :service(name, folded), delayed: counter.count(things) })
     }
   }
@@ -92,9 +112,12 @@ pub fn find(
   for node in 0..all.edges.node_count {
     invariant identical(counter.delays, delays) and counter.task_count == tasks.size
     invariant every blocker in blockers { is_right(blocker, tasks, found) }
+    invariant every blocker in blockers { is_grouped(blocker.root, sightings, grouping) }
     invariant every at in 0..found.size { lists_deadlock(blockers, at) }
-    invariant every at, task in tasks {
-      at >= node or task.awaits is not none or lists_task(blockers, at, grouping)
+    invariant every at in 0..tasks.size {
+      (at >= node and grouping is :by_task)
+        or not is_running_root(at, tasks)
+        or lists_task(blockers, at, grouping)
     }
 
     invariant every at, thing in all.things {
@@ -148,17 +171,64 @@ pub fn find(
     if not all.things.has(thing) { only_awaited_things_delay(delays, all.things, tasks, thing) }
   }
 
+  proof only_waiting_tasks_count(tasks)
+  proof a_group_with_a_root_delays_a_task(tasks)
   blockers.retain(blocker => blocker.delayed > 0)
+  prove every at in 0..tasks.size {
+    if is_running_root(at, tasks) { lists_task(blockers, at, grouping) }
+  }
+
+  prove every thing: Name {
+    if is_blamed_by_only_holder(thing, tasks) and total_of(:thing(thing), tasks) != 0 {
+      lists_unshared(blockers, thing)
+    }
+  }
+
   blockers.sort_by(blocker => -blocker.delayed)
   blockers
 }
 
+// Folding changes nothing about the deadlocks and things that are listed, or their totals.
+pub proof fn only_running_tasks_are_folded(
+  sightings: [Sighting],
+  found: [Deadlock],
+  one: Grouping,
+  other: Grouping,
+) {
+  require every deadlock in found { deadlock.is_among(sightings) }
+  claim if find(sightings, found, one) returns first
+      and find(sightings, found, other) returns second {
+    every blocker in first {
+      blocker.root is :running(_, _) | :service(_, _) or second.has(blocker)
+    }
+  }
+}
+
 // The positions of the running tasks that delay a task, under the names of their services.
 fn running_roots_by_service(sightings: [Sighting], counter: Counter) -> Map<Text, List<Int>> {
-  List
-    .filled_by(sightings.size, at => at)
-    .filter(at => sightings[at].task.awaits is none and not counter.things_held_by([at]).is_empty())
-    .group_by(at => sightings[at].latest.service)
+  spec known = tasks_of(sightings)
+  proved require every at in 0..known.size {
+    if counter.delays_a_task(at) returns answer { answer == (total_of(:holders([at]), known) > 0) }
+  }
+
+  claim every name, folded in result { are_roots_of(name, folded, sightings, sightings.size) }
+  claim every at, each in sightings {
+    not is_running_root(at, known) or result.has(each.latest.service)
+  }
+
+  var services = Map<Text, List<Int>>()
+  for at, each in sightings {
+    invariant every name, folded in services { are_roots_of(name, folded, sightings, at) }
+    invariant every done in 0..at {
+      not is_running_root(done, known) or services.has(sightings[done].latest.service)
+    }
+
+    if each.task.awaits is none and counter.delays_a_task(at) {
+      services.get_or_insert(each.latest.service, []).push(at)
+    }
+  }
+
+  services
 }
 
 fn is_unheld(all: WaitGraph, thing: Size) -> Bool { all.edges.successors(thing).is_empty() }
@@ -238,6 +308,10 @@ fn Counter.things_held_by(self, holders: [Int]) -> List<Int> {
 
   things = holders.flat_map(holder => @delays.successors(holder).map(thing => Int(thing)))
   things.filter(thing => not @delays.successors(thing).is_empty())
+}
+
+fn Counter.delays_a_task(self, holder: Int) -> Bool {
+  @delays.successors(holder).any(thing => not @delays.successors(thing).is_empty())
 }
 
 fn Counter.count(edit self, things: [Int]) -> Size {
