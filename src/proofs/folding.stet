@@ -62,8 +62,6 @@ proof fn a_pileup_has_a_first_task(source: Source, tasks: [Task]) {
       }
     }
   }
-
-  count_range(range_list(0, tasks.size), at => is_delayed(source, at, tasks))
 }
 
 proof fn a_group_with_a_root_delays_a_task(tasks: [Task]) {
