@@ -192,59 +192,69 @@ names are no longer than a UUID, and 400 MB otherwise.
 
 ## What's proved, and what's tested
 
-Proved, of a blocker's total:
-- It's the number of tasks that the root delays, directly or through other tasks, with each counted
-  once however many paths connect them. src/blame.stet defines "delays" from the reported tasks.
+Proved, of `blockers`:
+- A root's total is the number of tasks that it delays, directly or through other tasks, with each
+  counted once however many paths connect them.
 - Every running task, unheld thing and listed deadlock that delays a task is ranked, with the largest
   total first. So is a thing that its only holder is waiting to upgrade, if no other task is in that
-  holder's way. The proof takes the list of deadlocks as given. That no root is ranked twice, and the
-  things that a running task is said to hold, are only tested.
+  holder's way.
+
+Here a task is *delayed* by the holders of the things that it awaits. But if unheld things could meet
+its wait, it's delayed by those things instead. So a task that needs both a held lock and an unheld
+`dns` counts for the lock's holder, and not for `dns`. src/blame.stet has the exact definition.
 
 Proved, of `blockers by service`:
-- Every running task that delays a task is folded, once, into a blocker for its own service, and no
-  other task is.
+- Every running task that delays a task is folded into a blocker for its own service, and no other
+  task is.
 - A service's total is the number of tasks that any of those delay, with each counted once. So it's
   never more than the number of waiting tasks.
 - The deadlocks and things are just those of `blockers`, with the same totals.
-- The largest total comes first. The order of equal totals, that no service is listed twice, and
-  what N leaves out are only tested.
+- The largest total comes first.
+
+For both commands, the proofs take the list of deadlocks as given. That no blocker is listed twice,
+the order of equal totals, what N leaves out, and the things that a running task is said to hold are
+only tested.
 
 Proved, of confirming a deadlock:
-- A deadlock counts as confirmed exactly when the receipts show that each member's latest snapshot
-  was taken after every member's wait first arrived. So one snapshot is never enough and, if
+- A listed deadlock counts as confirmed exactly when the receipts show that each member's latest
+  snapshot was taken after every member's wait first arrived. So one snapshot is never enough and, if
   services fill in `after` and `id` as above, no member's wait ended before another's began.
-- A task's first and latest sightings both name a snapshot that this run accepted, from one boot of
-  its own service, and that listed the task just as it is. Only its cost may differ in the first.
-- A wait keeps its first sighting exactly when the service's previous snapshot had the same task,
-  holding and awaiting the same things, in the same boot, whatever its cost.
-- A run never issues a receipt twice, and a quoted receipt is recorded exactly when this run had
-  already issued it. Runs are told apart by 8 random bytes, which is only tested.
-- A recorded receipt stops counting exactly while the service's highest hasn't risen for longer than
-  `--expiry`. That reports go by this is only tested.
+- The snapshots in which a task was "first seen" and "seen again" were really accepted since the
+  server started. Both came from one boot of the task's own service, and listed it with the same
+  holds and the same wait.
+- A task keeps its "first seen" exactly when the snapshot that's being replaced had it with the same
+  holds and the same wait, in the same boot. Its cost may change.
+- The server never issues a receipt twice while it runs, and it recognizes a quoted receipt exactly
+  when it has issued it since it started. That receipts differ after a restart is only tested.
+- A recognized receipt counts as none exactly while the highest that its service has quoted hasn't
+  risen for longer than `--expiry`.
 
 Proved, of what's kept:
-- A snapshot that parses is stale exactly when it isn't newer than the one that's kept. If it is
+- A well-formed snapshot is stale exactly when it isn't newer than the one that's kept. If it is
   newer, it's accepted unless it would take the server past 100,000 entries. A refusal changes
   no task, receipt or expiry.
 - An accepted snapshot's tasks are exactly what's kept for its service, no two have one name, and
   other services are left alone.
-- The quota's count is always the total of what's kept, through replacement and expiry.
-- An expiry check drops exactly the services that have been silent for too long. Running it every
-  second is only tested.
+- The entries that count toward the 100,000 are always just those that are kept, as snapshots are
+  replaced and services expire.
+- An expiry check drops exactly the services that have had no snapshot accepted for longer than
+  `--expiry`, even if they're still sending ones that are refused. Running it every second is only
+  tested.
 
-The proofs are about calls that return, so they don't rule out a panic or running out of memory.
-They assume the claims of Stet's own libraries. They stop at the sockets: reading JSON, passing
-what's kept to a report, and the text of answers and reports are only tested.
+The proofs don't rule out a crash or running out of memory. Near its memory limit, the server drops
+even good snapshots, with no answer and no warning. The proofs also assume the claims of Stet's own
+libraries. Reading JSON, passing what's kept to a report (lapsed receipts included), and the text of
+answers and reports are only tested.
 
-Checked on every report, by a check that's proved: no member of a deadlock, suspected or confirmed,
-has an available alternative. Its wait can't be met until a member lets go of something, and for an
-upgrade that has to be another member.
-
-Checked in the same way, on every `victims` and `without`:
+Checked each time that a report is worked out, by checks that are proved. If one failed, the operator
+would get an error in place of the report:
+- No member of a deadlock, suspected or confirmed, has an available alternative. Its wait can't be
+  met until a member lets go of something, and for an upgrade that has to be another member.
 - Ending a deadlock's victims leaves no deadlock among its other members. Victims are members, and
   are chosen exactly when the deadlock is confirmed.
-- Each task is just one of ended, going on and remaining, and none goes on while it still needs
-  something that a remaining task holds. Looking up the names and adding up the reply are only tested.
+- In `without`, each task is just one of ended, going on and remaining, and none goes on while it
+  still needs something that a remaining task holds. Looking up the names and adding up the reply are
+  only tested.
 
 Only tested:
 - That no deadlock is missed, that a deadlock's members all wait on each other, that no task is in
