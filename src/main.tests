@@ -383,7 +383,7 @@ fn expect_refusals_shown(history: [Answered], era: Int) {
   }
 }
 
-// Each run has to fill the real quota, which takes seconds, so there are only a few.
+// Each run has to fill the real quota or wait out hours of expiry checks, so there are only a few.
 type FewSeeds = u32 where it < 24
 
 test "every report tells of just the refusals that services were answered with" (seed: FewSeeds) {
@@ -473,6 +473,70 @@ test "only the last 1,000 services to expire are remembered" {
     expired = "expired with 1 task, in snapshot 1 (4s ago)"
     listed = names[500..].map(name => "{name}: {expired}\n").join("")
     expect ask("services") == "warning: s1499 {expired}, and so did 999 more\n{listed}end\n"
+  })
+}
+
+// A service's latest accepted snapshot, as the service saw it.
+data Heard { service: Text, seq: Int, task_count: Size, at: MonotonicTime }
+
+fn Heard.age(self) -> Duration { Clock.monotonic() - @at }
+
+fn Heard.source(self) -> Text { "in snapshot {@seq} ({@age().seconds()}s ago)" }
+
+fn Heard.as_expired(self) -> Text {
+  "expired with {Int(@task_count).with_noun("task", "tasks")}, {@source()}"
+}
+
+fn Heard.as_kept(self) -> Text {
+  count = Int(@task_count).with_noun("task", "tasks")
+  "{count}, 0 waiting, {@source()}, which quoted no receipt"
+}
+
+// `heard` is in the order that the snapshots were accepted.
+fn expect_accounted_for(heard: [Heard], expiry: Duration) {
+  kept = heard.filter(each => each.age() <= expiry)
+  expired = heard.filter(each => each.task_count > 0 and expiry < each.age() < expiry + 1h)
+  var warning = ""
+  if expired.last() is some(last) {
+    others = if expired.size > 1 { ", and so did {expired.size - 1} more" } else { "" }
+    warning = "warning: {last.service} {last.as_expired()}{others}\n"
+  }
+
+  for command in ["blockers", "blockers by service 0", "deadlocks", "victims"] {
+    expect ask(command) == "{warning}end\n"
+  }
+
+  expect ask("without x/t") == "{warning}no such task x/t\nwould go on: 0 of 0 waiting\nend\n"
+  lines = kept.map(each => "{each.service}: {each.as_kept()}\n").sorted()
+    + expired.map(each => "{each.service}: {each.as_expired()}\n").sorted()
+  expect ask("services") == "{warning}{lines.join("")}end\n"
+}
+
+test "no service's tasks drop out of the reports unannounced, however it comes and goes" (
+  seed: FewSeeds,
+) {
+  set_time_limit(120s)
+
+  // Waits are whole minutes, so no report falls between a service's expiry and the check for it.
+  expiry = if seed % 3 == 0 { 1h + 90s } else { 90s }
+  with_expiry("{expiry.seconds()}s", () => {
+    var rng = random.new(seed), heard = List<Heard>()
+    for _ in 0..12 {
+      for _ in 0..rng.below(4) {
+        (service, seq, task_count) = ("s{rng.below(6)}", rng.below(4), rng.below(3))
+        if report(service, seq, numbered(task_count, `{"name":"t#"}`)).starts_with("ok ") {
+          heard.retain(each => each.service != service)
+          heard.push(Heard { service, seq, task_count, at: Clock.monotonic() })
+        }
+
+        expect_accounted_for(heard, expiry)
+      }
+
+      for _ in 0..rng.below(4) {
+        wait(1m * (1 + rng.below(14)))
+        expect_accounted_for(heard, expiry)
+      }
+    }
   })
 }
 
