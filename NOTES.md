@@ -28,6 +28,8 @@ None.
     its own service, and no other task is.
 15. `blockers by service` lists just the deadlocks and things that `blockers` does, with the same
     totals.
+16. Every report warns while an expired service is remembered. That changes no verdict or total, and
+    no number of expiries makes the server's memory grow without bound.
 
 ## Other rules
 - Several holders share a thing, as readers share a lock, and a waiter needs all of them to let go.
@@ -52,8 +54,9 @@ None.
   upgrade, a thing is unheld unless another task holds it.
 - A deadlock stays listed until a newer snapshot breaks it or one of its services expires. Expiry is
   checked once a second, `--expiry` is at least 1s, and a refused snapshot doesn't put it off.
-- An expired service is forgotten altogether, so any `boot` and `seq` are then accepted from it.
-  Only a warning can outlast it.
+- An expired service's tasks are gone and take no entries, and any `boot` and `seq` are accepted from
+  it. The hour for which it's remembered counts from the check that expired it, and not from its
+  snapshot. A refused snapshot neither ends nor extends that hour.
 - A refusal changes no task, receipt, verdict or expiry.
 - A refusal as `full` of a service that isn't kept is remembered for `--expiry`, and only if fewer
   than 1,000 services have one. It marks the line in `services` if an older snapshot is then

@@ -7,8 +7,8 @@ the evidence for every deadlock, which tasks to end, and who would then go on.
     stet build
     tmp/main --snapshots 127.0.0.1:7400 --operators 127.0.0.1:7401
 
-It keeps everything in memory, and forgets a service that has been silent for 30 s (`--expiry 2m`
-changes that). Neither port asks who is calling, so keep them on a trusted network.
+It keeps everything in memory, and drops the tasks of a service that has been silent for 30 s
+(`--expiry 2m` changes that). Neither port asks who is calling, so keep them on a trusted network.
 
 ## Try it
 
@@ -45,6 +45,8 @@ echo deadlocks >&4; sed '/^end$/q' <&4
 Every few seconds, send one JSON object in one datagram. It replaces all that you said before. A
 service that doesn't fit in 64 KB can report under several names. Each task has to stay under one
 of them, or it's taken for two tasks.
+
+**Report no tasks before you stop.** Otherwise operators are warned for an hour, as if you had hung.
 
 | Field | Meaning |
 |-|-|
@@ -92,7 +94,7 @@ the connection closes.
 | `blockers`, `blockers N` | All the root blockers, or the first N, with the largest total first |
 | `blockers by service`, `blockers by service N` | The same, with each service's running tasks folded into one blocker |
 | `deadlocks` | The confirmed deadlocks and then the suspected ones, each with its evidence |
-| `services` | Each service, the age of its snapshot, and whether that quoted no receipt |
+| `services` | Each service, the age of its snapshot, and whether that quoted no receipt. Then those that expired with tasks |
 | `victims` | A line for each deadlock, in the order of `deadlocks`, with the members to end if it's confirmed |
 | `without SERVICE/TASK ...` | How many tasks would go on if these were ended, and the blockers that would be left |
 
@@ -105,6 +107,17 @@ latest refusal as `full` and the latest as `bad`, until `--expiry` has passed si
 These don't count toward N. The reason is whole, even if the service's answer was cut. A stale
 snapshot, or a datagram that gets no answer, gives no warning. In `services`, a line ends
 `, but a newer one was refused as full` for as long as that's so of the snapshot that's kept.
+
+**A service that hangs takes its tasks, and any deadlock of theirs, out of the reports.** So one that
+expires with at least one task is remembered for an hour, or until a snapshot from it is accepted.
+Only the 1,000 whose snapshots were accepted last are remembered. While there are any, each reply has
+one more warning, after the others, which names the last of them and gives its snapshot's age:
+
+    warning: b expired with 1 task, in snapshot 3 (34s ago), and so did 2 more
+
+`services` lists them all after the kept services, in order of name:
+
+    b: expired with 1 task, in snapshot 3 (34s ago)
 
 Any other line of a report that would begin `error:` or `warning:`, as for a service of that name, is
 indented by a space.

@@ -2,6 +2,7 @@
 part proofs/evidence
 
 import shared_state { SharedState, Table, Visitor }
+import ./expiries { Expired, Expiries }
 import ./sighting { Arrival, Sighting, tasks_of }
 import ./snapshot { Counter, Snapshot, Task, have_distinct_names, is_same_but_for_cost }
 
@@ -68,6 +69,12 @@ pub fn Service.longest_name(self) -> Size {
   longest
 }
 
+// What to remember of the service if it expires now. One that has no tasks isn't missed.
+fn Service.as_expired(self, now: MonotonicTime) -> Expired? {
+  if @sightings.is_empty() { return none }
+  Expired { latest: @latest, task_count: @sightings.size, heard_at: @heard_at, expired_at: now }
+}
+
 // What the quota charges a service for these tasks.
 spec fn entries_for(tasks: [Task]) -> Int {
   1 + tasks.size + tasks.sum(task => task.holds.size) + tasks.sum(task => awaited_count(task))
@@ -86,6 +93,7 @@ pub type Collector {
   services: Table<Text, Frozen<Service>> = Table(),
   entries: Int = 0,  // the total of the services' entries
   refused: Table<Text, Refused> = Table(),
+  pub readonly expired: Expiries = Expiries(),
 
   // A proof can't add up a Table, so it adds up this copy of each service's entries.
   charges: ProofOnly<SpecMap<Text, Int>> = proof_only(SpecMap<Text, Int>()),
@@ -265,6 +273,7 @@ pub fn Collector.accept(edit self, snapshot: Snapshot, now: MonotonicTime, time:
   prove every task in snapshot.tasks { was_reported(task, latest.value, @run, record) }
   proof evidence_follows(sightings, earlier, snapshot, latest, @run, record)
 
+  if known is none { @expired.forget(snapshot.service) }
   @entries = total
   @charges = proof_only(@charges.with_entry(snapshot.service, entries))
   @last_receipt = latest.receipt
@@ -334,6 +343,7 @@ pub fn Collector.forget_silent(edit self, now: MonotonicTime, expiry: Duration) 
   claim @run == old @run and @last_receipt == old @last_receipt
 
   silent = @silent_names(now, expiry)
+  @expired.add(silent.filter_map(name => @services.at(name).as_expired(now)))
   for at, name in silent {
     invariant every other: Text {
       if silent[..at].has(other) {

@@ -67,6 +67,35 @@ test "refusals of services that aren't kept are bounded, expire, and never crowd
   expect state.refused.size() == 2 and state.outdated_names().sorted() == ["db", "new0"]
 }
 
+fn Collector.expired_names(self, now: MonotonicTime) -> List<Text> {
+  @expired.recent(now).map(each => each.latest.service)
+}
+
+test "an expired service takes no entries, and a refusal doesn't make it forgotten" {
+  var state = Collector("run")
+  _ = state.offer(idle_tasks("db", 1, 1))
+  expired_at = start + 31s
+  state.forget_silent(expired_at, 30s)
+  _ = state.offer(idle_tasks("big", 1, 99_999), expired_at)
+  expect state.offer(idle_tasks("db", 2, 0), expired_at) fails :full
+  state.refuse("db", 2, expired_at)
+  expect state.expired_names(expired_at + 1h - 1us) == ["db"]
+  expect state.expired_names(expired_at + 1h) == []
+}
+
+test "services that expire later push out those whose snapshots were accepted first" {
+  var state = Collector("run")
+  names = List.filled_by(1_200, at => "s{1_200 - at}")
+  for at, name in names {
+    _ = state.offer(idle_tasks(name, 1, 1), start + 1s * (at / 600))
+  }
+
+  state.forget_silent(start + 31s, 30s)
+  expect state.expired_names(start + 31s) == names[..600]
+  state.forget_silent(start + 32s, 30s)
+  expect state.expired_names(start + 32s) == names[200..]
+}
+
 const waiter = "a holds x awaits all y z"
 
 fn shop(seq: Counter, tasks: [Task], boot: Counter = 1, after: Text? = none) -> Snapshot {

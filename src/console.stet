@@ -6,7 +6,7 @@ import tasks
 import server/listener
 import server/slots
 import ./blockers { Grouping }
-import ./collector { Collector, Service, Shared }
+import ./collector { Collector, Shared }
 import ./refusals { Refusals }
 import ./reports { View }
 import ./snapshot { Name, ServiceName }
@@ -68,7 +68,7 @@ pub fn handle_connection(
 
     // A bad line closes the connection, since the client may be speaking some other protocol.
     command = parse_command(line) else return connection.send(usage)
-    needed = read_in_turn(state => state.sum(service => memory_needed(command, service)))
+    needed = read_in_turn(state => memory_needed(command, state))
     connection.reserve_memory(needed else fail listener.EndReason.full)
     reply = compute_reply(command, expiry, report_time) catch stop {
       Log.line("a report was stopped: {stop}")
@@ -79,24 +79,27 @@ pub fn handle_connection(
   }
 }
 
-// About how many bytes this service adds to the building of a reply. The figures were measured.
-fn memory_needed(command: Command, service: Service) -> Int {
-  (entries, longest_name) = match command {
-    :services => (1, service.latest.service.size)
+// About how many bytes it takes to build a reply.
+fn memory_needed(command: Command, state: Collector) -> Int {
+  match command {
+    :services => state.sum(service => memory_per_entry(service.latest.service.size))
+      + state.expired.all.sum(each => memory_per_entry(each.latest.service.size))
     :blockers(_, _) | :deadlocks | :victims | :without(_) =>
-      (Int(service.entries), service.longest_name())
+      state.sum(service => service.entries * memory_per_entry(service.longest_name()))
   }
-
-  entries * (600 + 7 * longest_name)
 }
+
+// The figures were measured.
+fn memory_per_entry(longest_name: Size) -> Int { 600 + 7 * longest_name }
 
 // This runs on another thread, so that snapshots aren't dropped while a report is worked out.
 // Returns none if the server is too busy, or is shutting down.
 fn compute_reply(command: Command, expiry: Duration, time_limit: Duration) -> Text? {
-  (services, outdated) = try read_in_turn(state => (state.list(), state.outdated_names()))
+  (services, outdated, expired) =
+    try read_in_turn(state => (state.list(), state.outdated_names(), state.expired))
   now = Clock.monotonic()
-  view = View { services, outdated, now, expiry }
-  warnings = reports.list_warnings(Refusals.recent(now, expiry), now)
+  view = View { services, outdated, expired: expired.recent(now), now, expiry }
+  warnings = reports.list_warnings(Refusals.recent(now, expiry), view)
   tasks.isolated(
     limits: tasks.Limits { cpu: :total(time_limit) },
     () => cores.compute(() => as_reply(warnings, run_command(command, view))),

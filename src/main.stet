@@ -16,7 +16,7 @@ import ./refusals { Refusals }
 data Options is cli.Cli {
   snapshots: net.Address,  // where services send snapshots, over UDP
   operators: net.Address,  // where operators connect, over TCP
-  expiry: Duration = 30s,  // how long a silent service is remembered
+  expiry: Duration = 30s,  // how long a silent service's tasks are kept
 }
 
 // The exit code is 2 for a bad option, and 1 for any other failure.

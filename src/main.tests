@@ -182,7 +182,7 @@ test "a silent service is forgotten, and stale snapshots don't keep it alive" {
   })
 }
 
-test "--expiry says how long a silent service is remembered" {
+test "--expiry says how long a silent service is kept" {
   settings = "--snapshots 127.0.0.1:8091 --operators 127.0.0.1:8090 --expiry 5s".words().list()
   scenarios.run(main, settings: settings, () => {
     _ = accepted("shop", 1)
@@ -469,10 +469,13 @@ test "only the last 1,000 services to expire are remembered" {
       expect send("all", datagram.replace("NAME", name)).starts_with("ok ")
     }
 
+    // Sending them took seconds, so the listed ages differ.
     wait(4s)
-    expired = "expired with 1 task, in snapshot 1 (4s ago)"
-    listed = names[500..].map(name => "{name}: {expired}\n").join("")
-    expect ask("services") == "warning: s1499 {expired}, and so did 999 more\n{listed}end\n"
+    expired = "expired with 1 task, in snapshot 1"
+    reply = ask("services")
+    expect reply.lines()[0] == "warning: s1499 {expired} (4s ago), and so did 999 more"
+    expect reply.lines()[1..].map(line => copy line.cut_text(" (").0)
+      == names[500..].map(name => "{name}: {expired}") + ["end"]
   })
 }
 
@@ -512,28 +515,38 @@ fn expect_accounted_for(heard: [Heard], expiry: Duration) {
   expect ask("services") == "{warning}{lines.join("")}end\n"
 }
 
+// Waits until the next whole `step`, counting from `began`.
+fn wait_for_next(step: Duration, began: MonotonicTime) {
+  wait(step - Duration.from_ms((Clock.monotonic() - began).ms() % step.ms()))
+}
+
 test "no service's tasks drop out of the reports unannounced, however it comes and goes" (
   seed: FewSeeds,
 ) {
   set_time_limit(120s)
 
-  // Waits are whole minutes, so no report falls between a service's expiry and the check for it.
+  // Steps begin on the second, so that no age changes during one. Long waits end on the minute, so
+  // that no report falls between a service's expiry and the check for it.
   expiry = if seed % 3 == 0 { 1h + 90s } else { 90s }
   with_expiry("{expiry.seconds()}s", () => {
     var rng = random.new(seed), heard = List<Heard>()
+    began = Clock.monotonic()
     for _ in 0..12 {
       for _ in 0..rng.below(4) {
+        wait_for_next(1s, began)
         (service, seq, task_count) = ("s{rng.below(6)}", rng.below(4), rng.below(3))
+        at = Clock.monotonic()
         if report(service, seq, numbered(task_count, `{"name":"t#"}`)).starts_with("ok ") {
           heard.retain(each => each.service != service)
-          heard.push(Heard { service, seq, task_count, at: Clock.monotonic() })
+          heard.push(Heard { service, seq, task_count, at })
         }
 
         expect_accounted_for(heard, expiry)
       }
 
       for _ in 0..rng.below(4) {
-        wait(1m * (1 + rng.below(14)))
+        wait(1m * rng.below(14))
+        wait_for_next(1m, began)
         expect_accounted_for(heard, expiry)
       }
     }

@@ -3,6 +3,7 @@ import ./blockers { Grouping }
 import ./collector { Service }
 import ./deadlocks { Deadlock }
 import ./endings
+import ./expiries { Expired }
 import ./refusals
 import ./sighting { Arrival, Sighting }
 import ./victims
@@ -10,12 +11,14 @@ import ./victims
 // What the collector knew when an operator asked.
 pub data View {
   services: List<Frozen<Service>>,
-  outdated: List<Text>,  // the services that have had a newer snapshot refused as full
+  outdated: List<Text>,    // the services that have had a newer snapshot refused as full
+  expired: List<Expired>,  // in the order that their snapshots were accepted
   now: MonotonicTime,
   expiry: Duration,
 }
 
-pub fn list_warnings(recent: refusals.Latest, now: MonotonicTime) -> Text {
+pub fn list_warnings(recent: refusals.Latest, view: View) -> Text {
+  now = view.now
   var text = ""
   if recent.full is some(full) {
     text.add("warning: a snapshot from {full.service} was refused as full {ago(full.at, now)}\n")
@@ -26,7 +29,18 @@ pub fn list_warnings(recent: refusals.Latest, now: MonotonicTime) -> Text {
     text.add("{bad.reason}\n")
   }
 
+  if view.expired.last() is some(last) {
+    text.add("warning: {last.latest.service} {describe_expiry(last, now)}")
+    if view.expired.size > 1 { text.add(", and so did {view.expired.size - 1} more") }
+    text.add("\n")
+  }
+
   text
+}
+
+fn describe_expiry(expired: Expired, now: MonotonicTime) -> Text {
+  tasks = task_count(expired.task_count)
+  "expired with {tasks}, in snapshot {expired.latest.seq} {ago(expired.heard_at, now)}"
 }
 
 pub fn list_services(view: View) -> Text {
@@ -40,6 +54,10 @@ pub fn list_services(view: View) -> Text {
     if service.quoted_receipt(now, view.expiry) == 0 { text.add(", which quoted no receipt") }
     if outdated.has(service.latest.service) { text.add(", but a newer one was refused as full") }
     text.add("\n")
+  }
+
+  for each in view.expired.sorted_by(each => each.latest.service[..]) {
+    text.add("{each.latest.service}: {describe_expiry(each, now)}\n")
   }
 
   text
