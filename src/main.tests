@@ -418,6 +418,26 @@ test "every report tells of just the refusals that services were answered with" 
   })
 }
 
+test "operators are told when a deadlock's service is being refused for a lower boot" {
+  with_server(() => {
+    _ = report_pair()
+    advice = "confirmed deadlock a/t (2 tasks): for a cost of 1, end b/t\nend\n"
+    expect report("a", 3) == "stale"
+    expect ask("victims") == advice
+
+    expect report("a", 1, boot: 0) == "stale"
+    stale =
+      "warning: a snapshot from a was refused as stale (0s ago): boot 0 is lower than boot 1\n"
+    expect ask("victims") == stale + advice
+
+    udp_listen_at("db", 5555)
+    reason = "two tasks are named a"
+    expect report("db", 1, "{a_awaits_y},{a_awaits_y}") == "bad {reason}"
+    bad = "warning: a snapshot from 127.0.0.1:5555 was refused as bad (0s ago): {reason}\n"
+    expect ask("victims") == bad + stale + advice
+  })
+}
+
 test "operators are told when a deadlock's service goes silent, until it's heard again" {
   with_expiry("2s", () => {
     var fleet = report_pair()
