@@ -345,8 +345,24 @@ test "a warning is one line with the whole reason, whatever the datagram held" {
 // One snapshot's answer, as its service saw it. `era` counts the long waits before it.
 data Answered { service: Text, version: (Int, Int), answer: Text, era: Int }
 
-// In the next test, --expiry is two and a half eras.
+// In the next two tests, --expiry is two and a half eras.
 fn is_recent(each: Answered, era: Int) -> Bool { era - each.era <= 2 }
+
+// A service whose earlier boot is being refused can't say that its tasks have moved on.
+fn latest_lower_boot(history: [Answered], era: Int) -> Text? {
+  for at, each in reverse history {
+    if each.answer != "stale" or not is_recent(each, era) { continue }
+    kept = history[..at].last_where(
+      one => one.service == each.service and one.answer.starts_with("ok ")
+    ) else panic("a snapshot is only stale beside one that was accepted")
+    if each.version.0 < kept.version.0 {
+      boots = "boot {each.version.0} is lower than boot {kept.version.0}"
+      return "warning: a snapshot from {each.service} was refused as stale: {boots}"
+    }
+  }
+
+  none
+}
 
 fn expected_warnings(history: [Answered], era: Int) -> List<Text> {
   recent = history.filter(each => is_recent(each, era))
@@ -359,6 +375,7 @@ fn expected_warnings(history: [Answered], era: Int) -> List<Text> {
     lines.push("warning: a snapshot from 127.0.0.1:5555 was refused as bad: {bad.answer[4..]}")
   }
 
+  if latest_lower_boot(history, era) is some(line) { lines.push(line) }
   lines
 }
 
@@ -408,6 +425,23 @@ test "every report tells of just the refusals that services were answered with" 
           else => report("mangled", seq, numbered(2, "\{\"name\":\"t{seq}\"}"))
         }
 
+        history.push(Answered { service, version: (boot, seq), answer, era })
+        expect_refusals_shown(history, era)
+      }
+
+      wait(4m)
+      expect_refusals_shown(history, era + 1)
+    }
+  })
+}
+
+test "that also holds of services whose boots rise and fall" (seed: u32) {
+  with_expiry("10m", () => {
+    var rng = random.new(seed), history = List<Answered>()
+    for era in 0..5 {
+      for _ in 0..rng.below(3) * 4 {
+        (service, boot, seq) = ("db{rng.below(2)}", rng.below(4), rng.below(3))
+        answer = report(service, seq, "", boot)
         history.push(Answered { service, version: (boot, seq), answer, era })
         expect_refusals_shown(history, era)
       }
