@@ -28,8 +28,8 @@ None.
     its own service, and no other task is.
 15. `blockers by service` lists just the deadlocks and things that `blockers` does, with the same
     totals.
-16. Every report warns while an expired service is remembered. That changes no verdict or total, and
-    no number of expiries makes the server's memory grow without bound.
+16. Every report warns while an expired service is remembered, or a lower `boot` is being refused.
+    Neither changes any verdict or total, or makes the server's memory grow without bound.
 
 ## Other rules
 - Several holders share a thing, as readers share a lock, and a waiter needs all of them to let go.
@@ -61,6 +61,7 @@ None.
 - A refusal as `full` of a service that isn't kept is remembered for `--expiry`, and only if fewer
   than 1,000 services have one. It marks the line in `services` if an older snapshot is then
   accepted. The warning, and kept services, have no such limit.
+- The warning of a lower `boot` lasts for `--expiry` even if its service is accepted meanwhile.
 - An error has no warnings before it.
 - A line of `services` can say both that it quoted no receipt and that a newer one was refused, in
   that order.

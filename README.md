@@ -99,14 +99,20 @@ the connection closes.
 | `without SERVICE/TASK ...` | How many tasks would go on if these were ended, and the blockers that would be left |
 
 **While snapshots are being refused, a report may be out of date.** So each reply begins with the
-latest refusal as `full` and the latest as `bad`, until `--expiry` has passed since each:
+latest refusal as `full`, the latest as `bad`, and the latest as `stale` for a `boot` that's lower
+than the kept one, until `--expiry` has passed since each:
 
     warning: a snapshot from db was refused as full (4s ago)
     warning: a snapshot from 10.0.0.7:41234 was refused as bad (0s ago): two tasks are named a
+    warning: a snapshot from web was refused as stale (0s ago): boot 0 is lower than boot 1
 
-These don't count toward N. The reason is whole, even if the service's answer was cut. A stale
-snapshot, or a datagram that gets no answer, gives no warning. In `services`, a line ends
-`, but a newer one was refused as full` for as long as that's so of the snapshot that's kept.
+Warnings don't count toward N. The reason is whole, even if the service's answer was cut. A stale
+snapshot from the kept `boot`, or a datagram that gets no answer, gives no warning. In `services`, a
+line ends `, but a newer one was refused as full` for as long as that's so of the snapshot that's
+kept.
+
+A lower `boot` may mean that the service restarted after its clock was set back. Its old tasks are
+then reported until it expires. But a late datagram from before a restart gives this warning too.
 
 **A service that hangs takes its tasks, and any deadlock of theirs, out of the reports.** So one that
 expires with at least one task is remembered for an hour, or until a snapshot from it is accepted.

@@ -134,7 +134,7 @@ spec fn was_reported(task: Task, arrival: Arrival, run: Str, accepted: [Snapshot
     and (arrival.after == 0 or sent.after is some(quoted) and quoted == "{run}-{arrival.after}")
 }
 
-pub type Refusal = stale | full
+pub type Refusal = stale(kept_boot: Counter) | full
 
 fn Collector.visit_tables(edit self, edit visitor: Visitor) {
   @services.visit(edit visitor)
@@ -181,7 +181,13 @@ pub fn Collector.accept(edit self, snapshot: Snapshot, now: MonotonicTime, time:
     and (snapshot.boot < before.latest.boot
       or (snapshot.boot == before.latest.boot and snapshot.seq <= before.latest.seq))
   spec needed = old @entries - (previous?.entries else 0) + entries_for(snapshot.tasks)
-  claim if is_stale { fails :stale } else if needed > 100_000 { fails :full } else { succeeds }
+  claim if is_stale {
+    fails :stale(kept_boot) and previous?.latest.boot == kept_boot
+  } else if needed > 100_000 {
+    fails :full
+  } else {
+    succeeds
+  }
 
   // Receipts count up by one, so none is issued twice.
   claim if succeeds {
@@ -237,7 +243,10 @@ pub fn Collector.accept(edit self, snapshot: Snapshot, now: MonotonicTime, time:
   }
 
   known = @services.get(snapshot.service)
-  if known is some(service) and not is_newer(snapshot, service.latest.value) { fail :stale }
+  if known is some(service) and not is_newer(snapshot, service.latest.value) {
+    fail :stale(service.latest.boot)
+  }
+
   entries = entry_count(snapshot)
   total = @entries - (known?.entries else 0) + entries
   if total > max_entries { fail :full }

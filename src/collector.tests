@@ -182,7 +182,7 @@ test "receipts stop counting once the highest hasn't risen for longer than the e
   // Neither the same receipt, a restart, a receipt that wasn't issued nor a stale snapshot helps.
   _ = state.offer(shop(1, [task(waiter)], boot: 2, after: "run-99"), start + 40s)
   _ = state.offer(shop(2, [task(waiter)], boot: 2, after: "run-3"), start + 40s)
-  expect state.offer(shop(2, [task(waiter)], boot: 2, after: "run-8"), start + 40s) fails :stale
+  expect state.offer(shop(2, [task(waiter)], boot: 2, after: "run-8"), start + 40s) fails :stale(2)
   expect state.counted(start + 40s) == 0
 
   _ = state.offer(shop(3, [task(waiter)], boot: 2, after: "run-4"), start + 50s)

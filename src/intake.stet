@@ -4,7 +4,7 @@ import shared_state
 import sockets { Datagrams }
 import tasks
 import ./collector { Shared }
-import ./refusals { Bad, Full, Refusals }
+import ./refusals { Bad, Full, Refusals, Stale }
 import ./snapshot { Snapshot }
 
 const max_datagram_size = 65_535      // UDP carries no more.
@@ -58,8 +58,22 @@ fn take_snapshot(datagram: Datagram) -> Text {
     Shared,
     (state, _) => state.accept(parsed, now, time),
   ) catch refusal {
-    if refusal is :full { note_full(parsed, now) }
-    return refusal.name
+    match refusal {
+      :stale(kept_boot) => {
+        Refusals.note_stale(Stale {
+          service: parsed.service,
+          boot: parsed.boot,
+          kept_boot,
+          at: now,
+        })
+
+        return "stale"
+      }
+      :full => {
+        note_full(parsed, now)
+        return "full"
+      }
+    }
   }
 
   "ok {receipt}"

@@ -164,7 +164,9 @@ test "a late or repeated snapshot is refused, and a restarted service begins aga
     expect report("shop", 4, a_awaits_y) == "stale"
     _ = accepted("shop", 0, boot: 2)
     expect report("shop", 6, a_awaits_y, boot: 1) == "stale"
-    expect ask("services").starts_with("shop: 0 tasks, 0 waiting, in snapshot 0 ")
+    [warning, shop, _] = ask("services").lines() else panic("it has three lines")
+    expect warning.ends_with("was refused as stale (0s ago): boot 1 is lower than boot 2")
+    expect shop.starts_with("shop: 0 tasks, 0 waiting, in snapshot 0 ")
   })
 }
 
@@ -300,7 +302,7 @@ test "operators are told when a deadlock's service is being refused as full" {
   })
 }
 
-test "operators are told of a bad snapshot until --expiry has passed, but not of a stale one" {
+test "operators are told of a bad snapshot until --expiry has passed, but not of a repeat" {
   with_expiry("2s", () => {
     _ = accepted("warning", 1)
     expect report("warning", 1) == "stale"
@@ -512,6 +514,25 @@ test "the services that expired with tasks are listed for an hour, and the last 
 
     wait(1h)
     expect write_bytes("another", "services\n", 1s).bytes() == "end\n"
+  })
+}
+
+test "warnings come in the order full, bad, stale and expired, and never before an error" {
+  with_server(() => {
+    _ = accepted("warning", 1, a_awaits_y)
+    wait(40s)
+    hoarder = `{"name":"a","holds":[` + numbered(4_998, `"#"`) + "]}"
+    for at in 0..20 { _ = accepted("s{at}", 1, hoarder) }
+
+    expect report("s0", 1, boot: 0) == "stale"
+    expect report("s1", 2, "0").starts_with("bad ")
+    expect report("late", 1) == "full"
+    lines = ask("services").lines().map(line => copy line.cut_text(" (").0)
+    expect lines[0].ends_with("refused as full") and lines[1].ends_with("refused as bad")
+    expect lines[2].ends_with("refused as stale")
+    expect lines[3] == "warning: warning expired with 1 task, in snapshot 1"
+    expect lines[24..] == [" warning: expired with 1 task, in snapshot 1", "end"]
+    expect ask("hello").starts_with("error: ")
   })
 }
 

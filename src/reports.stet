@@ -29,6 +29,11 @@ pub fn list_warnings(recent: refusals.Latest, view: View) -> Text {
     text.add("{bad.reason}\n")
   }
 
+  if recent.stale is some(stale) {
+    text.add("warning: a snapshot from {stale.service} was refused as stale {ago(stale.at, now)}: ")
+    text.add("boot {stale.boot} is lower than boot {stale.kept_boot}\n")
+  }
+
   if view.expired.last() is some(last) {
     text.add("warning: {last.latest.service} {describe_expiry(last, now)}")
     if view.expired.size > 1 { text.add(", and so did {view.expired.size - 1} more") }

@@ -162,7 +162,11 @@ fn World.deliver_snapshot(edit self, age: Int) {
 }
 
 fn World.arrive(edit self, service: Int, snapshot: Snapshot) {
-  receipt = @collector.accept(snapshot, MonotonicTime.distant_past(), Moment.epoch()) catch :stale {
+  receipt = @collector.accept(
+    snapshot,
+    MonotonicTime.distant_past(),
+    Moment.epoch(),
+  ) catch :stale(..) {
     return
   }
 
