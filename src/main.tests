@@ -1134,6 +1134,42 @@ test "one member is named in place of several, unless it costs more than they do
   })
 }
 
+test "two tasks that 500 wait for are ended in their place, for as long as that's cheaper" {
+  with_server(() => {
+    var fleet = Fleet {}
+    fleet.set_all("db", ["w1 holds p awaits all row", "w2 holds p awaits all row"])
+    fleet.tasks["web"] = List.filled_by(500, at => samples.task("r{at} holds row awaits all p"))
+    fleet.play(3)
+    advice = "confirmed deadlock db/w1 (502 tasks): for a cost of"
+    expect ask("victims") == "{advice} 2, end db/w1 db/w2\nend\n"
+
+    for edit task in fleet.tasks["db"] { task.cost = 249 }
+
+    fleet.play(1)
+    expect ask("victims") == "{advice} 498, end db/w1 db/w2\nend\n"
+
+    for edit task in fleet.tasks["db"] { task.cost = 250 }
+
+    fleet.play(1)
+    web = List.filled_by(500, at => "web/r{at}").sorted().join(" ")
+    expect ask("victims") == "{advice} 500, end {web}\nend\n"
+  })
+}
+
+test "a second choice that's dearer isn't named" {
+  with_server(() => {
+    var fleet = Fleet {}
+    fleet.set("a", "t holds p awaits all q r")
+    fleet.set("b", "t holds q awaits all p r")
+    fleet.set("c", "t holds r awaits all s")
+    fleet.set("d", "t holds s awaits all q r")
+    for (service, cost) in [("b", 2), ("c", 3), ("d", 2)] { fleet.tasks[service][0].cost = cost }
+
+    fleet.play(3)
+    expect ask("victims") == "confirmed deadlock a/t (4 tasks): for a cost of 3, end a/t d/t\nend\n"
+  })
+}
+
 test "of readers that all wait to write, only the dearest is spared" {
   with_server(() => {
     var fleet = Fleet {}

@@ -198,6 +198,11 @@ def victims_among_the_readers_of_two_locks():
     expect_victims(range(15_000, 30_000))
 
 
+def two_victims_in_place_of_a_crowd():
+    report_fleet(lambda name, at: task(name, ["p"], of=["row"]) if at < 2 else task(name, ["row"], of=["p"]))
+    expect_victims([0, 1])
+
+
 def the_largest_datagram():
     datagram = encode("shop", 1, ring(800))
     assert send(datagram.ljust(65_507))[0] == "ok"
@@ -224,6 +229,7 @@ for check in [
     victims_who_need_both_neighbors,
     victims_who_need_either_neighbor,
     victims_among_the_readers_of_two_locks,
+    two_victims_in_place_of_a_crowd,
 ]:
     print(check.__name__)
     with server():
