@@ -17,22 +17,57 @@ fn is_dearer(members: [Sighting], one: Int, other: Int) -> Bool {
   one < other
 }
 
-// The slow model, which follows the words of README.md.
-fn expected_victims(members: [Sighting]) -> List<Int> {
-  tasks = members.map(member => member.task)
-  var ranking = List.filled_by(tasks.size, at => at), spared = List<Int>()
-  ranking.sort_with((one, other) => is_dearer(members, one, other))
+fn ranked_by(count: Size, is_before: fn(Int, Int) -> Bool) -> List<Int> {
+  var ranking = List.filled_by(count, at => at)
+  ranking.sort_with(is_before)
+  ranking
+}
+
+fn not_spared(tasks: [Task], ranking: [Int]) -> List<Int> {
+  var spared = List<Int>()
   for at in ranking {
     if not is_deadlocked(tasks, spared + [at]) { spared.push(at) }
   }
 
-  others = ranking.filter(at => not spared.has(at))
+  ranking.filter(at => not spared.has(at))
+}
+
+fn expected_first_choice(members: [Sighting]) -> List<Int> {
+  tasks = members.map(member => member.task)
+  ranking = ranked_by(tasks.size, (one, other) => is_dearer(members, one, other))
+  others = not_spared(tasks, ranking)
   total = others.sum(at => tasks[at].cost)
   for at in reverse ranking {
     if tasks[at].cost <= total and not leaves_deadlock(tasks, [at]) { return [at] }
   }
 
   others.sorted()
+}
+
+fn times_awaited(holder: Task, tasks: [Task]) -> Int {
+  tasks.sum(task => if task.awaits is some(wait) {
+    wait.of.intersection(holder.holds).size
+  } else {
+    0
+  })
+}
+
+fn expected_second_choice(members: [Sighting]) -> List<Int> {
+  tasks = members.map(member => member.task)
+  loads = tasks.map(task => times_awaited(task, tasks))
+  ranking = ranked_by(tasks.size, (one, other) => {
+    lead = tasks[one].cost * loads[other] - tasks[other].cost * loads[one]
+    lead > 0 or (lead == 0 and is_dearer(members, one, other))
+  })
+
+  not_spared(tasks, ranking).sorted()
+}
+
+// The slow model, which follows the words of README.md.
+fn expected_victims(members: [Sighting]) -> List<Int> {
+  (first, second) = (expected_first_choice(members), expected_second_choice(members))
+  saving = first.sum(at => members[at].task.cost) - second.sum(at => members[at].task.cost)
+  if saving > 0 { second } else { first }
 }
 
 // Costs are drawn from a small range, so that ties are common, between members and with totals.
@@ -87,6 +122,23 @@ test "that also holds when many tasks are alike, or differ only in their kind of
 
     expect_right_victims(world + twins, edit rng)
   }
+}
+
+// One whole crowd has to be ended, so the cheapest choice is known without any ranking.
+test "of two crowds that await each other's lock, the cheaper is ended" (seed: u32) {
+  var rng = random.new(seed), sightings = List<Sighting>(), totals = List<Int>()
+  highest = [1, 50, 1_000_000_000][rng.below(3)]
+  for (held, awaited) in [("p", "q"), ("q", "p")] {
+    (count, cost, first) = (1 + rng.below(40), 1 + rng.below(highest), 1 + rng.below(2))
+    totals.push(count * cost)
+    for at in 0..count {
+      task = Task { ..samples.task("{held}{at} holds {held} awaits all {awaited}"), cost }
+      sightings.push(samples.seen(task, first, 2))
+    }
+  }
+
+  ended = choose(deadlocks.find(sightings)[0]) else panic("it's confirmed")
+  expect ended.sum(at => sightings[at].task.cost) == totals.min()
 }
 
 test "the choice isn't always the cheapest possible" {
