@@ -19,7 +19,8 @@ None.
 9. A lasting deadlock among services that quote new receipts is confirmed in the end, even beside a
    service that gets no answers.
 10. `victims` names only members of confirmed deadlocks. Ending a deadlock's victims leaves no
-    deadlock among its other members, and sparing any one of them would leave one.
+    deadlock among its other members, and sparing any one of them would leave one. They never cost
+    more than the first choice.
 11. `without` counts each task at most once, and never says that a task would go on while it still
     needs something that a remaining task holds.
 12. A cost that keeps changing never delays or undoes a confirmation.
@@ -77,7 +78,8 @@ None.
   those give no warning. One that's refused as `full` then gives its warning, but may not mark its
   line in `services`.
 - A cost is written like a snapshot's other numbers, so `2.0` and `1e3` are `bad`.
-- Where ending any of several members alone would do, `victims` names the last in its ranking.
+- Where ending any of several members alone would do, the first choice of `victims` is the last of
+  them in its ranking.
 - In `without`, a thing becomes unheld for an upgrade when its last other holder lets go. One that
   never had another holder can help to meet the wait, but doesn't set the task going.
 - A repeated name that isn't reported gets one `no such task` line. One name that no task could have

@@ -180,16 +180,24 @@ answer:
     3 delayed by thing smtp, which nobody reports holding
     end
 
-For a suspected deadlock, `victims` says `end nothing yet`. For a confirmed one:
+For a suspected deadlock, `victims` says `end nothing yet`. For a confirmed one, it makes a first
+choice:
 - It ranks the members from dearest to cheapest, by `cost`. Of equal costs, the wait first seen under
   the earlier receipt is dearer, and then the earlier by service and task.
 - Going down that ranking, it spares each member, unless there would be a deadlock among it and those
   already spared. The others are the victims, and the cost is their total.
-- But if ending one member alone would do, and costs no more than that total, it names only the
+- But if ending one member alone would do, and costs no more than that total, it chooses only the
   cheapest such member.
 
-**This isn't always the cheapest choice possible.** It also goes by the members' holds alone, so those
-that are spared may still be blocked by other tasks, or deadlocked with them. `without` shows that.
+It then makes a second choice, and names that only if it costs strictly less than the first:
+- A member's *load* is the number of times that things it holds are named in the members' waits, its
+  own included.
+- It ranks the members by cost divided by load, exactly, highest first. Ties keep the first ranking.
+- Going down that ranking, it spares members in the same way.
+
+**The answer can still cost far more than the cheapest possible.** It also goes by the members' holds
+alone, so those that are spared may still be blocked by other tasks, or deadlocked with them.
+`without` shows that.
 
 In `without`, the named tasks let go of all that they hold, whether they're running or waiting. A
 waiting task goes on once a thing that it awaits has become unheld, and unheld things can meet its
@@ -201,9 +209,9 @@ A name splits at its first `/`, and counts once if it's repeated. One that isn't
 
 ### Time and memory
 
-At the full quota, most reports take under a second, though `victims` can take 15 s on a tangled
-deadlock of 20,000 tasks. A contrived graph can take over a minute, and then the report is stopped.
-Snapshots are taken in meanwhile, however many operators are asking.
+At the full quota, most reports take under a second, though `victims` can take 35 s on a tangled
+deadlock of 20,000 to 25,000 tasks. A contrived graph can take over a minute, and then the report is
+stopped. Snapshots are taken in meanwhile, however many operators are asking.
 
 A report first reserves 0.6 to 2 KB for each entry, by the length of the names, and waits up to 30 s
 for that before it says `error: the server is busy`. For a full quota, allow the server 256 MB if
@@ -283,7 +291,7 @@ Only tested:
 - That only deadlocks that really existed are confirmed, from the services' tasks to the verdict.
   This is compared with a true history, with locks changing hands, with datagrams lost, repeated,
   delayed and reordered, with restarts on both sides, and with costs that keep changing.
-- That the victims are the ones that the ranking gives, that sparing any one would leave a deadlock,
+- That the victims are the ones that the rankings give, that sparing any one would leave a deadlock,
   and that `without` frees just the tasks that it should. These are compared with plain models too.
 - That `victims` and `without` change no later answer.
 - That a lasting deadlock is confirmed in the end beside services that get no answers.

@@ -48,10 +48,37 @@ fn dearest_first(members: [Sighting]) -> List<Int> {
   positions.sorted_by(at => (-members[at].task.cost, members[at].first.receipt))
 }
 
+// Ranks by cost divided by load, highest first. The sort is stable, so ties stay as in `ranking`.
+fn dearest_for_load_first(
+  tasks: [Task],
+  standstill: Standstill,
+  take ranking: List<Int>,
+) -> List<Int> {
+  loads = List.filled_by(tasks.size, at => load(at, standstill))
+  ranking.sort_with((one, other) => tasks[one].cost * loads[other] > tasks[other].cost * loads[one])
+  ranking
+}
+
+// How many times the things that a member holds are named in the members' waits, even its own.
+fn load(member: Int, standstill: Standstill) -> Int {
+  held = standstill.waiters.successors(member)
+  held.sum(thing => standstill.waiters.successors(thing).size)
+}
+
+fn total_cost(chosen: [Int], tasks: [Task]) -> Int { chosen.sum(at => tasks[at].cost) }
+
 fn propose(tasks: [Task], ranking: [Int]) -> List<Int> {
   standstill = Standstill.of(tasks)
+  first = first_choice(tasks, standstill, ranking)
+  by_load = dearest_for_load_first(tasks, standstill, ranking)
+  if by_load == ranking { return first }  // A second search would be slow, and find nothing new.
+  second = sparing.unspared(standstill, by_load)
+  if total_cost(second, tasks) < total_cost(first, tasks) { second.sorted() } else { first }
+}
+
+fn first_choice(tasks: [Task], standstill: Standstill, ranking: [Int]) -> List<Int> {
   unspared = sparing.unspared(standstill, ranking)
-  total = unspared.sum(at => tasks[at].cost)
+  total = total_cost(unspared, tasks)
 
   // There's a deadlock among the members down to the first victim, so no later one would do alone.
   first = ranking.find(unspared[0]) else panic("every member is ranked")

@@ -141,12 +141,20 @@ test "of two crowds that await each other's lock, the cheaper is ended" (seed: u
   expect ended.sum(at => sightings[at].task.cost) == totals.min()
 }
 
-test "the choice isn't always the cheapest possible" {
+test "three readers are spared if ending both hubs is cheaper, though each hub is dearer" {
   hubs = ["h0 holds p0 awaits all x", "h1 holds p1 awaits all x"]
   readers = List.filled_by(3, at => "r{at} holds x awaits all p0 p1")
   tasks = hubs.map(text => Task { ..samples.task(text), cost: 4 })
     + readers.map(text => Task { ..samples.task(text), cost: 3 })
 
-  // Ending both hubs would cost 8, and not 9.
-  expect choose(deadlocks.find(tasks.map(task => samples.seen(task, 1, 1)))[0]) == [2, 3, 4]
+  expect choose(deadlocks.find(tasks.map(task => samples.seen(task, 1, 1)))[0]) == [0, 1]
+}
+
+test "the choice can still cost far more than the cheapest possible" {
+  hubs = List.filled_by(2, at => "h{at} holds p awaits all x")
+  readers = List.filled_by(50, at => "r{at} holds x awaits any p x")
+  tasks = (hubs + readers).map(text => samples.task(text))
+
+  expect not leaves_deadlock(tasks, [0, 1])
+  expect choose(deadlocks.find(tasks.map(task => samples.seen(task, 1, 1)))[0])?.size == 50
 }
