@@ -267,6 +267,22 @@ test "a bad snapshot changes nothing, and its answer is no longer than it was" {
   })
 }
 
+test "a service that writes its empty lists as null can say that its deadlock has ended" {
+  with_server(() => {
+    _ = report_pair()
+    expect send("b", `{"service":"b","boot":1,"seq":4,"tasks":null}`).starts_with("ok ")
+    expect ask("deadlocks") == "end\n"
+    _ = accepted("c", 1, `{"name":"t","holds":null}`)
+    expect ask("services").lines()[2].starts_with("c: 1 task, 0 waiting")
+
+    expect send("d", `{"service":"d","boot":1,"seq":1}`) == "bad \"tasks\": is needed\n"
+    awaits_null = `{"name":"t","awaits":{"id":1,"needs":"all","of":null}}`
+    for task in ["null", awaits_null, `{"name":"t","cost":null}`] {
+      expect report("d", 1, task).starts_with("bad ")
+    }
+  })
+}
+
 // Returns the JSON of `count` tasks. In `shape`, each # stands for the task's number.
 fn numbered(count: Size, shape: Str) -> Text {
   List.filled_by(count, at => shape.replace("#", "{at}")).join(",")
