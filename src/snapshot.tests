@@ -1,3 +1,6 @@
+import random
+import ./samples
+
 fn with_tasks(tasks: Str) -> Text {
   `{"service":"shop","boot":1,"seq":2,"tasks":[` + tasks + "]}"
 }
@@ -52,6 +55,47 @@ test "a name has at most 200 characters" {
 }
 
 expect parse(with_tasks("").replace("shop", "shop/1")) fails Invalid { .. }
+
+// Returns the text once for each value in it, at any depth, with that value replaced by null. Each
+// comes with the text that leads up to the value.
+fn with_each_value_null(text: Str) -> List<(Text, Text)> {
+  var found = List<(Text, Text)>()
+  for start in 1..text.size {
+    if text[start - 1] is not (':' | '[' | ',') { continue }
+    for end in start + 1..text.size {
+      if text[end] is (',' | ']' | '}')
+          and json.try_decode<json.Tree>(text[start..end]) is not none {
+        found.push((text[..start], "{text[..start]}null{text[end..]}"))
+      }
+    }
+  }
+
+  found
+}
+
+test "null means none for after and awaits, empty for tasks and holds, and is bad elsewhere" (
+  seed: u32,
+) {
+  var rng = random.new(seed)
+  tasks = samples.random_tasks(edit rng)
+  sent = Snapshot { service: "shop", boot: 1, seq: 2, after: "r", tasks: tasks.first_items(3) }
+  for (before, text) in with_each_value_null(json.encode(sent)) {
+    var meant = copy sent
+    task = before.count(`"name"`) - 1
+    match before.last_bytes(8) {
+      `"after":` => meant.after = none
+      `"tasks":` => meant.tasks = []
+      `"holds":` => meant.tasks[task].holds = Set()
+      `awaits":` => meant.tasks[task].awaits = none
+      else => {
+        expect parse(text) fails Invalid { .. }
+        continue
+      }
+    }
+
+    expect parse(text) == meant
+  }
+}
 
 test "a snapshot that was cut short is refused" {
   text = with_tasks(`{"name":"a","holds":["x"]}`)
