@@ -54,8 +54,9 @@ of them, or it's taken for two tasks.
 | `boot` | A number that's higher each time it starts, such as its start time |
 | `seq` | A number that's higher in each snapshot of one boot |
 | `after` | The last receipt that it had **before it took** this snapshot, if it had any |
+| `tasks` | All of its tasks that hold or await something. With none, it's `[]` or `null`, and can't be left out |
 | `tasks[].name` | The task's name within the service |
-| `tasks[].holds` | The things that it holds, if any. All services share the names of things |
+| `tasks[].holds` | The things that it holds. With none, it may be `null` or left out. All services share the names of things |
 | `tasks[].awaits` | Left out if the task is running. Otherwise `needs` is `"all"` or `"any"`, and `of` lists the things that it still lacks |
 | `tasks[].awaits.id` | A number that changes whenever the task begins a wait, even a retry, or lets go of something. It never comes back, for that task name in that boot |
 | `tasks[].awaits.upgrade` | `true` if the task only waits for *other* holders, as a reader does that wants to write. Keep the lock in `holds`, where it still blocks everyone else. Left out, it's `false` |

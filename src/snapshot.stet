@@ -47,6 +47,33 @@ pub data Snapshot is Json {
   tasks: List<Task>,
 }
 
+// What `parse` reads in place of a Snapshot, since some JSON writers give null for an empty list.
+data Sent is Json {
+  service: ServiceName,
+  boot: Counter,
+  seq: Counter,
+  after: Text? = none,
+  tasks: List<SentTask>??,  // none if it's left out, and some(none) if it's null
+}
+
+data SentTask { name: Name, holds: Set<Name>? = none, awaits: Wait? = none, cost: Cost = 1 }
+
+fn SentTask.into_task(take self) -> Task {
+  SentTask { name, holds, awaits, cost } = take self
+  Task { name, holds: holds else Set(), awaits, cost }
+}
+
+fn Sent.into_snapshot(take self) -> Snapshot fails Invalid {
+  var tasks = List<Task>()
+  match take @tasks {
+    none => fail Invalid { reason: `"tasks": is needed` }
+    some(none) => {}
+    some(some(listed)) => for task in take listed { tasks.push(task.into_task()) }
+  }
+
+  Snapshot { service: @service, boot: @boot, seq: @seq, after: @after, tasks }
+}
+
 pub data Invalid { reason: Text }
 
 fn is_name(text: Str) -> Bool {
@@ -63,7 +90,8 @@ pub spec fn have_distinct_names(tasks: [Task]) -> Bool {
 pub fn parse(datagram: [u8]) -> Snapshot fails Invalid {
   claim if succeeds { have_distinct_names(result.tasks) }
 
-  snapshot = json.decode_strict<Snapshot>(datagram) catch e { fail Invalid { reason: "{e}" } }
+  sent = json.decode_strict<Sent>(datagram) catch e { fail Invalid { reason: "{e}" } }
+  snapshot = sent.into_snapshot()
   var names = Set<Text>()
   for task in snapshot.tasks {
     if not names.add(task.name) { fail Invalid { reason: "two tasks are named {task.name}" } }
