@@ -267,6 +267,30 @@ test "a bad snapshot changes nothing, and its answer is no longer than it was" {
   })
 }
 
+const mark = "\u{FEFF}"
+
+test "a snapshot may begin with one byte-order mark, and one in brackets is refused as bad" {
+  with_server(() => {
+    object = `{"service":"a","boot":1,"seq":1,"tasks":[]}`
+    expect mark.bytes == [0xEF, 0xBB, 0xBF]
+    expect send("a", mark + object).starts_with("ok ")
+    for datagram in ["{mark}{mark}{object}", "{mark}", "ok 1"] { expect send("a", datagram) == "" }
+
+    listed = "a: 0 tasks, 0 waiting, in snapshot 1 (0s ago), which quoted no receipt\nend\n"
+    expect ask("services") == listed
+
+    udp_listen_at("b", 5555)
+    expect send("b", `[{"service":"b","boot":1,"seq":1,"tasks":[]}]`).starts_with("bad ")
+    reply = ask("services")
+    (warning, rest) = reply.cut('\n')
+    expect warning.starts_with(
+      "warning: a snapshot from 127.0.0.1:5555 was refused as bad (0s ago)"
+    )
+    expect rest?.cut_text(" (").0 == "a: 0 tasks, 0 waiting, in snapshot 1"
+      and reply.lines().size == 3
+  })
+}
+
 test "a service that writes its empty lists as null can say that its deadlock has ended" {
   with_server(() => {
     _ = report_pair()
