@@ -291,6 +291,34 @@ test "a snapshot may begin with one byte-order mark, and one in brackets is refu
   })
 }
 
+test "whatever comes first, a JSON object or list is either kept or warned of, and is answered" {
+  (marks, space, late_mark) = (each(0..3), each("", " ", "\r\n\t"), each("", mark))
+  object = `{"service":"a","boot":1,"seq":1,"tasks":[]}`
+  (body, outcome) = each(
+    (object, "ok"),
+    ("[{object}]", "bad"),
+    (`["a",1,1,null,[]]`, "bad"),
+    ("[", "bad"),
+    ("\{", "bad"),
+    ("null", ""),
+    ("bad [", ""),
+  )
+  datagram = "{mark.repeat(marks)}{space}{late_mark}{body}"
+  is_mark_allowed = not datagram.trim_prefix(mark).contains(mark)
+  expected = if is_mark_allowed { outcome } else { "" }
+  with_server(() => {
+    answer = send("a", datagram)
+    expect answer.size <= datagram.size and answer.is_empty() == expected.is_empty()
+    expect "{expected} ".starts_with(answer.trim_end().first_bytes(expected.size + 1))
+    reply = ask("services")
+    expect reply.starts_with("a: ") == (expected == "ok")
+    expect reply.contains(" was refused as bad ") == (expected == "bad")
+
+    // Two collectors mustn't keep answering each other.
+    if not answer.is_empty() { expect send("a", answer) == "" }
+  })
+}
+
 test "a service that writes its empty lists as null can say that its deadlock has ended" {
   with_server(() => {
     _ = report_pair()
