@@ -73,7 +73,7 @@ None.
   still says which receipt a wait's first sighting quoted.
 - A receipt that this run of the server didn't issue counts as none. After a restart, deadlocks have
   to be confirmed again.
-- An answer is cut to the size of its datagram, and a datagram that doesn't begin with `{` gets none.
+- An answer is cut to the size of its datagram, which includes any byte-order mark.
 - Near the process's memory limit, snapshots are dropped with no answer until services expire, and
   those give no warning. One that's refused as `full` then gives its warning, but may not mark its
   line in `services`.

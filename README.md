@@ -73,7 +73,10 @@ A name is 1 to 200 visible ASCII characters, and no list may have one twice. The
 | `ok RECEIPT` | Accepted. Quote the receipt in later snapshots |
 | `stale` | A snapshot at least as new was already accepted |
 | `full` | It would take the server past 100,000 entries. Each service, task and mention of a thing is one |
-| `bad REASON` | It's malformed, or has an unknown field |
+| `bad REASON` | It's malformed, has an unknown field, or is wrapped in `[ ]` |
+
+One UTF-8 byte-order mark at the very start of a datagram is ignored. A datagram that doesn't then
+begin with `{` or `[`, after any white space, gets no answer.
 
 **Receipts are what rule out stale snapshots.** A deadlock is only *suspected* until each of its
 tasks is seen, unchanged, in a snapshot that was taken after all of their waits had reached the

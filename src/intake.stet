@@ -38,9 +38,9 @@ fn next_datagram(socket: net.Socket) -> tasks.Next<Datagram> {
 }
 
 // A sender's address can be forged. So an answer is never longer than its datagram, and anything
-// that isn't a JSON object, such as another collector's answer, gets none.
+// that can't be meant as a snapshot, such as another collector's answer, gets none.
 fn handle_datagram(socket: net.Socket, datagram: Datagram) {
-  if not datagram.bytes.trim_start().starts_with("\{") { return }
+  if not snapshot.is_attempt(datagram.bytes) { return }
   answer = take_snapshot(datagram)
   line = "{answer.first_bytes(datagram.bytes.size - 1)}\n"
   _ = Udp.reply(socket, datagram.sender, line)  // Services have to expect lost answers anyway.

@@ -86,7 +86,16 @@ pub spec fn have_distinct_names(tasks: [Task]) -> Bool {
   }
 }
 
-// An unknown field is refused, since a misspelled "awaits" would hide a wait.
+const byte_order_mark = "\u{FEFF}"
+
+// Whether a datagram begins as a JSON object or list does, so that a service may have meant it.
+pub fn is_attempt(datagram: [u8]) -> Bool {
+  unmarked = datagram.strip_prefix(byte_order_mark) else datagram
+  unmarked.trim_start().first() is some('{' | '[')
+}
+
+// An unknown field is refused, since a misspelled "awaits" would hide a wait. The decoder skips one
+// byte-order mark.
 pub fn parse(datagram: [u8]) -> Snapshot fails Invalid {
   claim if succeeds { have_distinct_names(result.tasks) }
 
