@@ -271,6 +271,13 @@ Proved, of what's kept:
 - An expiry check drops exactly the services that have had no snapshot accepted for longer than
   `--expiry`, even if they're still sending ones that are refused. Running it every second is only
   tested.
+- A service that expires with tasks is remembered for an hour, unless a snapshot from it is accepted
+  or 1,000 that were accepted later are remembered. No more than 1,000 ever are, and none that's kept
+  or that expired with no tasks. The warning and the lines in `services` are only tested.
+
+Proved, of `victims`:
+- The victims never cost more than the first choice. That each choice follows its rule is only
+  tested.
 
 The proofs don't rule out a crash or running out of memory. Near its memory limit, the server drops
 even good snapshots, with no answer and no warning. The proofs also assume the claims of Stet's own

@@ -69,9 +69,7 @@ pub fn Service.longest_name(self) -> Size {
   longest
 }
 
-// What to remember of the service if it expires now. One that has no tasks isn't missed.
-fn Service.as_expired(self, now: MonotonicTime) -> Expired? {
-  if @sightings.is_empty() { return none }
+fn Service.as_expired(self, now: MonotonicTime) -> Expired {
   Expired { latest: @latest, task_count: @sightings.size, heard_at: @heard_at, expired_at: now }
 }
 
@@ -104,6 +102,8 @@ pub type Collector {
   // The quota's count is the total of what's kept.
   claim every name: Text { @charges.get(name) == @services.get(name)?.entries }
   claim @entries == @charges.entry_list().sum(charge => charge.value)
+  // A service that's kept is never said to have expired.
+  claim every each in @expired.all { @services.get(each.latest.service) is none }
   // The evidence is never made up. A task's first and latest sightings both name a snapshot that
   // was really accepted, from one boot of its own service, and that listed it just as it is. Only
   // the cost may have been different in the first.
@@ -237,7 +237,11 @@ pub fn Collector.accept(edit self, snapshot: Snapshot, now: MonotonicTime, time:
     }
   }
 
-  // Other services are left alone.
+  // Other services are left alone, even those that have expired.
+  claim every each in (old @expired).all {
+    each.latest.service == snapshot.service or @expired.all.has(each)
+  }
+
   claim every other: Text {
     other == snapshot.service or identical(@services.get(other), (old @services).get(other))
   }
@@ -349,10 +353,33 @@ pub fn Collector.forget_silent(edit self, now: MonotonicTime, expiry: Duration) 
     }
   }
 
+  // None that had tasks just vanishes, and nor does one that expired earlier.
+  claim every name: Text {
+    if (old @services).get(name) is some(before) and before.sightings.size > 0 {
+      @services.has(name) or @expired.accounts_for(Expired {
+        latest: before.latest,
+        task_count: before.sightings.size,
+        heard_at: before.heard_at,
+        expired_at: now,
+      })
+    }
+  }
+
+  claim every each in (old @expired).all { @expired.accounts_for(each) }
+
+  // Only a service that was kept, and had tasks, is newly remembered.
+  claim every each in @expired.all {
+    (old @expired).all.has(each)
+      or ((old @services).get(each.latest.service) is some(before)
+        and each.task_count == before.sightings.size
+        and each.task_count > 0)
+  }
+
   claim @run == old @run and @last_receipt == old @last_receipt
 
   silent = @silent_names(now, expiry)
-  @expired.add(silent.filter_map(name => @services.at(name).as_expired(now)))
+  leaving = silent.map(name => @services.at(name).as_expired(now))
+  @expired.add(leaving.filter(each => each.task_count > 0))
   for at, name in silent {
     invariant every other: Text {
       if silent[..at].has(other) {

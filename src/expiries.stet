@@ -24,12 +24,26 @@ pub type Expiries { pub readonly all: Frozen<List<Expired>> = Frozen.of([]) }
 
 pub fn Expiries.new() -> Expiries { Expiries {} }
 
+// Whether it's remembered, or else 1,000 are whose snapshots were accepted no earlier.
+pub spec fn Expiries.accounts_for(self, one: Expired) -> Bool {
+  @all.has(one)
+    or (@all.size == 1_000 and every each in @all { one.latest.receipt <= each.latest.receipt })
+}
+
 pub fn Expiries.add(edit self, more: [Expired]) {
+  claim every each in old @all { @accounts_for(each) }
+  claim every each in more { @accounts_for(each) }
+  claim every each in @all { (old @all).has(each) or more.has(each) }
+
   in_order = (copy @all.value + more).sorted_by(each => each.latest.receipt)
   @all = Frozen.of(copy in_order.last_items(max_remembered))
 }
 
 pub fn Expiries.forget(edit self, service: Str) {
+  claim every each: Expired {
+    @all.has(each) == ((old @all).has(each) and each.latest.service != service)
+  }
+
   if @all.any(each => each.latest.service == service) {
     @all = Frozen.of(@all.filter(each => each.latest.service != service))
   }
@@ -37,5 +51,9 @@ pub fn Expiries.forget(edit self, service: Str) {
 
 // Leaves out those that expired an hour ago or more.
 pub fn Expiries.recent(self, now: MonotonicTime) -> List<Expired> {
+  claim every each: Expired {
+    result.has(each) == (@all.has(each) and now - each.expired_at < 1h)
+  }
+
   @all.filter(each => now - each.expired_at < remembered_for)
 }

@@ -24,6 +24,13 @@ pub fn choose(deadlock: Deadlock) -> List<Int>? {
     }
   }
 
+  // They never cost more than the first choice.
+  claim if result is some(named) {
+    all = deadlock.members.map(member => member.task)
+    first = first_choice(all, Standstill.of(all), dearest_first(deadlock.members))
+    total_cost(named, all) <= total_cost(first, all)
+  }
+
   if not deadlock.is_confirmed() { return none }
   tasks = deadlock.members.map(member => member.task)
   chosen = propose(tasks, dearest_first(deadlock.members))
