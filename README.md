@@ -306,9 +306,12 @@ Only tested:
   and that `without` frees just the tasks that it should. These are compared with plain models too.
 - That `victims` and `without` change no later answer.
 - That a lasting deadlock is confirmed in the end beside services that get no answers.
-- That a bad snapshot is refused and doesn't stop the server, and the options.
+- That a bad snapshot is refused and doesn't stop the server, what `null` means in each place, which
+  datagrams get an answer, and the options.
 - That reports tell of just the refusals that services were answered with, and that a flood of
-  refusals doesn't make memory grow (test/refusals.py).
+  refusals or expiries doesn't make memory grow (test/refusals.py).
+- That every report warns of the services that expired with tasks, compared with a plain model over
+  hours of services that come and go.
 - That an operator is cut off for a long line or 15 minutes of silence, and is told when the server
   is busy or a report was stopped. That stop is tested with a limit far shorter than the real minute.
 - The built server at its quota and with many operators (test/load.py), and under limits on its

@@ -32,8 +32,8 @@ def task(name, holds=(), needs="all", of=(), upgrade=False):
     return result
 
 
-def encode(service, seq, tasks, after=None):
-    snapshot = {"service": service, "boot": 1, "seq": seq, "after": after, "tasks": tasks}
+def encode(service, seq, tasks, after=None, boot=1):
+    snapshot = {"service": service, "boot": boot, "seq": seq, "after": after, "tasks": tasks}
     return json.dumps(snapshot, separators=(",", ":")).encode()
 
 

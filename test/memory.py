@@ -70,6 +70,21 @@ def a_shortage_of_memory():
     raise AssertionError("no snapshot was taken again")
 
 
+# They're remembered just when the server is refusing to store anything more.
+def services_that_expire_when_memory_is_short():
+    names = []
+    with contextlib.suppress(TimeoutError):
+        for at in range(50_000):
+            name = str(at).zfill(200)
+            assert send(encode(name, 1, [task("t")]), timeout=3)[0] == "ok"
+            names.append(name)
+        raise AssertionError("memory didn't run short")
+    time.sleep(10)
+    warning, *services = ask("services")
+    assert warning.startswith(f"warning: {names[-1]} expired with 1 task")
+    assert [line.split(":")[0] for line in services] == names[-1_000:]
+
+
 print("a_full_quota_in_256_mb")
 with server(STET_MEMORY="256M"):
     a_full_quota_in_256_mb()
@@ -83,3 +98,7 @@ a_line_for_each_of_the_most_services()
 print("a_shortage_of_memory")
 with server(expiry="15s", STET_MEMORY="32M"):
     a_shortage_of_memory()
+
+print("services_that_expire_when_memory_is_short")
+with server(expiry="10s", STET_MEMORY="32M"):
+    services_that_expire_when_memory_is_short()

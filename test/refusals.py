@@ -1,5 +1,8 @@
 #!/usr/bin/env python3
-"""Has the built server refuse a flood of snapshots, and some while its memory is short."""
+"""Has the built server refuse a flood of snapshots, and some while its memory is short, and has
+a flood of services expire."""
+import time
+
 from harness import ask, encode, report, ring, send, server, task
 
 
@@ -12,6 +15,7 @@ def refuse(numbers):
     for at in numbers:
         assert send(encode(str(at).zfill(200), 1, [task("t")])) == ["full"]
         assert send(encode("db", 1, [task(str(at).zfill(200))] * 2))[0] == "bad"
+        assert send(encode("s0", at, [], boot=0)) == ["stale"]
 
 
 # Each refusal has a name of its own. Keeping those would take over 10 MB.
@@ -21,9 +25,23 @@ def refusals_take_no_more_memory(process):
     before = resident_mb(process)
     refuse(range(5_000, 55_000))
     assert resident_mb(process) < before + 3
-    full, bad = ask("deadlocks")
+    full, bad, stale = ask("deadlocks")
     assert full.startswith(f"warning: a snapshot from {'54999'.zfill(200)} was refused as full")
     assert bad.endswith(f"ago): two tasks are named {'54999'.zfill(200)}")
+    assert stale.startswith("warning: a snapshot from s0 was refused as stale")
+
+
+# Remembering all of these services would take more memory than the server has.
+def expiries_take_no_more_memory():
+    names = [str(at).zfill(200) for at in range(90_000)]
+    for start in range(0, 90_000, 15_000):
+        for name in names[start:start + 15_000]:
+            assert send(encode(name, 1, [task("t")]))[0] == "ok"
+        time.sleep(3)
+    warning, *services = ask("services")
+    assert warning.startswith(f"warning: {names[-1]} expired")
+    assert warning.endswith(", and so did 999 more")
+    assert [line.split(":")[0] for line in services] == names[-1_000:]
 
 
 # The quota is filled with short names, which then grow until snapshots are dropped.
@@ -42,7 +60,9 @@ def refusals_are_answered_and_shown_when_memory_is_short():
     fill_quota_and_memory()
     assert send(encode("s0", 2, ring(400))) == ["full"]
     assert send(encode("s0", 3, [task("a b")]))[0] == "bad"
-    full, bad, *services = ask("services")
+    assert send(encode("s0", 4, [], boot=0)) == ["stale"]
+    full, bad, stale, *services = ask("services")
+    assert stale.startswith("warning: a snapshot from s0 was refused as stale")
     assert full.startswith("warning: a snapshot from s0 was refused as full")
     assert bad.startswith("warning: a snapshot from 127.0.0.1:") and len(services) == 367
 
@@ -50,6 +70,10 @@ def refusals_are_answered_and_shown_when_memory_is_short():
 print("refusals_take_no_more_memory")
 with server() as process:
     refusals_take_no_more_memory(process)
+
+print("expiries_take_no_more_memory")
+with server(expiry="1s", STET_MEMORY="32M"):
+    expiries_take_no_more_memory()
 
 print("refusals_are_answered_and_shown_when_memory_is_short")
 with server(STET_MEMORY="32M"):
