@@ -129,13 +129,15 @@ test "the totals match a plain model, and every waiting task has a root" (seed: 
   }
 }
 
-test "so do those of a crowd, with both confirmed and suspected deadlocks" (seed: u32) {
+test "a crowd's totals match a plain model, with both confirmed and suspected deadlocks" (
+  seed: u32,
+) {
   var rng = random.new(seed)
   tasks = samples.random_crowd(edit rng)
   compare_with_model(samples.seen_at_random(tasks, edit rng))
 }
 
-test "these crowds have long queues behind both kinds of deadlock" {
+test "the random crowds have long queues behind both kinds of deadlock" {
   var rng = random.new(1), confirmed = 0, suspected = 0
   for _ in 0..100 {
     tasks = samples.random_crowd(edit rng)

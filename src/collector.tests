@@ -121,7 +121,7 @@ test "a new cost replaces the old one, but makes no new wait and takes no entry"
   }
 }
 
-test "any other change to a task starts its sighting again" {
+test "any change to a task but its cost starts its sighting again" {
   var retried = task(waiter)
   if edit retried.awaits is some(wait) { wait.id = 2 }
   second = each(

@@ -53,7 +53,7 @@ test "a report that runs too long is stopped, and the server carries on" {
   })
 }
 
-test "the same report is finished within the usual limit" {
+test "a slow report is finished within the usual limit" {
   with_server(options, max_report_time, () => {
     expect ask("ann", "blockers 1").bytes()
       == "2001 delayed by task shop/r0, which holds c0 own0\nand 1999 more\nend\n"

@@ -12,17 +12,11 @@ import ./snapshot { Snapshot, Task }
 
 with scenarios
 
-fn with_server(scenario: fn()) {
-  scenarios.run(
-    main,
-    settings: ["--snapshots", "127.0.0.1:8091", "--operators", "127.0.0.1:8090"],
-    scenario,
-  )
-}
+const addresses = "--snapshots 127.0.0.1:8091 --operators 127.0.0.1:8090"
 
-fn with_expiry(expiry: Str, scenario: fn()) {
-  settings = ["--snapshots", "127.0.0.1:8091", "--operators", "127.0.0.1:8090", "--expiry", expiry]
-  scenarios.run(main, settings: settings, scenario)
+fn with_server(scenario: fn(), expiry: Str? = none) {
+  options = if expiry is some(given) { "{addresses} --expiry {given}" } else { "{addresses}" }
+  scenarios.run(main, settings: options.words().list(), scenario)
 }
 
 // Sends a datagram from the named socket, and returns the answer.
@@ -50,6 +44,22 @@ fn ask(command: Str) -> Text {
 
 const a_awaits_y = `{"name":"a","holds":["x"],"awaits":{"id":1,"needs":"all","of":["y"]}}`
 const b_awaits_x = `{"name":"b","holds":["y"],"awaits":{"id":4,"needs":"any","of":["x"]}}`
+
+// Returns the JSON of `count` tasks. In `shape`, each # stands for the task's number.
+fn numbered(count: Size, shape: Str) -> Text {
+  List.filled_by(count, at => shape.replace("#", "{at}")).join(",")
+}
+
+// The JSON of a task that makes its service take this many entries, if it has no other.
+fn hoarder(entries: Size = 5_000) -> Text {
+  `{"name":"a","holds":[` + numbered(entries - 2, `"#"`) + "]}"
+}
+
+// Has twenty services, s0 to s19, each report a hoarder. At 5,000 entries each, they leave no room.
+fn fill_quota(seq: Int = 1, entries_each: Size = 5_000) {
+  task = hoarder(entries_each)
+  for at in 0..20 { _ = accepted("s{at}", seq, task) }
+}
 
 // Times of day are replaced by "T".
 fn evidence() -> Text {
@@ -185,8 +195,7 @@ test "a silent service is forgotten, and stale snapshots don't keep it alive" {
 }
 
 test "--expiry says how long a silent service is kept" {
-  settings = "--snapshots 127.0.0.1:8091 --operators 127.0.0.1:8090 --expiry 5s".words().list()
-  scenarios.run(main, settings: settings, () => {
+  with_server(expiry: "5s", () => {
     _ = accepted("shop", 1)
     wait(4s)
     expect ask("services").starts_with("shop: ")
@@ -198,15 +207,14 @@ test "--expiry says how long a silent service is kept" {
 test "an --expiry under 1s is refused, since expiry is only checked once a second" {
   expiry = each("999ms", "0s")
   scenarios.run(main, autostart: false, () => {
-    ended = run_command("--snapshots 127.0.0.1:8091 --operators 127.0.0.1:8090 --expiry {expiry}")
+    ended = run_command("{addresses} --expiry {expiry}")
     expect ended.exit_code == 2 and ended.stdout == ""
     expect ended.stderr.contains("--expiry must be at least 1s")
   })
 }
 
 test "an --expiry of 1s is allowed" {
-  settings = "--snapshots 127.0.0.1:8091 --operators 127.0.0.1:8090 --expiry 1s".words().list()
-  scenarios.run(main, settings: settings, () => {
+  with_server(expiry: "1s", () => {
     _ = accepted("shop", 1)
     expect ask("services").starts_with("shop: ")
     wait(2s)
@@ -240,18 +248,15 @@ test "operators who ask together, while snapshots arrive, are each answered in f
 
 test "a snapshot that is over the quota is answered with full, and changes nothing" {
   with_server(() => {
-    things = List.filled_by(4_998, at => "\"{at}\"").join(",")
-    hoarder = "\{\"name\":\"a\",\"holds\":[{things}]}"
-    for at in 0..20 { _ = accepted("s{at}", 1, hoarder) }
-
+    fill_quota()
     expect report("late", 1) == "full"
-    expect report("s0", 2, "{hoarder},{b_awaits_x}") == "full"
+    expect report("s0", 2, "{hoarder()},{b_awaits_x}") == "full"
     expect ask("services").lines()[..2] == [
       "warning: a snapshot from s0 was refused as full (0s ago)",
       "s0: 1 task, 0 waiting, in snapshot 1 (0s ago), which quoted no receipt"
         + ", but a newer one was refused as full",
     ]
-    _ = accepted("s0", 2, hoarder)
+    _ = accepted("s0", 2, hoarder())
   })
 }
 
@@ -335,11 +340,6 @@ test "a service that writes its empty lists as null can say that its deadlock ha
   })
 }
 
-// Returns the JSON of `count` tasks. In `shape`, each # stands for the task's number.
-fn numbered(count: Size, shape: Str) -> Text {
-  List.filled_by(count, at => shape.replace("#", "{at}")).join(",")
-}
-
 test "operators are told when a deadlock's service is being refused as full" {
   with_server(() => {
     var fleet = Fleet {}
@@ -371,7 +371,7 @@ test "operators are told when a deadlock's service is being refused as full" {
 }
 
 test "operators are told of a bad snapshot until --expiry has passed, but not of a repeat" {
-  with_expiry("2s", () => {
+  with_server(expiry: "2s", () => {
     _ = accepted("warning", 1)
     expect report("warning", 1) == "stale"
     listed = " warning: 0 tasks, 0 waiting, in snapshot 1 (0s ago), which quoted no receipt\nend\n"
@@ -475,15 +475,12 @@ type FewSeeds = u32 where it < 24
 
 test "every report tells of just the refusals that services were answered with" (seed: FewSeeds) {
   set_time_limit(120s)
-  with_expiry("10m", () => {
+  with_server(expiry: "10m", () => {
     var rng = random.new(seed), history = List<Answered>()
     udp_listen_at("mangled", 5555)
-    hoarder = `{"name":"a","holds":[` + numbered(4_997, `"#"`) + "]}"
     for era in 0..5 {
       // These leave room for 20 entries, and are sent often enough not to expire.
-      if era % 2 == 0 {
-        for at in 0..20 { _ = accepted("s{at}", era, hoarder) }
-      }
+      if era % 2 == 0 { fill_quota(seq: era, entries_each: 4_999) }
 
       // Each era has services of its own, whose snapshots arrive in any order.
       for _ in 0..rng.below(3) * 5 {
@@ -505,8 +502,8 @@ test "every report tells of just the refusals that services were answered with" 
   })
 }
 
-test "that also holds of services whose boots rise and fall" (seed: u32) {
-  with_expiry("10m", () => {
+test "every report warns of the latest lower boot, as services' boots rise and fall" (seed: u32) {
+  with_server(expiry: "10m", () => {
     var rng = random.new(seed), history = List<Answered>()
     for era in 0..5 {
       for _ in 0..rng.below(3) * 4 {
@@ -543,7 +540,7 @@ test "operators are told when a deadlock's service is being refused for a lower 
 }
 
 test "operators are told when a deadlock's service goes silent, until it's heard again" {
-  with_expiry("2s", () => {
+  with_server(expiry: "2s", () => {
     var fleet = report_pair()
     fleet.tasks.retain((service, _) => service == "a")
     for _ in 0..16 {
@@ -565,7 +562,7 @@ test "operators are told when a deadlock's service goes silent, until it's heard
 }
 
 test "the services that expired with tasks are listed for an hour, and the last is warned of" {
-  with_expiry("2s", () => {
+  with_server(expiry: "2s", () => {
     for (service, count) in [("r", 1), ("p", 1), ("q", 2), ("z", 0)] {
       _ = accepted(service, 1, numbered(count, `{"name":"t#"}`))
     }
@@ -589,9 +586,7 @@ test "warnings come in the order full, bad, stale and expired, and never before 
   with_server(() => {
     _ = accepted("warning", 1, a_awaits_y)
     wait(40s)
-    hoarder = `{"name":"a","holds":[` + numbered(4_998, `"#"`) + "]}"
-    for at in 0..20 { _ = accepted("s{at}", 1, hoarder) }
-
+    fill_quota()
     expect report("s0", 1, boot: 0) == "stale"
     expect report("s1", 2, "0").starts_with("bad ")
     expect report("late", 1) == "full"
@@ -605,7 +600,7 @@ test "warnings come in the order full, bad, stale and expired, and never before 
 }
 
 test "only the last 1,000 services to expire are remembered" {
-  with_expiry("2s", () => {
+  with_server(expiry: "2s", () => {
     names = List.filled_by(1_500, at => "s{at.zero_pad(4)}")
     datagram = `{"service":"NAME","boot":1,"seq":1,"tasks":[{"name":"t"}]}`
     for name in names {
@@ -671,7 +666,7 @@ test "no service's tasks drop out of the reports unannounced, however it comes a
   // Steps begin on the second, so that no age changes during one. Long waits end on the minute, so
   // that no report falls between a service's expiry and the check for it.
   expiry = if seed % 3 == 0 { 1h + 90s } else { 90s }
-  with_expiry("{expiry.seconds()}s", () => {
+  with_server(expiry: "{expiry.seconds()}s", () => {
     var rng = random.new(seed), heard = List<Heard>()
     began = Clock.monotonic()
     for _ in 0..12 {
@@ -906,7 +901,7 @@ fn confirmed_services() -> List<Text> {
 }
 
 test "a service that gets no more answers hides a newer deadlock only until --expiry" {
-  with_expiry("2s", () => {
+  with_server(expiry: "2s", () => {
     var fleet = Fleet { pause: 250ms }
     fleet.set("a", "t holds p awaits all x y")
     fleet.set("b", "t holds x awaits all p")
@@ -936,7 +931,7 @@ test "a service that gets no more answers hides a newer deadlock only until --ex
 test "the deadlocks of services that get answers are confirmed in the end, whoever else gets none" (
   seed: u32,
 ) {
-  with_expiry("2s", () => {
+  with_server(expiry: "2s", () => {
     var rng = random.new(seed), fleet = Fleet { pause: 500ms }
     world = samples.random_tasks(edit rng)
 
@@ -1105,7 +1100,7 @@ test "with nothing reported, blockers by service gives only the warnings" {
 }
 
 test "blockers by service doesn't go by a receipt that has lapsed" {
-  with_expiry("2s", () => {
+  with_server(expiry: "2s", () => {
     var fleet = Fleet { pause: 500ms }
     fleet.set("a", "t holds x awaits all x")
     fleet.play(3)

@@ -290,12 +290,12 @@ test "only a deadlock that really existed is confirmed, and one that lasts alway
   _ = play(:own_things, seed)
 }
 
-test "that also holds when locks change hands between snapshots" (seed: u32) {
+test "only real deadlocks are confirmed, and lasting ones are, as locks change hands" (seed: u32) {
   _ = play(:passing_locks, seed)
   _ = play(:opposite_order, seed)
 }
 
-test "these worlds have both real deadlocks and phantom ones" {
+test "the simulated worlds have both real deadlocks and phantom ones" {
   workload = each(Workload.all)
   tallies = List.filled_by(200, seed => play(workload, u32(seed)))
   expect tallies.sum(tally => tally.confirmed) > 500 and tallies.sum(tally => tally.phantoms) > 500

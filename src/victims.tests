@@ -102,12 +102,14 @@ test "the victims are the model's, they're enough, and none of them could be spa
   }
 }
 
-test "that also holds in a crowd" (seed: u32) {
+test "the victims in a crowd are the model's, and are enough with none to spare" (seed: u32) {
   var rng = random.new(seed)
   expect_right_victims(samples.random_crowd(edit rng), edit rng)
 }
 
-test "that also holds when many tasks are alike, or differ only in their kind of wait" (seed: u32) {
+test "the victims are the model's when tasks are alike, or differ only in their kind of wait" (
+  seed: u32,
+) {
   var rng = random.new(seed)
   for _ in 0..10 {
     world = samples.random_tasks(edit rng)
