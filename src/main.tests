@@ -4,110 +4,23 @@ import random
 import tasks
 import time
 import server/scenarios {
-  checkpoint, kill, run_command, send_sigterm, start, udp_connect_to, udp_listen_at, wait,
-  write_bytes,
+  checkpoint, kill, run_command, send_sigterm, start, udp_listen_at, wait, write_bytes,
 }
 import ./samples
-import ./snapshot { Snapshot, Task }
+import ./snapshot { Snapshot }
+import ./scenes/clients {
+  FewSeeds, Fleet, a_awaits_y, accepted, ask, b_awaits_x, evidence, fill_quota, hoarder, numbered,
+  pileup, report, report_pair, send,
+}
 
 with scenarios
 
 const addresses = "--snapshots 127.0.0.1:8091 --operators 127.0.0.1:8090"
 
-fn with_server(scenario: fn(), expiry: Str? = none) {
+// Runs the real main on a simulated network and clock, with the default --expiry if none is given.
+pub fn with_server(scenario: fn(), expiry: Str? = none) {
   options = if expiry is some(given) { "{addresses} --expiry {given}" } else { "{addresses}" }
   scenarios.run(main, settings: options.words().list(), scenario)
-}
-
-// Sends a datagram from the named socket, and returns the answer.
-fn send(sender: Str, datagram: Str) -> Text {
-  udp_connect_to(sender, 8091)
-  write_bytes(sender, datagram, 100ms).bytes().utf8_lossy()
-}
-
-// Sends a snapshot, and returns the answer without its line ending.
-fn report(service: Str, seq: Int, task_list: Str = "", boot: Int = 1, after: Str = "") -> Text {
-  header = "\"service\":\"{service}\",\"boot\":{boot},\"seq\":{seq},\"after\":\"{after}\""
-  send(service, "\{{header},\"tasks\":[{task_list}]}").trim_end()
-}
-
-// Sends a snapshot that has to be accepted, and returns its receipt.
-fn accepted(service: Str, seq: Int, task_list: Str = "", boot: Int = 1, after: Str = "") -> Text {
-  answer = report(service, seq, task_list, boot, after)
-  expect answer.starts_with("ok ")
-  answer[3..]
-}
-
-fn ask(command: Str) -> Text {
-  write_bytes("operator", "{command}\n", 1s).bytes().utf8_lossy()
-}
-
-const a_awaits_y = `{"name":"a","holds":["x"],"awaits":{"id":1,"needs":"all","of":["y"]}}`
-const b_awaits_x = `{"name":"b","holds":["y"],"awaits":{"id":4,"needs":"any","of":["x"]}}`
-
-// Returns the JSON of `count` tasks. In `shape`, each # stands for the task's number.
-fn numbered(count: Size, shape: Str) -> Text {
-  List.filled_by(count, at => shape.replace("#", "{at}")).join(",")
-}
-
-// The JSON of a task that makes its service take this many entries, if it has no other.
-fn hoarder(entries: Size = 5_000) -> Text {
-  `{"name":"a","holds":[` + numbered(entries - 2, `"#"`) + "]}"
-}
-
-// Has twenty services, s0 to s19, each report a hoarder. At 5,000 entries each, they leave no room.
-fn fill_quota(seq: Int = 1, entries_each: Size = 5_000) {
-  task = hoarder(entries_each)
-  for at in 0..20 { _ = accepted("s{at}", seq, task) }
-}
-
-// Times of day are replaced by "T".
-fn evidence() -> Text {
-  words = ask("deadlocks")
-    .split(' ')
-    .map(word => if word.contains("Z") { "T{word.cut('Z').1 else ""}" } else { copy word })
-  words.join(" ")
-}
-
-// Services that report in rounds.
-data Fleet {
-  tasks: Map<Text, List<Task>> = Map(),
-  receipts: Map<Text, Text> = Map(),
-  pause: Duration = 0s,           // after each round
-  unanswered: Set<Text> = Set(),  // the services whose answers are lost
-  seq: Size = 0,
-}
-
-// Gives a service its one task, written as in "t holds x awaits any p q".
-fn Fleet.set(edit self, service: Str, text: Str) { @tasks[service] = [samples.task(text)] }
-
-fn Fleet.set_all(edit self, service: Str, texts: [Str]) {
-  @tasks[service] = texts.map(text => samples.task(text))
-}
-
-// In a round, each service sends one snapshot, in order of name, quoting its last receipt.
-fn Fleet.play(edit self, rounds: Size) {
-  for _ in 0..rounds {
-    @seq += 1
-    for service in @tasks.keys().sorted() {
-      after = @receipts.get(service)
-      snapshot = Snapshot { service, boot: 1, seq: @seq, after, tasks: @tasks[service] }
-      answer = send(service, json.encode(snapshot))
-      expect answer.starts_with("ok ")
-      if not @unanswered.has(service) { @receipts[service] = answer[3..].trim_end() }
-    }
-
-    wait(@pause)
-  }
-}
-
-// a/t and b/t, in a confirmed deadlock.
-fn report_pair() -> Fleet {
-  var fleet = Fleet {}
-  fleet.set("a", "t holds x awaits all y")
-  fleet.set("b", "t holds y awaits all x")
-  fleet.play(3)
-  fleet
 }
 
 test "operators see the latest snapshot from each service" {
@@ -469,9 +382,6 @@ fn expect_refusals_shown(history: [Answered], era: Int) {
     }
   }
 }
-
-// Each run has to fill the real quota or wait out hours of expiry checks, so there are only a few.
-type FewSeeds = u32 where it < 24
 
 test "every report tells of just the refusals that services were answered with" (seed: FewSeeds) {
   set_time_limit(120s)
@@ -1109,20 +1019,6 @@ test "blockers by service doesn't go by a receipt that has lapsed" {
     fleet.play(6)
     expect ask("blockers by service") == "1 delayed by suspected deadlock a/t (1 task)\nend\n"
   })
-}
-
-// The web's requests are behind both a migration and a deadlock, and the mail is behind neither.
-fn pileup() -> Fleet {
-  var fleet = Fleet {}
-  fleet.tasks["db"] = [
-    samples.task("migrate holds ddl"),
-    samples.task("q holds c1 awaits all ddl"),
-    samples.task("tx1 holds r1 c2 awaits all r2"),
-    samples.task("tx2 holds r2 c3 awaits all r1"),
-  ]
-  fleet.tasks["mail"] = List.filled_by(3, at => samples.task("m{at + 1} awaits all smtp"))
-  fleet.tasks["web"] = List.filled_by(3, at => samples.task("w{at + 1} awaits any c1 c2 c3"))
-  fleet
 }
 
 test "a victim is named once a deadlock is confirmed, and a new cost counts at once" {
