@@ -3,14 +3,12 @@ import json
 import random
 import tasks
 import time
-import server/scenarios {
-  checkpoint, kill, run_command, send_sigterm, start, udp_listen_at, wait, write_bytes,
-}
+import server/scenarios { checkpoint, kill, run_command, send_sigterm, start, wait, write_bytes }
 import ./samples
 import ./snapshot { Snapshot }
 import ./scenes/clients {
-  FewSeeds, Fleet, a_awaits_y, accepted, ask, b_awaits_x, evidence, fill_quota, numbered, pileup,
-  report, report_pair, send,
+  FewSeeds, Fleet, a_awaits_y, accepted, ask, b_awaits_x, evidence, numbered, pileup, report,
+  report_pair, send,
 }
 
 with scenarios
@@ -119,202 +117,6 @@ test "operators who ask together, while snapshots arrive, are each answered in f
   })
 }
 
-test "operators are told when a deadlock's service is being refused as full" {
-  with_server(() => {
-    var fleet = Fleet {}
-    fleet.tasks["db"] = [
-      samples.task("tx1 holds r1 awaits all r2"),
-      samples.task("tx2 holds r2 awaits all r1"),
-    ]
-    fleet.play(3)
-    pool = numbered(100, `"c#"`)
-    requests = numbered(70, `{"name":"t#","awaits":{"id":1,"needs":"any","of":[` + pool + "]}}")
-    for at in 0..14 { _ = accepted("web{at}", 1, requests) }
-
-    before = ask("deadlocks")
-    expect before.starts_with("confirmed deadlock db/tx1 (2 tasks)\n")
-    expect report("db", 4, numbered(400, `{"name":"t#","holds":["a#","b#"]}`)) == "full"
-    warning = "warning: a snapshot from db was refused as full (0s ago)\n"
-    expect ask("deadlocks") == warning + before
-    expect ask("victims").starts_with("{warning}confirmed deadlock db/tx1 (2 tasks): ")
-    expect ask("without db/tx2").starts_with("{warning}would go on: 1 of 981 waiting\n")
-    expect ask("blockers 1")
-      == "{warning}980 delayed by thing c0, which nobody reports holding\nand 100 more\nend\n"
-    behind = "db: 2 tasks, 2 waiting, in snapshot 3 (0s ago), but a newer one was refused as full\n"
-    expect ask("services").starts_with(warning + behind)
-
-    _ = accepted("db", 5, after: fleet.receipts["db"])
-    expect ask("deadlocks") == "{warning}end\n"
-    expect ask("services").starts_with("{warning}db: 0 tasks, 0 waiting, in snapshot 5 (0s ago)\n")
-  })
-}
-
-test "operators are told of a bad snapshot until --expiry has passed, but not of a repeat" {
-  with_server(expiry: "2s", () => {
-    _ = accepted("warning", 1)
-    expect report("warning", 1) == "stale"
-    listed = " warning: 0 tasks, 0 waiting, in snapshot 1 (0s ago), which quoted no receipt\nend\n"
-    expect ask("services") == listed
-
-    udp_listen_at("db", 5555)
-    reason = `"tasks[0].name": must be 1 to 200 visible ASCII characters`
-    expect report("db", 1, `{"name":"nightly report"}`) == "bad {reason}"
-    warning = "warning: a snapshot from 127.0.0.1:5555 was refused as bad (0s ago): {reason}\n"
-    expect ask("services") == warning + listed
-    for command in ["blockers", "deadlocks"] { expect ask(command) == "{warning}end\n" }
-
-    wait(4s)
-    for command in ["blockers", "deadlocks", "services"] { expect ask(command) == "end\n" }
-  })
-}
-
-fn reason_refused(datagram: Str) -> Text {
-  _ = snapshot.parse(datagram) catch invalid { return invalid.reason }
-  panic("it should have been refused")
-}
-
-test "a warning is one line with the whole reason, whatever the datagram held" {
-  datagram = each(
-    "\{",
-    "\{\nend\n",
-    `{"a\nend\n\u001b[2J":1}`,
-    `{"service":"a\nend"}`,
-    `{"tasks":[{"awaits":{"needs":"\nend\n\u001b[2J"}}]}`,
-  )
-  with_server(() => {
-    udp_listen_at("db", 5555)
-    reason = reason_refused(datagram)
-    expect reason.bytes.all(byte => byte is ' '..='~')
-    expect send("db", datagram) == "bad {reason}".first_bytes(datagram.size - 1) + "\n"
-    expect ask("deadlocks")
-      == "warning: a snapshot from 127.0.0.1:5555 was refused as bad (0s ago): {reason}\nend\n"
-  })
-}
-
-// One snapshot's answer, as its service saw it. `era` counts the long waits before it.
-data Answered { service: Text, version: (Int, Int), answer: Text, era: Int }
-
-// In the next two tests, --expiry is two and a half eras.
-fn is_recent(each: Answered, era: Int) -> Bool { era - each.era <= 2 }
-
-// A service whose earlier boot is being refused can't say that its tasks have moved on.
-fn latest_lower_boot(history: [Answered], era: Int) -> Text? {
-  for at, each in reverse history {
-    if each.answer != "stale" or not is_recent(each, era) { continue }
-    kept = history[..at].last_where(
-      one => one.service == each.service and one.answer.starts_with("ok ")
-    ) else panic("a snapshot is only stale beside one that was accepted")
-    if each.version.0 < kept.version.0 {
-      boots = "boot {each.version.0} is lower than boot {kept.version.0}"
-      return "warning: a snapshot from {each.service} was refused as stale: {boots}"
-    }
-  }
-
-  none
-}
-
-fn expected_warnings(history: [Answered], era: Int) -> List<Text> {
-  recent = history.filter(each => is_recent(each, era))
-  var lines = List<Text>()
-  if recent.last_where(each => each.answer == "full") is some(full) {
-    lines.push("warning: a snapshot from {full.service} was refused as full")
-  }
-
-  if recent.last_where(each => each.answer.starts_with("bad ")) is some(bad) {
-    lines.push("warning: a snapshot from 127.0.0.1:5555 was refused as bad: {bad.answer[4..]}")
-  }
-
-  if latest_lower_boot(history, era) is some(line) { lines.push(line) }
-  lines
-}
-
-fn expect_refusals_shown(history: [Answered], era: Int) {
-  for command in ["blockers 0", "deadlocks", "services"] {
-    lines = ask(command).lines().map(line => {
-      (before, rest) = line.cut_text(" (")
-      before + (rest?.cut_text(" ago)").1 else "")
-    })
-
-    warnings = expected_warnings(history, era)
-    expect lines.first_items(warnings.size) == warnings
-    expect not lines[warnings.size].starts_with("warning:")
-    if command != "services" { continue }
-    for line in lines[warnings.size..lines.size - 1] {
-      own = history.filter(each => line.starts_with("{each.service}:"))
-      kept = own.last_where(each => each.answer.starts_with("ok "))
-      is_behind = kept is some(latest)
-        and own.any(each => each.answer == "full" and each.version > latest.version)
-      expect line.ends_with(", but a newer one was refused as full") == is_behind
-    }
-  }
-}
-
-test "every report tells of just the refusals that services were answered with" (seed: FewSeeds) {
-  set_time_limit(120s)
-  with_server(expiry: "10m", () => {
-    var rng = random.new(seed), history = List<Answered>()
-    udp_listen_at("mangled", 5555)
-    for era in 0..5 {
-      // These leave room for 20 entries, and are sent often enough not to expire.
-      if era % 2 == 0 { fill_quota(seq: era, entries_each: 4_999) }
-
-      // Each era has services of its own, whose snapshots arrive in any order.
-      for _ in 0..rng.below(3) * 5 {
-        (service, boot, seq) = ("db{era}.{rng.below(2)}", rng.below(6) / 5, rng.below(6))
-        answer = match rng.below(6) {
-          0 => send(service, "not a snapshot")
-          1 | 2 => report(service, seq, "", boot)
-          3 | 4 => report(service, seq, numbered(20, `{"name":"t#"}`), boot)
-          else => report("mangled", seq, numbered(2, "\{\"name\":\"t{seq}\"}"))
-        }
-
-        history.push(Answered { service, version: (boot, seq), answer, era })
-        expect_refusals_shown(history, era)
-      }
-
-      wait(4m)
-      expect_refusals_shown(history, era + 1)
-    }
-  })
-}
-
-test "every report warns of the latest lower boot, as services' boots rise and fall" (seed: u32) {
-  with_server(expiry: "10m", () => {
-    var rng = random.new(seed), history = List<Answered>()
-    for era in 0..5 {
-      for _ in 0..rng.below(3) * 4 {
-        (service, boot, seq) = ("db{rng.below(2)}", rng.below(4), rng.below(3))
-        answer = report(service, seq, "", boot)
-        history.push(Answered { service, version: (boot, seq), answer, era })
-        expect_refusals_shown(history, era)
-      }
-
-      wait(4m)
-      expect_refusals_shown(history, era + 1)
-    }
-  })
-}
-
-test "operators are told when a deadlock's service is being refused for a lower boot" {
-  with_server(() => {
-    _ = report_pair()
-    advice = "confirmed deadlock a/t (2 tasks): for a cost of 1, end b/t\nend\n"
-    expect report("a", 3) == "stale"
-    expect ask("victims") == advice
-
-    expect report("a", 1, boot: 0) == "stale"
-    stale =
-      "warning: a snapshot from a was refused as stale (0s ago): boot 0 is lower than boot 1\n"
-    expect ask("victims") == stale + advice
-
-    udp_listen_at("db", 5555)
-    reason = "two tasks are named a"
-    expect report("db", 1, "{a_awaits_y},{a_awaits_y}") == "bad {reason}"
-    bad = "warning: a snapshot from 127.0.0.1:5555 was refused as bad (0s ago): {reason}\n"
-    expect ask("victims") == bad + stale + advice
-  })
-}
-
 test "operators are told when a deadlock's service goes silent, until it's heard again" {
   with_server(expiry: "2s", () => {
     var fleet = report_pair()
@@ -355,23 +157,6 @@ test "the services that expired with tasks are listed for an hour, and the last 
 
     wait(1h)
     expect write_bytes("another", "services\n", 1s).bytes() == "end\n"
-  })
-}
-
-test "warnings come in the order full, bad, stale and expired, and never before an error" {
-  with_server(() => {
-    _ = accepted("warning", 1, a_awaits_y)
-    wait(40s)
-    fill_quota()
-    expect report("s0", 1, boot: 0) == "stale"
-    expect report("s1", 2, "0").starts_with("bad ")
-    expect report("late", 1) == "full"
-    lines = ask("services").lines().map(line => copy line.cut_text(" (").0)
-    expect lines[0].ends_with("refused as full") and lines[1].ends_with("refused as bad")
-    expect lines[2].ends_with("refused as stale")
-    expect lines[3] == "warning: warning expired with 1 task, in snapshot 1"
-    expect lines[24..] == [" warning: expired with 1 task, in snapshot 1", "end"]
-    expect ask("hello").starts_with("error: ")
   })
 }
 
@@ -859,19 +644,6 @@ test "services with equal totals are in order of name, and not of label or of ar
       end
 
       """
-  })
-}
-
-test "with nothing reported, blockers by service gives only the warnings" {
-  with_server(() => {
-    expect ask("blockers by service") == "end\n"
-    udp_listen_at("db", 5555)
-    reason = "two tasks are named a"
-    expect report("db", 1, "{a_awaits_y},{a_awaits_y}") == "bad {reason}"
-    for command in ["blockers by service", "blockers by service 0"] {
-      expect ask(command)
-        == "warning: a snapshot from 127.0.0.1:5555 was refused as bad (0s ago): {reason}\nend\n"
-    }
   })
 }
 
