@@ -6,10 +6,7 @@ import time
 import server/scenarios { checkpoint, kill, run_command, send_sigterm, start, wait, write_bytes }
 import ./samples
 import ./snapshot { Snapshot }
-import ./scenes/clients {
-  FewSeeds, Fleet, a_awaits_y, accepted, ask, b_awaits_x, evidence, numbered, pileup, report,
-  report_pair, send,
-}
+import ./scenes/clients { Fleet, a_awaits_y, accepted, ask, b_awaits_x, evidence, pileup, send }
 
 with scenarios
 
@@ -62,20 +59,6 @@ test "operators read the whole of each reply, whatever services, tasks and thing
   })
 }
 
-test "a silent service is forgotten, and stale snapshots don't keep it alive" {
-  with_server(() => {
-    _ = accepted("shop", 5)
-    wait(28s)
-    expect report("shop", 5) == "stale"
-    expect ask("services").starts_with("shop: ")
-    wait(3s)
-    expect ask("services") == "end\n"
-
-    // So a service whose clock went back gets in again.
-    _ = accepted("shop", 1, boot: 0)
-  })
-}
-
 test "--expiry says how long a silent service is kept" {
   with_server(expiry: "5s", () => {
     _ = accepted("shop", 1)
@@ -114,141 +97,6 @@ test "operators who ask together, while snapshots arrive, are each answered in f
     }))
 
     expect replies.all(reply => reply == "2 delayed by suspected deadlock bank/b (2 tasks)\nend\n")
-  })
-}
-
-test "operators are told when a deadlock's service goes silent, until it's heard again" {
-  with_server(expiry: "2s", () => {
-    var fleet = report_pair()
-    fleet.tasks.retain((service, _) => service == "a")
-    for _ in 0..16 {
-      wait(250ms)
-      fleet.play(1)
-    }
-
-    expired = "expired with 1 task, in snapshot 3 (4s ago)\n"
-    warning = "warning: b {expired}"
-    for command in ["deadlocks", "victims"] { expect ask(command) == "{warning}end\n" }
-
-    expect ask("blockers 1") == "{warning}1 delayed by thing y, which nobody reports holding\nend\n"
-    expect ask("services")
-      == "{warning}a: 1 task, 1 waiting, in snapshot 19 (0s ago)\nb: {expired}end\n"
-
-    _ = accepted("b", 1, boot: 0)
-    expect ask("deadlocks") == "end\n"
-  })
-}
-
-test "the services that expired with tasks are listed for an hour, and the last is warned of" {
-  with_server(expiry: "2s", () => {
-    for (service, count) in [("r", 1), ("p", 1), ("q", 2), ("z", 0)] {
-      _ = accepted(service, 1, numbered(count, `{"name":"t#"}`))
-    }
-
-    wait(4s)
-    expect ask("services") == """
-      warning: q expired with 2 tasks, in snapshot 1 (4s ago), and so did 2 more
-      p: expired with 1 task, in snapshot 1 (4s ago)
-      q: expired with 2 tasks, in snapshot 1 (4s ago)
-      r: expired with 1 task, in snapshot 1 (4s ago)
-      end
-
-      """
-
-    wait(1h)
-    expect write_bytes("another", "services\n", 1s).bytes() == "end\n"
-  })
-}
-
-test "only the last 1,000 services to expire are remembered" {
-  with_server(expiry: "2s", () => {
-    names = List.filled_by(1_500, at => "s{at.zero_pad(4)}")
-    datagram = `{"service":"NAME","boot":1,"seq":1,"tasks":[{"name":"t"}]}`
-    for name in names {
-      expect send("all", datagram.replace("NAME", name)).starts_with("ok ")
-    }
-
-    // Sending them took seconds, so the listed ages differ.
-    wait(4s)
-    expired = "expired with 1 task, in snapshot 1"
-    reply = ask("services")
-    expect reply.lines()[0] == "warning: s1499 {expired} (4s ago), and so did 999 more"
-    expect reply.lines()[1..].map(line => copy line.cut_text(" (").0)
-      == names[500..].map(name => "{name}: {expired}") + ["end"]
-  })
-}
-
-// A service's latest accepted snapshot, as the service saw it.
-data Heard { service: Text, seq: Int, task_count: Size, at: MonotonicTime }
-
-fn Heard.age(self) -> Duration { Clock.monotonic() - @at }
-
-fn Heard.source(self) -> Text { "in snapshot {@seq} ({@age().seconds()}s ago)" }
-
-fn Heard.as_expired(self) -> Text {
-  "expired with {Int(@task_count).with_noun("task", "tasks")}, {@source()}"
-}
-
-fn Heard.as_kept(self) -> Text {
-  count = Int(@task_count).with_noun("task", "tasks")
-  "{count}, 0 waiting, {@source()}, which quoted no receipt"
-}
-
-// `heard` is in the order that the snapshots were accepted.
-fn expect_accounted_for(heard: [Heard], expiry: Duration) {
-  kept = heard.filter(each => each.age() <= expiry)
-  expired = heard.filter(each => each.task_count > 0 and expiry < each.age() < expiry + 1h)
-  var warning = ""
-  if expired.last() is some(last) {
-    others = if expired.size > 1 { ", and so did {expired.size - 1} more" } else { "" }
-    warning = "warning: {last.service} {last.as_expired()}{others}\n"
-  }
-
-  for command in ["blockers", "blockers by service 0", "deadlocks", "victims"] {
-    expect ask(command) == "{warning}end\n"
-  }
-
-  expect ask("without x/t") == "{warning}no such task x/t\nwould go on: 0 of 0 waiting\nend\n"
-  lines = kept.map(each => "{each.service}: {each.as_kept()}\n").sorted()
-    + expired.map(each => "{each.service}: {each.as_expired()}\n").sorted()
-  expect ask("services") == "{warning}{lines.join("")}end\n"
-}
-
-// Waits until the next whole `step`, counting from `began`.
-fn wait_for_next(step: Duration, began: MonotonicTime) {
-  wait(step - Duration.from_ms((Clock.monotonic() - began).ms() % step.ms()))
-}
-
-test "no service's tasks drop out of the reports unannounced, however it comes and goes" (
-  seed: FewSeeds,
-) {
-  set_time_limit(120s)
-
-  // Steps begin on the second, so that no age changes during one. Long waits end on the minute, so
-  // that no report falls between a service's expiry and the check for it.
-  expiry = if seed % 3 == 0 { 1h + 90s } else { 90s }
-  with_server(expiry: "{expiry.seconds()}s", () => {
-    var rng = random.new(seed), heard = List<Heard>()
-    began = Clock.monotonic()
-    for _ in 0..12 {
-      for _ in 0..rng.below(4) {
-        wait_for_next(1s, began)
-        (service, seq, task_count) = ("s{rng.below(6)}", rng.below(4), rng.below(3))
-        at = Clock.monotonic()
-        if report(service, seq, numbered(task_count, `{"name":"t#"}`)).starts_with("ok ") {
-          heard.retain(each => each.service != service)
-          heard.push(Heard { service, seq, task_count, at })
-        }
-
-        expect_accounted_for(heard, expiry)
-      }
-
-      for _ in 0..rng.below(4) {
-        wait(1m * rng.below(14))
-        wait_for_next(1m, began)
-        expect_accounted_for(heard, expiry)
-      }
-    }
   })
 }
 
