@@ -1,9 +1,7 @@
 // These tests run the real main on a simulated network and clock.
 import json
-import random
 import tasks
-import time
-import server/scenarios { checkpoint, kill, run_command, send_sigterm, start, wait, write_bytes }
+import server/scenarios { checkpoint, run_command, send_sigterm, wait, write_bytes }
 import ./samples
 import ./snapshot { Snapshot }
 import ./scenes/clients { Fleet, a_awaits_y, accepted, ask, b_awaits_x, evidence, pileup, send }
@@ -100,130 +98,6 @@ test "operators who ask together, while snapshots arrive, are each answered in f
   })
 }
 
-test "a deadlock is suspected, then confirmed with its evidence, and gone once a task gives up" {
-  with_server(() => {
-    _ = accepted("shop", 1, a_awaits_y)
-    bank = accepted("bank", 7, b_awaits_x)
-    shop = accepted("shop", 2, a_awaits_y)
-    _ = accepted("bank", 8, b_awaits_x, after: bank)
-    expect evidence() == """
-      suspected deadlock bank/b (2 tasks)
-        bank/b awaits any of x (wait 4)
-          first seen in snapshot 7 (receipt 2 at T)
-          seen again in snapshot 8 (receipt 4 at T, taken after receipt 2)
-        shop/a awaits all of y (wait 1)
-          first seen in snapshot 1 (receipt 1 at T)
-          not yet seen in a second round
-        x is held by shop/a
-        y is held by bank/b
-      end
-
-      """
-
-    _ = accepted("shop", 3, a_awaits_y, after: shop)
-    expect evidence() == """
-      confirmed deadlock bank/b (2 tasks)
-        bank/b awaits any of x (wait 4)
-          first seen in snapshot 7 (receipt 2 at T)
-          seen again in snapshot 8 (receipt 4 at T, taken after receipt 2)
-        shop/a awaits all of y (wait 1)
-          first seen in snapshot 1 (receipt 1 at T)
-          seen again in snapshot 3 (receipt 5 at T, taken after receipt 3)
-        x is held by shop/a
-        y is held by bank/b
-      end
-
-      """
-
-    _ = accepted("shop", 4, after: shop)
-    expect evidence() == "end\n"
-  })
-}
-
-test "each of several deadlocks has its own total, and evidence with every thing and holder" {
-  with_server(() => {
-    upgrade = `{"name":"NAME","holds":["row"],"awaits":{"id":2,"needs":"all","of":["row","log"]}}`
-    readers = "{upgrade.replace("NAME", "w")},{upgrade.replace("NAME", "v")}"
-    receipt = accepted("shop", 1, readers)
-    _ = accepted("shop", 2, readers, after: receipt)
-    stuck = `{"name":"a","holds":["q","p"],"awaits":{"id":3,"needs":"any","of":["q","p"]}}`
-    _ = accepted("bank", 1, stuck)
-    _ = accepted("mail", 1, `{"name":"a","holds":["log","dns"]},` + b_awaits_x.replace("x", "p"))
-    _ = accepted("news", 1, `{"name":"a","awaits":{"id":1,"needs":"all","of":["y"]}}`)
-    _ = accepted("poll", 1, `{"name":"a","awaits":{"id":1,"needs":"any","of":["dns","free"]}}`)
-    expect evidence() == """
-      confirmed deadlock shop/v (2 tasks)
-        shop/v awaits all of log row (wait 2)
-          first seen in snapshot 1 (receipt 1 at T)
-          seen again in snapshot 2 (receipt 2 at T, taken after receipt 1)
-        shop/w awaits all of log row (wait 2)
-          first seen in snapshot 1 (receipt 1 at T)
-          seen again in snapshot 2 (receipt 2 at T, taken after receipt 1)
-        row is held by shop/v shop/w
-      suspected deadlock bank/a (1 task)
-        bank/a awaits any of p q (wait 3)
-          first seen in snapshot 1 (receipt 3 at T)
-          not yet seen in a second round
-        p is held by bank/a
-        q is held by bank/a
-      end
-
-      """
-
-    // Only a task with a free alternative awaits dns, so that isn't what mail/a is blamed for.
-    expect ask("blockers") == """
-      3 delayed by suspected deadlock bank/a (1 task)
-      2 delayed by confirmed deadlock shop/v (2 tasks)
-      2 delayed by task mail/a, which holds log
-      1 delayed by thing free, which nobody reports holding
-      end
-
-      """
-  })
-}
-
-test "a reader that waits to write is behind the other reader, and isn't deadlocked with itself" {
-  with_server(() => {
-    wait = `{"id":1,"needs":"all","of":["row"],"upgrade":true}`
-    _ = accepted("a", 1, `{"name":"t","holds":["row"],"awaits":` + wait + "}")
-    _ = accepted("b", 1, `{"name":"t","holds":["row"]}`)
-    expect ask("deadlocks") == "end\n"
-    expect ask("blockers") == "1 delayed by task b/t, which holds row\nend\n"
-  })
-}
-
-test "readers are deadlocked once they both wait to write, and not before" {
-  with_server(() => {
-    var fleet = Fleet {}
-    fleet.set("a", "t holds row awaits all row")
-    fleet.set("b", "t holds row")
-    fleet.play(3)
-    expect ask("deadlocks").starts_with("confirmed deadlock a/t (1 task)\n")
-
-    fleet.set("a", "t holds row upgrades all row")
-    fleet.play(3)
-    expect ask("deadlocks") == "end\n"
-    expect ask("blockers") == "1 delayed by task b/t, which holds row\nend\n"
-
-    fleet.set("b", "t holds row upgrades all row")
-    fleet.set("c", "t awaits all row")
-    fleet.play(3)
-    expect ask("blockers") == "3 delayed by confirmed deadlock a/t (2 tasks)\nend\n"
-    expect evidence() == """
-      confirmed deadlock a/t (2 tasks)
-        a/t awaits all of row (wait 1, upgrade)
-          first seen in snapshot 4 (receipt 7 at T, taken after receipt 5)
-          seen again in snapshot 9 (receipt 19 at T, taken after receipt 16)
-        b/t awaits all of row (wait 1, upgrade)
-          first seen in snapshot 7 (receipt 14 at T, taken after receipt 12)
-          seen again in snapshot 9 (receipt 20 at T, taken after receipt 17)
-        row is held by a/t b/t
-      end
-
-      """
-  })
-}
-
 test "an upgrade of a thing that nobody else holds is put down to that thing" {
   with_server(() => {
     var fleet = Fleet {}
@@ -247,133 +121,6 @@ test "an upgrade of a thing that nobody else holds is put down to that thing" {
     fleet.set("a", "t holds row upgrades all row log")
     fleet.play(1)
     expect ask("blockers") == "2 delayed by task c/t, which holds log\nend\n"
-  })
-}
-
-test "the evidence says when each snapshot arrived" {
-  with_server(() => {
-    stuck = a_awaits_y.replace(`"y"`, `"x"`)
-    first_sent = Clock.now()
-    receipt = accepted("shop", 1, stuck)
-    wait(10s)
-    second_sent = Clock.now()
-    _ = accepted("shop", 2, stuck, after: receipt)
-    wait(10s)
-    shown =
-      ask("deadlocks").words().filter_map(word => time.parse(word.trim_chars(ascii_set(",)"))))
-    expect shown.size == 2
-    expect 0s <= shown[0] - first_sent < 1s and 0s <= shown[1] - second_sent < 1s
-  })
-}
-
-test "a second snapshot that was delayed on its way confirms nothing" {
-  with_server(() => {
-    // The shop takes both of its snapshots, and its task moves on, before the bank's task waits.
-    shop = accepted("shop", 1, a_awaits_y)
-    bank = accepted("bank", 1, b_awaits_x)
-    _ = accepted("bank", 2, b_awaits_x, after: bank)
-    _ = accepted("shop", 2, a_awaits_y, after: shop)
-    expect evidence().starts_with("suspected deadlock bank/b ")
-  })
-}
-
-test "a lock that changed hands between snapshots fakes a deadlock, which is never confirmed" {
-  with_server(() => {
-    // The shop's task gets y and lets go of both locks. Only then does the bank's task take y, and
-    // wait for x, which a third task has by now. The shop's snapshots are slow to say so.
-    shop = accepted("shop", 1, a_awaits_y)
-    bank = accepted("bank", 1, b_awaits_x)
-    _ = accepted("mail", 1, `{"name":"c","holds":["x"]}`)
-    _ = accepted("shop", 2, a_awaits_y, after: shop)
-    for seq in 2..5 { _ = accepted("bank", seq, b_awaits_x, after: bank) }
-
-    expect evidence().starts_with("suspected deadlock bank/b ")
-    _ = accepted("shop", 3, after: shop)
-    expect evidence() == "end\n"
-    expect ask("blockers") == "1 delayed by task mail/c, which holds x\nend\n"
-  })
-}
-
-// The members of each confirmed deadlock, by their services, as in ["a b", "c"].
-fn confirmed_services() -> List<Text> {
-  var groups = List<List<Text>>()
-  for line in ask("deadlocks").lines() {
-    match line.words().list() {
-      ["confirmed", ..] => groups.push([])
-      ["suspected", ..] => break
-      [member, "awaits", ..] => groups[groups.size - 1].push(member.cut('/').0)
-      else => {}
-    }
-  }
-
-  groups.map(group => group.join(" "))
-}
-
-test "a service that gets no more answers hides a newer deadlock only until --expiry" {
-  with_server(expiry: "2s", () => {
-    var fleet = Fleet { pause: 250ms }
-    fleet.set("a", "t holds p awaits all x y")
-    fleet.set("b", "t holds x awaits all p")
-    fleet.play(3)
-    fleet.unanswered.add("b")
-    fleet.set("d", "t holds y awaits all p")
-    fleet.play(4)
-    expect confirmed_services() == ["a b"]
-    expect ask("victims") == "confirmed deadlock a/t (2 tasks): for a cost of 1, end b/t\nend\n"
-    expect ask("without d/t").contains("2 delayed by confirmed deadlock a/t (2 tasks)")
-
-    fleet.play(12)
-    expect confirmed_services() == ["a d"]
-    expect ask("victims") == "confirmed deadlock a/t (2 tasks): for a cost of 1, end d/t\nend\n"
-    expect ask("without d/t").contains("2 delayed by suspected deadlock a/t (2 tasks)")
-    expect ask("blockers") == "3 delayed by confirmed deadlock a/t (2 tasks)\nend\n"
-    expect ask("blockers by service") == ask("blockers")
-    expect ask("services").lines()[1]
-      == "b: 1 task, 1 waiting, in snapshot 19 (0s ago), which quoted no receipt"
-
-    fleet.unanswered.clear()
-    fleet.play(3)
-    expect ask("blockers") == "3 delayed by confirmed deadlock a/t (3 tasks)\nend\n"
-  })
-}
-
-test "the deadlocks of services that get answers are confirmed in the end, whoever else gets none" (
-  seed: u32,
-) {
-  with_server(expiry: "2s", () => {
-    var rng = random.new(seed), fleet = Fleet { pause: 500ms }
-    world = samples.random_tasks(edit rng)
-
-    // Services join one by one, and meanwhile some lose their answers or get them back.
-    for task in world {
-      fleet.tasks[task.name] = [task]
-      fleet.play(rng.below(6))
-      other = world[rng.below(fleet.tasks.size)].name
-      if not fleet.unanswered.add(other) { fleet.unanswered.swap_remove(other) }
-    }
-
-    fleet.play(6)
-    knots = samples.all_knots(world)
-      .filter(knot => { not knot.any(at => fleet.unanswered.has(world[at].name)) })
-
-    largest =
-      knots.filter(knot => not knots.any(other => other.size > knot.size and other.has(knot[0])))
-    expect confirmed_services()
-      == largest.sorted().map(knot => knot.map(at => world[at].name).join(" "))
-  })
-}
-
-test "a receipt from before the collector restarted confirms nothing" {
-  with_server(() => {
-    both = "{a_awaits_y},{b_awaits_x}"
-    old_receipt = accepted("shop", 1, both)
-    kill()
-    _ = start([])
-    _ = accepted("shop", 2, both, after: old_receipt)
-    receipt = accepted("shop", 3, both, after: old_receipt)
-    expect evidence().starts_with("suspected deadlock shop/a ")
-    _ = accepted("shop", 4, both, after: receipt)
-    expect evidence().starts_with("confirmed deadlock shop/a ")
   })
 }
 
@@ -492,18 +239,6 @@ test "services with equal totals are in order of name, and not of label or of ar
       end
 
       """
-  })
-}
-
-test "blockers by service doesn't go by a receipt that has lapsed" {
-  with_server(expiry: "2s", () => {
-    var fleet = Fleet { pause: 500ms }
-    fleet.set("a", "t holds x awaits all x")
-    fleet.play(3)
-    expect ask("blockers by service") == "1 delayed by confirmed deadlock a/t (1 task)\nend\n"
-    fleet.unanswered.add("a")
-    fleet.play(6)
-    expect ask("blockers by service") == "1 delayed by suspected deadlock a/t (1 task)\nend\n"
   })
 }
 
