@@ -149,3 +149,20 @@ test "services with equal totals are in order of name, and not of label or of ar
       """
   })
 }
+
+test "of equal totals, running tasks come before things, which are in the order of their waiters" {
+  with_server(() => {
+    var fleet = Fleet {}
+    fleet.set("a", "t awaits all z")
+    fleet.set_all("b", ["t awaits all y", "u awaits all m"])
+    fleet.set("c", "t holds m")
+    fleet.play(1)
+    expect ask("blockers") == """
+      1 delayed by task c/t, which holds m
+      1 delayed by thing z, which nobody reports holding
+      1 delayed by thing y, which nobody reports holding
+      end
+
+      """
+  })
+}

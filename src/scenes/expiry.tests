@@ -33,6 +33,14 @@ test "operators are told when a deadlock's service goes silent, until it's heard
     for command in ["deadlocks", "victims"] { expect ask(command) == "{warning}end\n" }
 
     expect ask("blockers 1") == "{warning}1 delayed by thing y, which nobody reports holding\nend\n"
+    expect ask("without b/t") == """
+      warning: b expired with 1 task, in snapshot 3 (4s ago)
+      no such task b/t
+      would go on: 0 of 1 waiting
+      1 delayed by thing y, which nobody reports holding
+      end
+
+      """
     expect ask("services")
       == "{warning}a: 1 task, 1 waiting, in snapshot 19 (0s ago)\nb: {expired}end\n"
 

@@ -2,7 +2,7 @@
 import tasks
 import server/scenarios { wait, write_bytes }
 import ../main { with_server }
-import ./clients { a_awaits_y, accepted, ask, b_awaits_x }
+import ./clients { a_awaits_y, accepted, ask, b_awaits_x, report_pair }
 
 with scenarios
 
@@ -60,10 +60,20 @@ test "operators who ask together, while snapshots arrive, are each answered in f
   })
 }
 
+test "a command may have extra white space, a carriage return, and a zero before its number" {
+  with_server(() => {
+    _ = report_pair()
+    expect ask("  blockers\t01\r") == "2 delayed by confirmed deadlock a/t (2 tasks)\nend\n"
+  })
+}
+
 test "an unknown command, or a name that no task could have, closes the connection" {
   long = "n".repeat(201)
   command = each(
+    "",
     "hello",
+    "BLOCKERS",
+    "blockers 99999999999999999999",
     "blockers by",
     "blockers by task",
     "blockers 1 by service",

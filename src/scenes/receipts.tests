@@ -3,7 +3,7 @@ import random
 import server/scenarios { kill, start }
 import ../main { with_server }
 import ../samples
-import ./clients { Fleet, a_awaits_y, accepted, ask, b_awaits_x, evidence }
+import ./clients { Fleet, a_awaits_y, accepted, ask, b_awaits_x, evidence, report_pair, send }
 
 with scenarios
 
@@ -127,5 +127,18 @@ test "blockers by service doesn't go by a receipt that has lapsed" {
     fleet.unanswered.add("a")
     fleet.play(6)
     expect ask("blockers by service") == "1 delayed by suspected deadlock a/t (1 task)\nend\n"
+  })
+}
+
+test "a deadlock is suspected again while a snapshot quotes no receipt, but keeps its evidence" {
+  with_server(() => {
+    receipt = report_pair().receipts["b"]
+    task = `{"name":"t","holds":["y"],"awaits":{"id":1,"needs":"all","of":["x"]}}`
+    expect send("b", `{"service":"b","boot":1,"seq":4,"tasks":[` + task + "]}").starts_with("ok ")
+    expect ask("victims") == "suspected deadlock a/t (2 tasks): end nothing yet\nend\n"
+
+    _ = accepted("b", 5, task, after: receipt)
+    expect ask("victims") == "confirmed deadlock a/t (2 tasks): for a cost of 1, end b/t\nend\n"
+    expect evidence().contains("b/t awaits all of x (wait 1)\n    first seen in snapshot 1 ")
   })
 }

@@ -141,3 +141,24 @@ test "a service that writes its empty lists as null can say that its deadlock ha
     }
   })
 }
+
+test "a number with a point or an exponent is bad, and so is a field that's given twice" {
+  with_server(() => {
+    for cost in ["2.0", "1e3"] {
+      expect report("a", 1, `{"name":"t","cost":` + cost + "}").starts_with("bad ")
+    }
+
+    expect send("a", `{"service":"a","boot":1,"seq":1,"seq":2,"tasks":[]}`).starts_with("bad ")
+    [warning, "end"] = ask("services").lines() else panic("it has one line and an end")
+    expect warning.starts_with("warning: ") and warning.ends_with(`: "seq": appears twice`)
+  })
+}
+
+test "an answer is cut to the size of its datagram, which includes any byte-order mark" {
+  (datagram, answer) = each(("[]", "b\n"), ("{mark}[]", "bad \n"))
+  with_server(() => {
+    expect send("a", datagram) == answer
+    [warning, "end"] = ask("deadlocks").lines() else panic("it has one line and an end")
+    expect warning.starts_with("warning: ") and warning.ends_with(": must be an object")
+  })
+}

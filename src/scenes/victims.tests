@@ -143,3 +143,17 @@ test "of members that cost the same, the one with the newest wait is the victim"
     expect ask("victims") == "{advice} b/t\nend\n"
   })
 }
+
+test "a member's load counts its own wait, even if that's an upgrade" {
+  with_server(() => {
+    var fleet = Fleet {}
+    fleet.set("a", "t holds p upgrades all p q s")
+    fleet.set("b", "t holds q awaits all p r")
+    fleet.set("c", "t holds r awaits all s")
+    fleet.set("d", "t holds s awaits all p q")
+    for service in ["a", "b", "d"] { fleet.tasks[service][0].cost = 2 }
+
+    fleet.play(3)
+    expect ask("victims") == "confirmed deadlock a/t (4 tasks): for a cost of 3, end a/t c/t\nend\n"
+  })
+}
