@@ -74,3 +74,15 @@ def ask(command):
 def ring(size, width=1):
     name = lambda at: str(at % size).zfill(width)
     return [task(name(at), [name(at)], of=[name(at + 1)]) for at in range(size)]
+
+
+# Gives the services s0, s90, s180 and so on long names for their tasks, until a snapshot is dropped.
+# They have to have reported once, since a known service can take memory further than a new one.
+def fill_memory():
+    tasks = ring(33_000, width=200)
+    for at in range(0, 33_000, 90):
+        try:
+            assert send(encode(f"s{at}", 1, tasks[at:at + 90]), timeout=3)[0] == "ok"
+        except TimeoutError:
+            return
+    raise AssertionError("memory didn't run short")

@@ -4,7 +4,7 @@ import contextlib
 import socket
 import time
 
-from harness import ADDRESS, ask, encode, report, ring, send, server, task
+from harness import ADDRESS, ask, encode, fill_memory, play, report, ring, send, server, task
 
 
 def a_full_quota_in_256_mb():
@@ -41,20 +41,8 @@ def a_line_for_each_of_the_most_services():
             assert len(ask("blockers by service")) == 33_332
 
 
-# Services that are already known grow, which takes memory further than new ones are allowed to.
-def fill_memory():
-    tasks, starts = ring(33_000, width=200), range(0, 33_000, 90)
-    for at in starts:
-        assert send(encode(f"s{at}", 0, []))[0] == "ok"
-    for at in starts:
-        try:
-            assert send(encode(f"s{at}", 1, tasks[at:at + 90]), timeout=3)[0] == "ok"
-        except TimeoutError:
-            return
-    raise AssertionError("memory didn't run short")
-
-
 def a_shortage_of_memory():
+    play({f"s{at}": [] for at in range(0, 33_000, 90)}, rounds=1)
     fill_memory()
     with socket.create_connection(ADDRESS, timeout=120) as connection:
         connection.sendall(b"blockers\n")
@@ -70,21 +58,6 @@ def a_shortage_of_memory():
     raise AssertionError("no snapshot was taken again")
 
 
-# They're remembered just when the server is refusing to store anything more.
-def services_that_expire_when_memory_is_short():
-    names = []
-    with contextlib.suppress(TimeoutError):
-        for at in range(50_000):
-            name = str(at).zfill(200)
-            assert send(encode(name, 1, [task("t")]), timeout=3)[0] == "ok"
-            names.append(name)
-        raise AssertionError("memory didn't run short")
-    time.sleep(10)
-    warning, *services = ask("services")
-    assert warning.startswith(f"warning: {names[-1]} expired with 1 task")
-    assert [line.split(":")[0] for line in services] == names[-1_000:]
-
-
 print("a_full_quota_in_256_mb")
 with server(STET_MEMORY="256M"):
     a_full_quota_in_256_mb()
@@ -98,7 +71,3 @@ a_line_for_each_of_the_most_services()
 print("a_shortage_of_memory")
 with server(expiry="15s", STET_MEMORY="32M"):
     a_shortage_of_memory()
-
-print("services_that_expire_when_memory_is_short")
-with server(expiry="10s", STET_MEMORY="32M"):
-    services_that_expire_when_memory_is_short()

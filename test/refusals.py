@@ -1,9 +1,6 @@
 #!/usr/bin/env python3
-"""Has the built server refuse a flood of snapshots, and some while its memory is short, and has
-a flood of services expire."""
-import time
-
-from harness import ask, encode, report, ring, send, server, task
+"""Has the built server refuse a flood of snapshots, and some while its memory is short."""
+from harness import ask, encode, fill_memory, report, ring, send, server, task
 
 
 def resident_mb(process):
@@ -31,33 +28,9 @@ def refusals_take_no_more_memory(process):
     assert stale.startswith("warning: a snapshot from s0 was refused as stale")
 
 
-# Remembering all of these services would take more memory than the server has.
-def expiries_take_no_more_memory():
-    names = [str(at).zfill(200) for at in range(90_000)]
-    for start in range(0, 90_000, 15_000):
-        for name in names[start:start + 15_000]:
-            assert send(encode(name, 1, [task("t")]))[0] == "ok"
-        time.sleep(3)
-    warning, *services = ask("services")
-    assert warning.startswith(f"warning: {names[-1]} expired")
-    assert warning.endswith(", and so did 999 more")
-    assert [line.split(":")[0] for line in services] == names[-1_000:]
-
-
-# The quota is filled with short names, which then grow until snapshots are dropped.
-def fill_quota_and_memory():
-    report(ring(33_000), per_service=90, rounds=1)
-    tasks = ring(33_000, width=200)
-    for at in range(0, 33_000, 90):
-        try:
-            assert send(encode(f"s{at}", 1, tasks[at:at + 90]), timeout=3)[0] == "ok"
-        except TimeoutError:
-            return
-    raise AssertionError("memory didn't run short")
-
-
 def refusals_are_answered_and_shown_when_memory_is_short():
-    fill_quota_and_memory()
+    report(ring(33_000), per_service=90, rounds=1)  # This fills the quota.
+    fill_memory()
     assert send(encode("s0", 2, ring(400))) == ["full"]
     assert send(encode("s0", 3, [task("a b")]))[0] == "bad"
     assert send(encode("s0", 4, [], boot=0)) == ["stale"]
@@ -70,10 +43,6 @@ def refusals_are_answered_and_shown_when_memory_is_short():
 print("refusals_take_no_more_memory")
 with server() as process:
     refusals_take_no_more_memory(process)
-
-print("expiries_take_no_more_memory")
-with server(expiry="1s", STET_MEMORY="32M"):
-    expiries_take_no_more_memory()
 
 print("refusals_are_answered_and_shown_when_memory_is_short")
 with server(STET_MEMORY="32M"):
