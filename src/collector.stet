@@ -3,14 +3,12 @@ part proofs/evidence
 
 import shared_state { SharedState, Table, Visitor }
 import ./expiries { Expired, Expiries }
+import ./marks { Marks }
 import ./sighting { Arrival, Sighting, tasks_of }
-import ./snapshot { Counter, Snapshot, Task, have_distinct_names, is_same_but_for_cost }
+import ./snapshot { Counter, Snapshot, Task, Version, have_distinct_names, is_same_but_for_cost }
 
 // The quota, which bounds both memory and the time that a report takes.
 const max_entries = 100_000
-
-// Services that aren't kept are outside the quota, so their refusals need a bound of their own.
-const max_refused = 1_000
 
 pub shared port Shared = SharedState<Collector>
 
@@ -82,15 +80,12 @@ spec fn awaited_count(task: Task) -> Int {
   if task.awaits is some(wait) { wait.of.size } else { 0 }
 }
 
-// The newest of a service's snapshots to have been refused as full.
-data Refused { boot: Counter, seq: Counter, at: MonotonicTime }
-
 pub type Collector {
   run: Text,  // tells this process's receipts from those of an earlier one
   last_receipt: Size = 0,
   services: Table<Text, Frozen<Service>> = Table(),
   entries: Int = 0,  // the total of the services' entries
-  refused: Table<Text, Refused> = Table(),
+  marks: Marks = Marks(),
   pub readonly expired: Expiries = Expiries(),
 
   // A proof can't add up a Table, so it adds up this copy of each service's entries.
@@ -134,21 +129,18 @@ spec fn was_reported(task: Task, arrival: Arrival, run: Str, accepted: [Snapshot
     and (arrival.after == 0 or sent.after is some(quoted) and quoted == "{run}-{arrival.after}")
 }
 
+// Why `accept` turned a snapshot down.
 pub type Refusal = stale(kept_boot: Counter) | full
 
 fn Collector.visit_tables(edit self, edit visitor: Visitor) {
   @services.visit(edit visitor)
-  @refused.visit(edit visitor)
+  @marks.visit_tables(edit visitor)
 }
 
 pub fn Collector.new(run: Str) -> Collector { Collector { run } }
 
 pub fn new(run: Str) -> SharedState<Collector> {
   shared_state.new(Collector.new(run), Collector.visit_tables)
-}
-
-fn is_newer(snapshot: Snapshot, known: Arrival) -> Bool {
-  (snapshot.boot, snapshot.seq) > (known.boot, known.seq)
 }
 
 // A service, a task and each mention of a thing count as one entry.
@@ -247,7 +239,7 @@ pub fn Collector.accept(edit self, snapshot: Snapshot, now: MonotonicTime, time:
   }
 
   known = @services.get(snapshot.service)
-  if known is some(service) and not is_newer(snapshot, service.latest.value) {
+  if known is some(service) and not snapshot.version().is_newer_than(service.latest.version()) {
     fail :stale(service.latest.boot)
   }
 
@@ -391,47 +383,34 @@ pub fn Collector.forget_silent(edit self, now: MonotonicTime, expiry: Duration) 
 
     @entries -= @services.at(name).entries
     @services.remove(name)
-    @refused.remove(name)
+    @marks.remove(name)
     @charges = proof_only(@charges.without(name))
   }
 }
 
-// Remembers that `accept` refused this snapshot as full. That matters even if the service isn't
-// kept, since an older and smaller snapshot may still be on its way.
-pub fn Collector.note_full(edit self, snapshot: Snapshot, now: MonotonicTime) {
-  claim identical(self, Collector { ..old self, refused: @refused })
-
-  should_note = match @refused.get(snapshot.service) {
-    some(known) => (snapshot.boot, snapshot.seq) > (known.boot, known.seq)
-    none => @services.has(snapshot.service) or @refused.size() < max_refused
-  }
-
-  if should_note {
-    @refused.put(snapshot.service, Refused { boot: snapshot.boot, seq: snapshot.seq, at: now })
-  }
+fn Collector.kept_version(self, name: Text) -> Version? {
+  @services.get(name).map(service => service.latest.version())
 }
 
-fn Collector.is_outdated(self, name: Text, refused: Refused) -> Bool {
-  @services.get(name) is some(kept)
-    and (refused.boot, refused.seq) > (kept.latest.boot, kept.latest.seq)
+// Marks the service of a snapshot that `accept` refused as full.
+pub fn Collector.add_mark(edit self, refused: Snapshot, now: MonotonicTime) {
+  claim identical(self, Collector { ..old self, marks: @marks })
+
+  @marks.add(refused.service, refused.version(), is_kept: @services.has(refused.service), now)
 }
 
-// The services that have had a snapshot refused as full that's newer than the one that's kept.
 pub fn Collector.outdated_names(self) -> List<Text> {
-  @refused.keys_where((name, refused) => @is_outdated(name, refused))
+  @marks.outdated_names(name => @kept_version(name))
 }
 
-// The services that have caught up with their refusal, or haven't got in within `expiry` of it.
-pub fn Collector.spent_refusals(self, now: MonotonicTime, expiry: Duration) -> List<Text> {
-  @refused.keys_where((name, refused) => {
-    if @services.has(name) { not @is_outdated(name, refused) } else { now - refused.at > expiry }
-  })
+pub fn Collector.spent_marks(self, now: MonotonicTime, expiry: Duration) -> List<Text> {
+  @marks.spent_names(now, expiry, name => @kept_version(name))
 }
 
-pub fn Collector.forget_spent_refusals(edit self, now: MonotonicTime, expiry: Duration) {
-  claim identical(self, Collector { ..old self, refused: @refused })
+pub fn Collector.forget_spent_marks(edit self, now: MonotonicTime, expiry: Duration) {
+  claim identical(self, Collector { ..old self, marks: @marks })
 
-  for name in @spent_refusals(now, expiry) { @refused.remove(name) }
+  for name in @spent_marks(now, expiry) { @marks.remove(name) }
 }
 
 pub fn Collector.sum(self, measure: fn(Service) -> Int) -> Int {

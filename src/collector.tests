@@ -32,7 +32,7 @@ test "the quota refuses growth, and room comes back as services shrink or expire
 }
 
 fn Collector.refuse(edit self, service: Str, seq: Counter, now: MonotonicTime = start) {
-  @note_full(idle_tasks(service, seq, 1), now)
+  @add_mark(idle_tasks(service, seq, 1), now)
 }
 
 test "a service is outdated until it catches up with its newest refusal, or expires" {
@@ -41,12 +41,12 @@ test "a service is outdated until it catches up with its newest refusal, or expi
   for seq in [4, 6, 5] { state.refuse("db", seq) }
 
   _ = state.offer(idle_tasks("db", 5, 0), start + 20s)
-  state.forget_spent_refusals(start + 40s, 30s)
+  state.forget_spent_marks(start + 40s, 30s)
   expect state.outdated_names() == ["db"]
   _ = state.offer(idle_tasks("db", 6, 0), start + 40s)
   expect state.outdated_names() == []
-  state.forget_spent_refusals(start + 40s, 30s)
-  expect state.refused.is_empty()
+  state.forget_spent_marks(start + 40s, 30s)
+  expect state.marks.count() == 0
 
   state.refuse("db", 7, start + 70s)
   state.forget_silent(start + 71s, 30s)
@@ -60,11 +60,11 @@ test "refusals of services that aren't kept are bounded, expire, and never crowd
   for at in 0..3_000 { state.refuse("new{at}", 2) }
 
   state.refuse("db", 2)
-  state.forget_spent_refusals(start + 30s, 30s)
-  expect state.refused.size() == 1_001
+  state.forget_spent_marks(start + 30s, 30s)
+  expect state.marks.count() == 1_001
   _ = state.offer(idle_tasks("new0", 1, 0), start + 30s)
-  state.forget_spent_refusals(start + 31s, 30s)
-  expect state.refused.size() == 2 and state.outdated_names().sorted() == ["db", "new0"]
+  state.forget_spent_marks(start + 31s, 30s)
+  expect state.marks.count() == 2 and state.outdated_names().sorted() == ["db", "new0"]
 }
 
 fn Collector.expired_names(self, now: MonotonicTime) -> List<Text> {

@@ -84,6 +84,6 @@ fn note_full(refused: Snapshot, now: MonotonicTime) {
 
   // When memory is short this change panics, and the service still has to get its answer.
   tasks.isolated(
-    () => shared_state.change(Shared, (state, _) => state.note_full(refused, now))
+    () => shared_state.change(Shared, (state, _) => state.add_mark(refused, now))
   ) catch _ {}
 }

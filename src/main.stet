@@ -57,8 +57,8 @@ fn expire(expiry: Duration) {
       shared_state.change(Shared, (state, _) => state.forget_silent(now, expiry))
     }
 
-    if not shared_state.read(Shared, state => state.spent_refusals(now, expiry)).is_empty() {
-      shared_state.change(Shared, (state, _) => state.forget_spent_refusals(now, expiry))
+    if not shared_state.read(Shared, state => state.spent_marks(now, expiry)).is_empty() {
+      shared_state.change(Shared, (state, _) => state.forget_spent_marks(now, expiry))
     }
   }
 }

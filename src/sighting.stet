@@ -3,7 +3,7 @@
 // Clocks differ and datagrams are delayed, so time is told by *receipts*. The collector numbers the
 // snapshots that it accepts, and answers each with its number. A service quotes the last receipt
 // that it had before it took a snapshot, which shows that the snapshot is no older than that.
-import ./snapshot { Counter, Task, is_same_but_for_cost }
+import ./snapshot { Counter, Task, Version, is_same_but_for_cost }
 
 // One accepted snapshot. It was taken after receipt `after` was issued, and before `receipt` was.
 pub data Arrival {
@@ -14,6 +14,8 @@ pub data Arrival {
   after: Int,    // 0 if the service quoted none
   time: Moment,  // only for people to read
 } where 0 <= after < receipt
+
+pub fn Arrival.version(self) -> Version { Version { boot: @boot, seq: @seq } }
 
 // The task was like this in each accepted snapshot from `first` to `latest`, except that its cost
 // is the latest one.

@@ -47,6 +47,15 @@ pub data Snapshot is Json {
   tasks: List<Task>,
 }
 
+// Where a snapshot comes in its service's history.
+pub data Version { boot: Counter, seq: Counter }
+
+pub fn Version.is_newer_than(self, other: Version) -> Bool {
+  (@boot, @seq) > (other.boot, other.seq)
+}
+
+pub fn Snapshot.version(self) -> Version { Version { boot: @boot, seq: @seq } }
+
 // What `parse` reads in place of a Snapshot, since some JSON writers give null for an empty list.
 data Sent is Json {
   service: ServiceName,
