@@ -7,9 +7,9 @@ import server/listener
 import server/slots
 import ./blockers { Grouping }
 import ./collector { Collector, Shared }
-import ./refusals { Refusals }
 import ./reports { View }
 import ./snapshot { Name, ServiceName }
+import ./warnings { WarningBoard }
 
 const max_line_size = 4_096
 
@@ -98,11 +98,12 @@ fn compute_reply(command: Command, expiry: Duration, time_limit: Duration) -> Te
   (services, outdated, expired) =
     try read_in_turn(state => (state.list(), state.outdated_names(), state.expired))
   now = Clock.monotonic()
-  view = View { services, outdated, expired: expired.recent(now), now, expiry }
-  warnings = reports.list_warnings(Refusals.recent(now, expiry), view)
+  refusal_warnings = WarningBoard.recent(now, expiry)
+  view = View { services, outdated, refusal_warnings, expired: expired.recent(now), now, expiry }
+  warning_lines = reports.list_warnings(view)
   tasks.isolated(
     limits: tasks.Limits { cpu: :total(time_limit) },
-    () => cores.compute(() => as_reply(warnings, run_command(command, view))),
+    () => cores.compute(() => as_reply(warning_lines, run_command(command, view))),
   )
 }
 
@@ -130,10 +131,10 @@ fn run_command(command: Command, view: View) -> Text {
 
 // A line may begin with a name that a service chose. If it would read as an error or a warning,
 // it's indented.
-fn as_reply(warnings: Str, report: Str) -> Text {
+fn as_reply(warning_lines: Str, report: Str) -> Text {
   var reply = ""
-  reply.reserve(warnings.size + report.size + "end\n".size)
-  reply.add(warnings)
+  reply.reserve(warning_lines.size + report.size + "end\n".size)
+  reply.add(warning_lines)
   for line in report.lines() {
     if line.starts_with("error:") or line.starts_with("warning:") { reply.add(" ") }
     reply.add("{line}\n")

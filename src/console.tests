@@ -2,9 +2,9 @@
 import sim
 import server/scenarios { checkpoint, close, write_bytes }
 import ./collector
-import ./refusals
 import ./samples
 import ./snapshot { Snapshot }
+import ./warnings { Warnings }
 
 with scenarios
 
@@ -17,7 +17,7 @@ fn slow_pileup() -> Snapshot {
 }
 
 fn serve(limits: listener.Options, report_time: Duration) -> u8 {
-  with Shared = collector.new("run"), Refusals = refusals.Latest {} {
+  with Shared = collector.new("run"), WarningBoard = Warnings {} {
     (now, time) = (Clock.monotonic(), Clock.now())
     pileup = slow_pileup()
     _ = shared_state.change(Shared, (state, _) => state.accept(pileup, now, time)) catch _ {

@@ -4,8 +4,8 @@ import shared_state
 import sockets { Datagrams }
 import tasks
 import ./collector { Shared }
-import ./refusals { Bad, Full, Refusals, Stale }
 import ./snapshot { Snapshot }
+import ./warnings { BadWarning, FullWarning, StaleWarning, WarningBoard }
 
 const max_datagram_size = 65_535      // UDP carries no more.
 const receive_buffer_size = 16 << 20  // The system may allow less.
@@ -49,7 +49,7 @@ fn handle_datagram(socket: net.Socket, datagram: Datagram) {
 fn take_snapshot(datagram: Datagram) -> Text {
   parsed = snapshot.parse(datagram.bytes) catch invalid {
     sender = datagram.sender.endpoint() else panic("a UDP sender has an address")
-    Refusals.note_bad(Bad { sender, reason: invalid.reason, at: Clock.monotonic() })
+    WarningBoard.warn_of_bad(BadWarning { sender, reason: invalid.reason, at: Clock.monotonic() })
     return "bad {invalid.reason}"
   }
 
@@ -60,7 +60,7 @@ fn take_snapshot(datagram: Datagram) -> Text {
   ) catch refusal {
     match refusal {
       :stale(kept_boot) => {
-        Refusals.note_stale(Stale {
+        WarningBoard.warn_of_stale(StaleWarning {
           service: parsed.service,
           boot: parsed.boot,
           kept_boot,
@@ -70,7 +70,8 @@ fn take_snapshot(datagram: Datagram) -> Text {
         return "stale"
       }
       :full => {
-        note_full(parsed, now)
+        WarningBoard.warn_of_full(FullWarning { service: parsed.service, at: now })
+        try_to_mark(parsed, now)
         return "full"
       }
     }
@@ -79,10 +80,8 @@ fn take_snapshot(datagram: Datagram) -> Text {
   "ok {receipt}"
 }
 
-fn note_full(refused: Snapshot, now: MonotonicTime) {
-  Refusals.note_full(Full { service: refused.service, at: now })
-
-  // When memory is short this change panics, and the service still has to get its answer.
+// When memory is short this change panics, and the service still has to get its answer.
+fn try_to_mark(refused: Snapshot, now: MonotonicTime) {
   tasks.isolated(
     () => shared_state.change(Shared, (state, _) => state.add_mark(refused, now))
   ) catch _ {}

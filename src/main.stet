@@ -11,7 +11,7 @@ import server/listener
 import ./collector { Shared }
 import ./console
 import ./intake
-import ./refusals { Refusals }
+import ./warnings { WarningBoard, Warnings }
 
 data Options is cli.Cli {
   snapshots: net.Address,  // where services send snapshots, over UDP
@@ -24,7 +24,7 @@ fn main() {
   Options { snapshots, operators, expiry } = cli.read<Options>("waiting")
   if expiry < 1s { fail cli.invalid("waiting", "--expiry must be at least 1s") }
   socket = net.listen_udp(snapshots.host, snapshots.port)
-  with Shared = collector.new(run: codec.hex(Random.bytes(8))), Refusals = refusals.Latest {} {
+  with Shared = collector.new(run: codec.hex(Random.bytes(8))), WarningBoard = Warnings {} {
     has_listened = listener.serve(
       operators.host,
       operators.port,

@@ -4,21 +4,22 @@ import ./collector { Service }
 import ./deadlocks { Deadlock }
 import ./endings
 import ./expiries { Expired }
-import ./refusals
 import ./sighting { Arrival, Sighting }
 import ./victims
+import ./warnings { Warnings }
 
-// What the collector knew when an operator asked.
+// What the server knew when an operator asked.
 pub data View {
   services: List<Frozen<Service>>,
-  outdated: List<Text>,    // the services that have had a newer snapshot refused as full
+  outdated: List<Text>,  // the services that have had a newer snapshot refused as full
+  refusal_warnings: Warnings,
   expired: List<Expired>,  // in the order that their snapshots were accepted
   now: MonotonicTime,
   expiry: Duration,
 }
 
-pub fn list_warnings(recent: refusals.Latest, view: View) -> Text {
-  now = view.now
+pub fn list_warnings(view: View) -> Text {
+  (now, recent) = (view.now, view.refusal_warnings)
   var text = ""
   if recent.full is some(full) {
     text.add("warning: a snapshot from {full.service} was refused as full {ago(full.at, now)}\n")

@@ -6,7 +6,7 @@ import tasks
 import server/listener
 import /src/collector { Shared }
 import /src/console
-import /src/refusals { Refusals }
+import /src/warnings { WarningBoard, Warnings }
 import /src/snapshot { Name, Snapshot, Task, Wait }
 
 fn task(name: Name, holds: [Name], awaited: [Name] = []) -> Task {
@@ -31,7 +31,7 @@ fn expect_reply(port: net.Port, command: Str, start: Str) {
 
 fn main() {
   port = settings.port("PORT") else panic("PORT isn't set")
-  with Shared = collector.new("run"), Refusals = refusals.Latest {} {
+  with Shared = collector.new("run"), WarningBoard = Warnings {} {
     (pileup, now, time) = (slow_pileup(), Clock.monotonic(), Clock.now())
     _ = shared_state.change(Shared, (state, _) => state.accept(pileup, now, time))
     _ = listener.serve(
