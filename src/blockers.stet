@@ -3,6 +3,7 @@ part blame, proofs/folding, proofs/search, proofs/totals
 
 import graph { Graph }
 import ./deadlocks { Deadlock }
+import ./positions { all_positions }
 import ./sighting { Sighting, tasks_of }
 import ./snapshot { Name, Task, is_awaiting }
 import ./waits { WaitGraph, has_edge }
@@ -73,7 +74,7 @@ pub fn find(
   claim every at in 1..result.size { result[at - 1].delayed >= result[at].delayed }
 
   tasks = sightings.map(each => each.task)
-  all = WaitGraph.of(tasks, List.filled_by(tasks.size, at => at))
+  all = WaitGraph.of(tasks, all_positions(tasks.size))
   var counter = Counter.of(all, tasks), blockers = List<Blocker>()
   spec delays = counter.delays
   for position, deadlock in found {

@@ -3,6 +3,7 @@
 // A knot is confirmed if there was a moment when all of its tasks had been seen in their present
 // waits, and each was seen unchanged in a snapshot that was taken after that. So all of the waits
 // existed at that moment, however the datagrams were delayed.
+import ./positions { all_positions }
 import ./sighting { Sighting }
 import ./snapshot { Name, Task, Wait }
 import ./waits
@@ -155,11 +156,9 @@ pub fn find(sightings: [Sighting]) -> List<Deadlock> {
   tasks = sightings.map(each => each.task)
   var is_taken = List.filled(tasks.size, false)
   confirmed = confirmed_knots(sightings, tasks, edit is_taken)
-  suspected = waits.knots(tasks, all_positions(tasks).filter(at => not is_taken[at]))
+  suspected = waits.knots(tasks, all_positions(tasks.size).filter(at => not is_taken[at]))
   (confirmed.sorted() + suspected.sorted()).map(knot => Deadlock.of(sightings, knot))
 }
-
-fn all_positions(tasks: [Task]) -> List<Int> { List.filled_by(tasks.size, at => at) }
 
 // Tasks among which to look for the deadlocks whose evidence ends by receipt `until`.
 data Search { group: List<Int>, until: Int }
@@ -168,7 +167,8 @@ data Search { group: List<Int>, until: Int }
 // with tasks that keep retrying, or whose service has gone quiet. Where two deadlocks share a task,
 // the one whose evidence ends first is taken, so that tasks that come and go can't displace it.
 fn confirmed_knots(sightings: [Sighting], tasks: [Task], edit is_taken: [Bool]) -> List<List<Int>> {
-  seen_twice = all_positions(tasks).filter(at => sightings[at].spans(sightings[at].first.receipt))
+  seen_twice =
+    all_positions(tasks.size).filter(at => sightings[at].spans(sightings[at].first.receipt))
   var confirmed = List<List<Int>>()
   var pending: List<Search> = [Search { group: seen_twice, until: Int.max_value() }]
   while pending.pop() is some(Search { group, until }) {

@@ -91,7 +91,7 @@ test "no deadlock is missed in a crowd" (seed: u32) {
   var rng = random.new(seed)
   tasks = samples.random_crowd(edit rng)
   sightings = samples.seen_at_random(tasks, edit rng)
-  var unlisted = List.filled_by(tasks.size, at => at), unconfirmed = copy unlisted
+  var unlisted = all_positions(tasks.size), unconfirmed = copy unlisted
   for deadlock in find(sightings) {
     expect samples.is_knot(tasks, deadlock.positions)
     expect deadlock.is_confirmed() == share_a_moment(sightings, deadlock.positions)
@@ -121,7 +121,7 @@ test "no member is left out of a confirmed deadlock, whatever came and went arou
 
   found = find(sightings)
   for moment in 1..=30 {
-    present = all_positions(tasks).filter(at => {
+    present = all_positions(tasks.size).filter(at => {
       sightings[at].first.receipt <= moment and moment <= sightings[at].latest.after
     })
 

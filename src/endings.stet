@@ -1,5 +1,6 @@
 // Works out which tasks would go on if some were ended.
 import graph { Graph }
+import ./positions { all_positions }
 import ./snapshot { Name, Task }
 import ./waits { WaitGraph }
 
@@ -16,7 +17,7 @@ pub type Standstill {
 }
 
 pub fn Standstill.of(tasks: [Task]) -> Standstill {
-  all = WaitGraph.of(tasks, List.filled_by(tasks.size, at => at))
+  all = WaitGraph.of(tasks, all_positions(tasks.size))
   missing = List.filled_by(all.edges.node_count, node => {
     successors = all.edges.successors(node)
     if node >= all.task_count { return successors.size }

@@ -5,7 +5,7 @@ import ./samples
 fn freed_by_first(texts: [Str]) -> Text {
   tasks = texts.map(text => samples.task(text))
   found = fates(tasks, [0])
-  freed = List.filled_by(tasks.size, at => at).filter(at => found[at] is :goes_on(_))
+  freed = all_positions(tasks.size).filter(at => found[at] is :goes_on(_))
   freed.map(at => tasks[at].name).join(" ")
 }
 

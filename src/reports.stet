@@ -45,7 +45,7 @@ pub fn list_warnings(view: View) -> Text {
 }
 
 fn describe_expiry(expired: Expired, now: MonotonicTime) -> Text {
-  tasks = task_count(expired.task_count)
+  tasks = with_noun(expired.task_count, "task")
   "expired with {tasks}, in snapshot {expired.latest.seq} {ago(expired.heard_at, now)}"
 }
 
@@ -55,7 +55,7 @@ pub fn list_services(view: View) -> Text {
   for service in view.services {
     tasks = service.sightings
     waiting = tasks.count(each => each.task.awaits is not none)
-    text.add("{service.latest.service}: {task_count(tasks.size)}, ")
+    text.add("{service.latest.service}: {with_noun(tasks.size, "task")}, ")
     text.add("{waiting} waiting, in snapshot {service.latest.seq} {ago(service.heard_at, now)}")
     if service.quoted_receipt(now, view.expiry) == 0 { text.add(", which quoted no receipt") }
     if outdated.has(service.latest.service) { text.add(", but a newer one was refused as full") }
@@ -69,8 +69,8 @@ pub fn list_services(view: View) -> Text {
   text
 }
 
-// Scripts read these numbers too, so they have no commas.
-fn task_count(count: Size, noun: Str = "task") -> Text {
+// As in "1 task" or "2000 tasks". Scripts read these too, so unlike Int.with_noun it has no commas.
+fn with_noun(count: Size, noun: Str) -> Text {
   if count == 1 { "1 {noun}" } else { "{count} {noun}s" }
 }
 
@@ -94,7 +94,7 @@ fn blocker_lines(sightings: [Sighting], grouping: Grouping, limit: Size?) -> Tex
     root = match blocker.root {
       :deadlock(at) => title(found[at])
       :running(at, awaited) => "task {sightings[at].label()}, which holds {awaited.join(" ")}"
-      :service(name, folded) => "service {name} ({task_count(folded.size, "running task")})"
+      :service(name, folded) => "service {name} ({with_noun(folded.size, "running task")})"
       :unheld(thing) => "thing {thing}, which nobody reports holding"
       :unshared(thing) => "thing {thing}, which nobody else reports holding"
     }
@@ -149,7 +149,7 @@ pub fn list_without(view: View, labels: Set<Text>) -> Text {
 // A deadlock is named after its first member, so it keeps its name from one report to the next.
 fn title(deadlock: Deadlock) -> Text {
   state = if deadlock.is_confirmed() { "confirmed" } else { "suspected" }
-  "{state} deadlock {deadlock.members[0].label()} ({task_count(deadlock.members.size)})"
+  "{state} deadlock {deadlock.members[0].label()} ({with_noun(deadlock.members.size, "task")})"
 }
 
 // Each member's wait and when it was seen, and then which members hold each thing that they await.

@@ -3,6 +3,7 @@ part proofs/enough
 
 import ./deadlocks { Deadlock }
 import ./endings { Fate, Standstill }
+import ./positions { all_positions }
 import ./sighting { Sighting, tasks_of }
 import ./snapshot { Name, Task }
 import ./sparing
@@ -51,8 +52,7 @@ pub fn choose(deadlock: Deadlock) -> List<Int>? {
 
 // Members are in order of service and task, which settles any tie that's left.
 fn dearest_first(members: [Sighting]) -> List<Int> {
-  positions = List.filled_by(members.size, at => at)
-  positions.sorted_by(at => (-members[at].task.cost, members[at].first.receipt))
+  all_positions(members.size).sorted_by(at => (-members[at].task.cost, members[at].first.receipt))
 }
 
 // Ranks by cost divided by load, highest first. The sort is stable, so ties stay as in `ranking`.

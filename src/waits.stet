@@ -6,6 +6,7 @@
 part proofs/joining
 
 import graph { Graph }
+import ./positions { all_positions }
 import ./snapshot { Name, Task, is_awaiting }
 
 // The first `task_count` nodes are tasks, and the rest are the things that they await. An edge
@@ -128,7 +129,7 @@ fn WaitGraph.stuck_nodes(self) -> List<Bool> {
     @edges.successors(node).size
   })
 
-  _ = @free_from(List.filled_by(missing.size, node => node), @edges.reversed(), edit missing)
+  _ = @free_from(all_positions(missing.size), @edges.reversed(), edit missing)
   missing.map(count => count > 0)
 }
 

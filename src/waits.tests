@@ -1,9 +1,7 @@
 import random
 import ./samples
 
-fn knots_of(tasks: [Task]) -> List<List<Int>> {
-  knots(tasks, List.filled_by(tasks.size, i => i)).sorted()
-}
+fn knots_of(tasks: [Task]) -> List<List<Int>> { knots(tasks, all_positions(tasks.size)).sorted() }
 
 // Returns the names in each knot, as in "a b, c d".
 fn named_knots(texts: [Str]) -> Text {
