@@ -4,7 +4,7 @@ import ./snapshot { Counter, Task }
 const start = MonotonicTime.distant_past()
 
 fn idle_tasks(service: Str, seq: Counter, count: Size) -> Snapshot {
-  Snapshot { service, boot: 1, seq, tasks: List.filled_by(count, i => Task { name: "t{i}" }) }
+  Snapshot { service, boot: 1, seq, after: none, tasks: List.filled_by(count, i => task("t{i}")) }
 }
 
 fn Collector.offer(edit self, snapshot: Snapshot, now: MonotonicTime = start) -> Text {

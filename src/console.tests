@@ -13,7 +13,7 @@ fn slow_pileup() -> Snapshot {
   roots = List.filled_by(2_000, at => samples.task("r{at} holds c0 own{at}"))
   owners = List.filled_by(2_000, at => samples.task("o{at} awaits all own{at}"))
   chain = List.filled_by(2_000, at => samples.task("t{at} holds c{at + 1} awaits all c{at}"))
-  Snapshot { service: "shop", boot: 1, seq: 1, tasks: roots + owners + chain }
+  Snapshot { service: "shop", boot: 1, seq: 1, after: none, tasks: roots + owners + chain }
 }
 
 fn serve(limits: listener.Options, report_time: Duration) -> u8 {

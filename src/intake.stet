@@ -6,6 +6,7 @@ import tasks
 import ./collector { Shared }
 import ./snapshot { Snapshot }
 import ./warnings { BadWarning, FullWarning, StaleWarning, WarningBoard }
+import ./wire
 
 const max_datagram_size = 65_535      // UDP carries no more.
 const receive_buffer_size = 16 << 20  // The system may allow less.
@@ -40,14 +41,14 @@ fn next_datagram(socket: net.Socket) -> tasks.Next<Datagram> {
 // A sender's address can be forged. So an answer is never longer than its datagram, and anything
 // that can't be meant as a snapshot, such as another collector's answer, gets none.
 fn handle_datagram(socket: net.Socket, datagram: Datagram) {
-  if not snapshot.is_attempt(datagram.bytes) { return }
+  if not wire.is_attempt(datagram.bytes) { return }
   answer = take_snapshot(datagram)
   line = "{answer.first_bytes(datagram.bytes.size - 1)}\n"
   _ = Udp.reply(socket, datagram.sender, line)  // Services have to expect lost answers anyway.
 }
 
 fn take_snapshot(datagram: Datagram) -> Text {
-  parsed = snapshot.parse(datagram.bytes) catch invalid {
+  parsed = wire.parse(datagram.bytes) catch invalid {
     sender = datagram.sender.endpoint() else panic("a UDP sender has an address")
     WarningBoard.warn_of_bad(BadWarning { sender, reason: invalid.reason, at: Clock.monotonic() })
     return "bad {invalid.reason}"

@@ -8,7 +8,7 @@ pub fn task(text: Str) -> Task {
   upgrade = text.contains(" upgrades ")
   (before, awaited) = text.cut_text(if upgrade { " upgrades " } else { " awaits " })
   (name, held) = before.cut_text(" holds ")
-  var result = Task { name, holds: names(held else "") }
+  var result = Task { name, holds: names(held else ""), awaits: none, cost: 1 }
   if awaited is some(wait) {
     (needs, things) = wait.cut(' ')
     of = names(things else "")

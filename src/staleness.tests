@@ -98,7 +98,7 @@ fn take_lock(edit task: Task, lock: Name) {
 // The next two return true if the task now has a wait that needs a new id.
 fn use_any_locks(edit task: Task, edit rng: random.Rng) -> Bool {
   match rng.below(if task.awaits is none { 10 } else { 5 }) {
-    0 => task = Task { name: task.name }  // It finishes, or gives up.
+    0 => task = samples.task(task.name)  // It finishes, or gives up.
     1 => if rng.choice(task.holds.keys()) is some(lock) { task.holds.swap_remove(lock) }
     2..=4 => return false
     else => {
@@ -119,7 +119,7 @@ fn use_two_locks(edit task: Task, service: Int, edit rng: random.Rng) -> Bool {
     return true
   }
 
-  if task.awaits is none or rng.below(3) == 0 { task = Task { name: task.name } }
+  if task.awaits is none or rng.below(3) == 0 { task = samples.task(task.name) }
   false
 }
 

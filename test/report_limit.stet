@@ -11,7 +11,7 @@ import /src/snapshot { Name, Snapshot, Task, Wait }
 
 fn task(name: Name, holds: [Name], awaited: [Name] = []) -> Task {
   awaits = if awaited.is_empty() { none } else { Wait { id: 1, needs: :all, of: Set.of(awaited) } }
-  Task { name, holds: Set.of(holds), awaits }
+  Task { name, holds: Set.of(holds), awaits, cost: 1 }
 }
 
 // Its `blockers` takes seconds, since each root has a long chain behind it.
@@ -19,7 +19,7 @@ fn slow_pileup() -> Snapshot {
   roots = List.filled_by(10_000, at => task("r{at}", ["c0", "own{at}"]))
   owners = List.filled_by(10_000, at => task("o{at}", [], ["own{at}"]))
   chain = List.filled_by(16_000, at => task("t{at}", ["c{at + 1}"], ["c{at}"]))
-  Snapshot { service: "shop", boot: 1, seq: 1, tasks: roots + owners + chain }
+  Snapshot { service: "shop", boot: 1, seq: 1, after: none, tasks: roots + owners + chain }
 }
 
 fn expect_reply(port: net.Port, command: Str, start: Str) {

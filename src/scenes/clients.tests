@@ -1,8 +1,8 @@
 // What the scenes in this folder share: ways to play services and operators, and some samples.
-import json
 import server/scenarios { udp_connect_to, wait, write_bytes }
 import ../samples
 import ../snapshot { Snapshot, Task }
+import ../wire
 
 // Sends a datagram from the named socket, and returns the answer.
 pub fn send(sender: Str, datagram: Str) -> Text {
@@ -83,7 +83,7 @@ pub fn Fleet.play(edit self, rounds: Size) {
     for service in @tasks.keys().sorted() {
       after = @receipts.get(service)
       snapshot = Snapshot { service, boot: 1, seq: @seq, after, tasks: @tasks[service] }
-      answer = send(service, json.encode(snapshot))
+      answer = send(service, wire.encode(snapshot))
       expect answer.starts_with("ok ")
       if not @unanswered.has(service) { @receipts[service] = answer[3..].trim_end() }
     }

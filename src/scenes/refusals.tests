@@ -2,7 +2,7 @@
 import server/scenarios { udp_listen_at, wait }
 import ../main { with_server }
 import ../samples
-import ../snapshot
+import ../wire
 import ./clients {
   Fleet, a_awaits_y, accepted, ask, fill_quota, numbered, report, report_pair, send,
 }
@@ -59,7 +59,7 @@ test "operators are told of a bad snapshot until --expiry has passed, but not of
 }
 
 fn reason_refused(datagram: Str) -> Text {
-  _ = snapshot.parse(datagram) catch invalid { return invalid.reason }
+  _ = wire.parse(datagram) catch invalid { return invalid.reason }
   panic("it should have been refused")
 }
 

@@ -1,9 +1,9 @@
 // Which members of a deadlock `victims` names.
-import json
 import server/scenarios
 import ../main { with_server }
 import ../samples
 import ../snapshot { Snapshot }
+import ../wire
 import ./clients { Fleet, ask, evidence, pileup, send }
 
 with scenarios
@@ -23,13 +23,13 @@ test "a victim is named once a deadlock is confirmed, and a new cost counts at o
     var db = copy fleet.tasks["db"]
     db[3].cost = 50
     dearer = Snapshot { service: "db", boot: 1, seq: 4, after: fleet.receipts["db"], tasks: db }
-    expect send("db", json.encode(dearer)).starts_with("ok ")
+    expect send("db", wire.encode(dearer)).starts_with("ok ")
     expect ask("victims") == "{advice} db/tx1\nend\n"
     expect evidence().contains("db/tx2 awaits all of r1 (wait 1)\n    first seen in snapshot 1 ")
 
     replies = ["victims", "without db/q"].map(command => (command, ask(command)))
     for cost in ["0", "1.5", "1000000001"] {
-      datagram = json.encode(Snapshot { ..dearer, seq: 5 }).replace(":50", ":{cost}")
+      datagram = wire.encode(Snapshot { ..dearer, seq: 5 }).replace(":50", ":{cost}")
       answer: Text = send("db", datagram).trim_end()
       expect answer.starts_with("bad ")
       for (command, unwarned) in replies {

@@ -1,6 +1,17 @@
 import random
 import ./samples
 
+// The JSON that a service would send, with every field that has a value.
+pub fn encode(sent: Snapshot) -> Text {
+  Snapshot { service, boot, seq, after, tasks } = sent
+  listed = tasks.map(task => {
+    Task { name, holds, awaits, cost } = task
+    SentTask { name, holds, awaits, cost }
+  })
+
+  json.encode(SentSnapshot { service, boot, seq, after, tasks: some(some(listed)) })
+}
+
 fn with_tasks(tasks: Str) -> Text {
   `{"service":"shop","boot":1,"seq":2,"tasks":[` + tasks + "]}"
 }
@@ -8,8 +19,8 @@ fn with_tasks(tasks: Str) -> Text {
 test "a snapshot says what each task holds and awaits" {
   text = with_tasks(`{"name":"a","holds":["x"],"awaits":{"id":7,"needs":"any","of":["y","z"]}}`)
   awaits = Wait { id: 7, needs: :any, of: Set.of<Name>(["z", "y"]) }
-  task = Task { name: "a", holds: Set.of<Name>(["x"]), awaits }
-  expect parse(text) == Snapshot { service: "shop", boot: 1, seq: 2, tasks: [task] }
+  task = Task { name: "a", holds: Set.of<Name>(["x"]), awaits, cost: 1 }
+  expect parse(text) == Snapshot { service: "shop", boot: 1, seq: 2, after: none, tasks: [task] }
 }
 
 test "one bad task spoils the snapshot" {
@@ -79,7 +90,7 @@ test "null means none for after and awaits, empty for tasks and holds, and is ba
   var rng = random.new(seed)
   tasks = samples.random_tasks(edit rng)
   sent = Snapshot { service: "shop", boot: 1, seq: 2, after: "r", tasks: tasks.first_items(3) }
-  for (before, text) in with_each_value_null(json.encode(sent)) {
+  for (before, text) in with_each_value_null(encode(sent)) {
     var meant = copy sent
     task = before.count(`"name"`) - 1
     match before.last_bytes(8) {
