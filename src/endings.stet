@@ -11,23 +11,27 @@ pub type Fate =
 
 // Some tasks as they were reported, before any is ended.
 pub type Standstill {
-  pub readonly all: WaitGraph,
+  pub readonly wait_graph: WaitGraph,
   pub readonly waiters: Graph,  // the graph's edges, reversed
   missing: List<Int>,           // how many of each node's successors have to become free
 }
 
 pub fn Standstill.of(tasks: [Task]) -> Standstill {
-  all = WaitGraph.of(tasks, all_positions(tasks.size))
-  missing = List.filled_by(all.edges.node_count, node => {
-    successors = all.edges.successors(node)
-    if node >= all.task_count { return successors.size }
-    if all.has_choice(node) { return 1 }
+  wait_graph = WaitGraph.of(tasks, all_positions(tasks.size))
+  missing = List.filled_by(wait_graph.edges.node_count, node => {
+    successors = wait_graph.edges.successors(node)
+    if node >= wait_graph.task_count { return wait_graph.missing_count(node, successors.size) }
 
-    // A task only moves once something becomes unheld, even if nothing is in its way.
-    max(1, successors.count(thing => all.is_held_against(node, thing)))
+    // The search starts only from the ended tasks, so it would never take off a thing that's unheld
+    // already. Those are left out here.
+    held = successors.count(thing => wait_graph.is_held_against(node, thing))
+
+    // A task only moves once something becomes unheld, even if nothing is in its way. So a running
+    // task, which awaits nothing, keeps what it holds.
+    max(1, wait_graph.missing_count(node, held))
   })
 
-  Standstill { waiters: all.edges.reversed(), all, missing }
+  Standstill { waiters: wait_graph.edges.reversed(), wait_graph, missing }
 }
 
 // Returns the tasks that would go on, in the order that they could. No task is in `ended` twice.
@@ -35,7 +39,7 @@ pub fn Standstill.freed_by(self, ended: [Int]) -> List<Int> {
   var missing = copy @missing
   for at in ended { missing[at] = 0 }
 
-  @all.free_from(ended, @waiters, edit missing).filter(node => node < @all.task_count)
+  @wait_graph.free_from(ended, @waiters, edit missing).filter(node => node < @wait_graph.task_count)
 }
 
 spec fn has_let_go(fate: Fate, turn: Int) -> Bool {

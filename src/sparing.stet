@@ -37,36 +37,33 @@ type Spared {
 }
 
 fn Spared.nobody(standstill: Standstill) -> Spared {
-  count = standstill.all.edges.node_count
+  count = standstill.wait_graph.edges.node_count
   search = Search { is_reached: List.filled(count, false) }
-  is_present = List.filled_by(count, node => node >= standstill.all.task_count)
+  is_present = List.filled_by(count, node => node >= standstill.wait_graph.task_count)
   Spared { is_present, ahead: search, behind: search, missing: List.filled(count, 0) }
 }
 
 // Returns false, and leaves the task out, if there would be a deadlock.
 fn Spared.add(edit self, task: Int, standstill: Standstill) -> Bool {
-  all = standstill.all
+  wait_graph = standstill.wait_graph
   @ahead.restart(task)
   @behind.restart(task)
   while not @ahead.is_finished() and not @behind.is_finished() {
-    @ahead.step(all.edges, @is_present)
+    @ahead.step(wait_graph.edges, @is_present)
     @behind.step(standstill.waiters, @is_present)
   }
 
+  // Only successors inside the group count as unfree. Any other is either not spared, and so holds
+  // nothing, or can't be in a deadlock with this task, and the spared tasks have no other deadlock.
   group = if @ahead.is_finished() { @ahead } else { @behind }
   for node in group.reached {
-    successors = all.edges.successors(node)
-    inside = successors.count(next => group.is_reached[next])
-    @missing[node] = if not all.has_choice(node) {
-      inside
-    } else if inside == successors.size {
-      1
-    } else {
-      0
-    }
+    inside = wait_graph.edges.successors(node).count(next => group.is_reached[next])
+    @missing[node] = wait_graph.missing_count(node, inside)
   }
 
-  _ = all.free_from(group.reached, standstill.waiters, edit @missing)
+  _ = wait_graph.free_from(group.reached, standstill.waiters, edit @missing)
+
+  // A wait for any of several things goes below 0 if more than one of them is freed.
   @is_present[task] = @missing[task] <= 0
   for node in group.reached { @missing[node] = 0 }
 
@@ -74,6 +71,11 @@ fn Spared.add(edit self, task: Int, standstill: Standstill) -> Bool {
 }
 
 // How many of a deadlock's members come before the first that can't be spared.
+//
+// The first `count` have no deadlock among them just when ending the rest would free them all. None
+// is left waiting for want of a change, since each member awaits something that a member holds.
+// Halving is sound because sparing another task never undoes a deadlock: once there's one among the
+// first `count`, there is for every higher count.
 fn count_before_deadlock(standstill: Standstill, ranking: [Int]) -> Size {
   counts = List.filled_by(ranking.size, at => at + 1)
   counts.partition_point(count => standstill.freed_by(ranking[count..]).size == count)
@@ -86,25 +88,29 @@ data Role { holds: List<u32>, awaits: List<u32>, has_choice: Bool, is_upgrading:
 fn Role.of(task: Int, standstill: Standstill) -> Role {
   Role {
     holds: standstill.waiters.successors(task),
-    awaits: standstill.all.edges.successors(task),
-    has_choice: standstill.all.has_choice(task),
-    is_upgrading: standstill.all.is_upgrading[task],
+    awaits: standstill.wait_graph.edges.successors(task),
+    has_choice: standstill.wait_graph.has_choice(task),
+    is_upgrading: standstill.wait_graph.is_upgrading[task],
   }
 }
 
-// Goes through a deadlock's members in this order, and returns those that can't be spared.
+// Goes through a deadlock's members in this order, and returns those that can't be spared, in the
+// same order. There's always one, since all of the members together are deadlocked.
 pub fn unspared(standstill: Standstill, ranking: [Int]) -> List<Int> {
-  var spared = Spared.nobody(standstill), refused = List<Int>(), refused_roles = Set<Role>()
-  safe = count_before_deadlock(standstill, ranking)
-  for task in ranking[..safe] { spared.is_present[task] = true }
+  var spared = Spared.nobody(standstill), victims = List<Int>(), victim_roles = Set<Role>()
 
-  for task in ranking[safe..] {
+  // This is only a shortcut. In a long ring of tasks that await either neighbor, `add` would search
+  // the whole chain again for each member that it spares. Halving spares them in a few searches.
+  before_first_victim = count_before_deadlock(standstill, ranking)
+  for task in ranking[..before_first_victim] { spared.is_present[task] = true }
+
+  for task in ranking[before_first_victim..] {
     role = Role.of(task, standstill)
-    if refused_roles.has(role) or not spared.add(task, standstill) {
-      refused.push(task)
-      refused_roles.add(role)
+    if victim_roles.has(role) or not spared.add(task, standstill) {
+      victims.push(task)
+      victim_roles.add(role)
     }
   }
 
-  refused
+  victims
 }

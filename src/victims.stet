@@ -27,9 +27,9 @@ pub fn choose(deadlock: Deadlock) -> List<Int>? {
 
   // They never cost more than the first choice.
   claim if result is some(named) {
-    all = deadlock.members.map(member => member.task)
-    first = first_choice(all, Standstill.of(all), dearest_first(deadlock.members))
-    total_cost(named, all) <= total_cost(first, all)
+    member_tasks = deadlock.members.map(member => member.task)
+    first = first_choice(member_tasks, Standstill.of(member_tasks), dearest_first(deadlock.members))
+    total_cost(named, member_tasks) <= total_cost(first, member_tasks)
   }
 
   if not deadlock.is_confirmed() { return none }
@@ -74,6 +74,9 @@ fn load(member: Int, standstill: Standstill) -> Int {
 
 fn total_cost(chosen: [Int], tasks: [Task]) -> Int { chosen.sum(at => tasks[at].cost) }
 
+// The first choice goes by cost alone, so it can end a crowd to spare a few tasks that they all
+// wait for. The second spares members by cost for load, and is named only if it costs strictly
+// less.
 fn propose(tasks: [Task], ranking: [Int]) -> List<Int> {
   standstill = Standstill.of(tasks)
   first = first_choice(tasks, standstill, ranking)
@@ -83,25 +86,28 @@ fn propose(tasks: [Task], ranking: [Int]) -> List<Int> {
   if total_cost(second, tasks) < total_cost(first, tasks) { second.sorted() } else { first }
 }
 
+// The members that can't be spared, going down `ranking`. But if ending one member alone would do,
+// and costs no more than they do, it's the last such member in the ranking.
 fn first_choice(tasks: [Task], standstill: Standstill, ranking: [Int]) -> List<Int> {
   unspared = sparing.unspared(standstill, ranking)
   total = total_cost(unspared, tasks)
 
   // There's a deadlock among the members down to the first victim, so no later one would do alone.
-  first = ranking.find(unspared[0]) else panic("every member is ranked")
-  candidates = ranking[..first + 1].filter(at => tasks[at].cost <= total)
+  first_victim_rank = ranking.find(unspared[0]) else panic("every member is ranked")
+  candidates = ranking[..first_victim_rank + 1].filter(at => tasks[at].cost <= total)
   if last_that_frees_all(standstill, candidates) is some(only) { [only] } else { unspared.sorted() }
 }
 
+// The last candidate whose end alone would let every other member go on.
 fn last_that_frees_all(standstill: Standstill, candidates: [Int]) -> Int? {
-  count = standstill.all.task_count
+  count = standstill.wait_graph.task_count
   var is_ruled_out = List.filled(count, false)
   for at in reverse candidates {
     if is_ruled_out[at] { continue }
     freed = standstill.freed_by([at])
     if freed.size == count - 1 { return at }
 
-    // These let go too, and a deadlock was still left.
+    // These let go too, and a deadlock was still left. So ending one of them wouldn't do either.
     for other in freed { is_ruled_out[other] = true }
   }
 

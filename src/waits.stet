@@ -121,13 +121,19 @@ pub fn WaitGraph.is_held_against(self, task: Size, thing: Size) -> Bool {
   @edges.successors(thing).any(holder => holder != task or not @is_upgrading[task])
 }
 
+// How many more of its successors a node needs to be free, if `unfree` of them aren't yet. Every
+// search fills in `missing` by this rule, and they differ in which successors they count as unfree.
+pub fn WaitGraph.missing_count(self, node: Size, unfree: Size) -> Int {
+  if not @has_choice(node) { return unfree }
+  if unfree == @edges.successors(node).size { 1 } else { 0 }
+}
+
 // Flags the nodes that would still be stuck if every task that can go on did so, and let go.
 fn WaitGraph.stuck_nodes(self) -> List<Bool> {
-  var missing = List.filled_by(@edges.node_count, node => if @has_choice(node) {
-    1
-  } else {
-    @edges.successors(node).size
-  })
+  // Every successor counts as unfree, since the search starts from every node, and so takes off the
+  // running tasks and the unheld things by itself.
+  var missing =
+    List.filled_by(@edges.node_count, node => @missing_count(node, @edges.successors(node).size))
 
   _ = @free_from(all_positions(missing.size), @edges.reversed(), edit missing)
   missing.map(count => count > 0)
