@@ -1,5 +1,5 @@
 // Finds the roots of pileups, and counts the tasks that each one is delaying.
-part blame, proofs/folding, proofs/search, proofs/totals
+part blame, delays, proofs/folding, proofs/search, proofs/totals
 
 import graph { Graph }
 import ./deadlocks { Deadlock }
@@ -19,17 +19,6 @@ pub data Blocker { root: Root, delayed: Size }
 
 // Whether each running task is a blocker of its own, or is folded into one for its service.
 pub type Grouping = by_task | by_service
-
-// Counts the tasks behind some things. Its edges lead from each node to those that it delays.
-type Counter {
-  delays: Graph,
-  task_count: Size,
-  is_marked: List<Bool>,                // all false between searches
-  known: Map<List<Int>, Size> = Map(),  // The many readers of one lock need only one search.
-}
-  claim @task_count <= @delays.node_count and @is_marked.size == @delays.node_count
-  claim every mark in @is_marked { not mark }
-  claim every things, total in @known { total == reached_count(@delays, things, @task_count) }
 
 // Returns every root that delays a task, with those that delay the most first. A deadlock delays
 // its own members, too. Of equal totals, deadlocks come first, then running tasks or their services
@@ -74,27 +63,27 @@ pub fn find(
   claim every at in 1..result.size { result[at - 1].delayed >= result[at].delayed }
 
   tasks = sightings.map(each => each.task)
-  all = WaitGraph.of(tasks, all_positions(tasks.size))
-  var counter = Counter.of(all, tasks), blockers = List<Blocker>()
-  spec delays = counter.delays
+  wait_graph = WaitGraph.of(tasks, all_positions(tasks.size))
+  var delay_graph = DelayGraph.of(wait_graph, tasks), blockers = List<Blocker>()
+  spec delays = delay_graph.edges
   for position, deadlock in found {
-    invariant identical(counter.delays, delays) and counter.task_count == tasks.size
+    invariant identical(delay_graph.edges, delays) and delay_graph.task_count == tasks.size
     invariant every blocker in blockers { is_right(blocker, tasks, found) }
     invariant every blocker in blockers { is_grouped(blocker.root, sightings, grouping) }
     invariant every at in 0..position { lists_deadlock(blockers, at) }
 
-    things = counter.things_held_by(deadlock.positions)
-    proof total_of_holders(delays, all.things, tasks, deadlock.positions, things)
-    blockers.push(Blocker { root: :deadlock(position), delayed: counter.count(things) })
+    things = delay_graph.things_held_by(deadlock.positions)
+    proof total_of_holders(delays, wait_graph.things, tasks, deadlock.positions, things)
+    blockers.push(Blocker { root: :deadlock(position), delayed: delay_graph.count(things) })
   }
 
   if grouping is :by_service {
-    proof delays_a_task_is_right(counter, all.things, tasks)
-    services = running_roots_by_service(sightings, counter)
+    proof delays_a_task_is_right(delay_graph, wait_graph.things, tasks)
+    services = running_roots_by_service(sightings, delay_graph)
 
     // One task may be behind several of a service's, so their own totals can't just be added up.
     for name, folded in services {
-      invariant identical(counter.delays, delays) and counter.task_count == tasks.size
+      invariant identical(delay_graph.edges, delays) and delay_graph.task_count == tasks.size
       invariant every blocker in blockers { is_right(blocker, tasks, found) }
       invariant every blocker in blockers { is_grouped(blocker.root, sightings, grouping) }
       invariant every at in 0..found.size { lists_deadlock(blockers, at) }
@@ -104,14 +93,14 @@ pub fn find(
           or lists_task(blockers, at, grouping)
       }
 
-      things = counter.things_held_by(folded)
-      proof total_of_holders(delays, all.things, tasks, folded, things)
-      blockers.push(Blocker { root: :service(name, folded), delayed: counter.count(things) })
+      things = delay_graph.things_held_by(folded)
+      proof total_of_holders(delays, wait_graph.things, tasks, folded, things)
+      blockers.push(Blocker { root: :service(name, folded), delayed: delay_graph.count(things) })
     }
   }
 
-  for node in 0..all.edges.node_count {
-    invariant identical(counter.delays, delays) and counter.task_count == tasks.size
+  for node in 0..wait_graph.edges.node_count {
+    invariant identical(delay_graph.edges, delays) and delay_graph.task_count == tasks.size
     invariant every blocker in blockers { is_right(blocker, tasks, found) }
     invariant every blocker in blockers { is_grouped(blocker.root, sightings, grouping) }
     invariant every at in 0..found.size { lists_deadlock(blockers, at) }
@@ -121,11 +110,11 @@ pub fn find(
         or lists_task(blockers, at, grouping)
     }
 
-    invariant every at, thing in all.things {
+    invariant every at, thing in wait_graph.things {
       tasks.size + at >= node or is_held(thing, tasks) or lists_thing(blockers, thing)
     }
 
-    invariant every at, thing in all.things {
+    invariant every at, thing in wait_graph.things {
       tasks.size + at >= node
         or not is_blamed_by_only_holder(thing, tasks)
         or lists_unshared(blockers, thing)
@@ -133,43 +122,45 @@ pub fn find(
 
     proof {
       if node < tasks.size {
-        running_is_right(all, tasks, node)
+        running_is_right(wait_graph, tasks, node)
       } else {
-        unheld_is_right(all, tasks, node - tasks.size)
-        unshared_is_right(all, delays, tasks, node - tasks.size)
+        unheld_is_right(wait_graph, tasks, node - tasks.size)
+        unshared_is_right(wait_graph, delays, tasks, node - tasks.size)
       }
     }
 
-    if node < all.task_count {
-      if grouping is :by_service or not all.edges.successors(node).is_empty() { continue }
-      things = counter.things_held_by([node])
-      proof total_of_holders(delays, all.things, tasks, [node], things)
-      root = Root.running(node, things.map(thing => all.thing_name(thing)).sorted())
-      blockers.push(Blocker { root, delayed: counter.count(things) })
+    if node < wait_graph.task_count {
+      if grouping is :by_service or not wait_graph.edges.successors(node).is_empty() { continue }
+      things = delay_graph.things_held_by([node])
+      proof total_of_holders(delays, wait_graph.things, tasks, [node], things)
+      root = Root.running(node, things.map(thing => wait_graph.thing_name(thing)).sorted())
+      blockers.push(Blocker { root, delayed: delay_graph.count(things) })
     } else {
-      root: Root = if is_unheld(all, node) {
-        :unheld(all.thing_name(node))
-      } else if delays_its_only_holder(all, counter.delays, node) {
-        :unshared(all.thing_name(node))
+      root: Root = if is_unheld(wait_graph, node) {
+        :unheld(wait_graph.thing_name(node))
+      } else if delays_its_only_holder(wait_graph, delay_graph.edges, node) {
+        :unshared(wait_graph.thing_name(node))
       } else {
         continue
       }
 
       proof search_gives_the_total(
         delays,
-        all.things,
+        wait_graph.things,
         tasks,
-        :thing(all.things[node - tasks.size]),
+        :thing(wait_graph.things[node - tasks.size]),
         [node],
       )
-      blockers.push(Blocker { root, delayed: counter.count([node]) })
+      blockers.push(Blocker { root, delayed: delay_graph.count([node]) })
     }
   }
 
   prove every thing: Name {
-    if not all.things.has(thing) { total_of(:thing(thing), tasks) == 0 }
+    if not wait_graph.things.has(thing) { total_of(:thing(thing), tasks) == 0 }
   } by {
-    if not all.things.has(thing) { only_awaited_things_delay(delays, all.things, tasks, thing) }
+    if not wait_graph.things.has(thing) {
+      only_awaited_things_delay(delays, wait_graph.things, tasks, thing)
+    }
   }
 
   proof only_waiting_tasks_count(tasks)
@@ -206,10 +197,15 @@ pub proof fn only_running_tasks_are_folded(
 }
 
 // The positions of the running tasks that delay a task, under the names of their services.
-fn running_roots_by_service(sightings: [Sighting], counter: Counter) -> Map<Text, List<Int>> {
+fn running_roots_by_service(
+  sightings: [Sighting],
+  delay_graph: DelayGraph,
+) -> Map<Text, List<Int>> {
   spec known = tasks_of(sightings)
   proved require every at in 0..known.size {
-    if counter.delays_a_task(at) returns answer { answer == (total_of(:holders([at]), known) > 0) }
+    if delay_graph.delays_a_task(at) returns answer {
+      answer == (total_of(:holders([at]), known) > 0)
+    }
   }
 
   claim every name, folded in result { are_roots_of(name, folded, sightings, sightings.size) }
@@ -224,7 +220,7 @@ fn running_roots_by_service(sightings: [Sighting], counter: Counter) -> Map<Text
       not is_running_root(done, known) or services.has(sightings[done].latest.service)
     }
 
-    if each.task.awaits is none and counter.delays_a_task(at) {
+    if each.task.awaits is none and delay_graph.delays_a_task(at) {
       services.get_or_insert(each.latest.service, []).push(at)
     }
   }
@@ -232,101 +228,12 @@ fn running_roots_by_service(sightings: [Sighting], counter: Counter) -> Map<Text
   services
 }
 
-fn is_unheld(all: WaitGraph, thing: Size) -> Bool { all.edges.successors(thing).is_empty() }
+fn is_unheld(wait_graph: WaitGraph, thing: Size) -> Bool {
+  wait_graph.edges.successors(thing).is_empty()
+}
 
-fn delays_its_only_holder(all: WaitGraph, delays: Graph, thing: Size) -> Bool {
-  all.edges.successors(thing).any(holder => {
-    not all.is_held_against(holder, thing) and delays.successors(thing).has(holder)
+fn delays_its_only_holder(wait_graph: WaitGraph, delays: Graph, thing: Size) -> Bool {
+  wait_graph.edges.successors(thing).any(holder => {
+    not wait_graph.is_held_against(holder, thing) and delays.successors(thing).has(holder)
   })
-}
-
-// Whether things that count as unheld would satisfy this task's wait.
-fn needs_no_holder(all: WaitGraph, task: Size) -> Bool {
-  things = all.edges.successors(task)
-  if all.has_choice(task) {
-    things.any(thing => not all.is_held_against(task, thing))
-  } else {
-    things.all(thing => not all.is_held_against(task, thing))
-  }
-}
-
-// A task that needs no holder isn't any holder's fault, so it's put down to the unheld things that
-// it awaits. Any other task is put down to the held ones.
-fn Counter.of(all: WaitGraph, tasks: [Task]) -> Counter {
-  proved require all.describes(tasks)
-  claim is_delay_graph(result.delays, all.things, tasks) and result.task_count == tasks.size
-
-  blames_unheld = List.filled_by(tasks.size, task => needs_no_holder(all, task))
-  prove every at, task in tasks {
-    task.awaits is none or blames_unheld[at] == could_go_on(at, tasks)
-  } by {
-    if task.awaits is not none { needs_no_holder_is_right(all, tasks, at) }
-  }
-
-  var pairs = List<(Int, Int)>()
-  for node in 0..all.edges.node_count {
-    invariant every pair in pairs { is_cause(tasks, all.things, pair.0, pair.1) }
-
-    causes = all.edges.successors(node)
-    for at, cause in causes {
-      invariant every pair in pairs { is_cause(tasks, all.things, pair.0, pair.1) }
-      invariant every to in 0..node {
-        every from in 0..all.edges.node_count {
-          if is_cause(tasks, all.things, from, to) { pairs.has((from, to)) }
-        }
-      }
-
-      invariant every done in 0..at {
-        if is_cause(tasks, all.things, causes[done], node) { pairs.has((Int(causes[done]), node)) }
-      }
-
-      prove has_edge(all.edges, node, cause)
-      proof {
-        if node < tasks.size { held_against_is_right(all, tasks, node, cause - tasks.size) }
-      }
-
-      if node >= tasks.size or all.is_held_against(node, cause) != blames_unheld[node] {
-        pairs.push((cause, node))
-      }
-    }
-
-    prove every from in 0..all.edges.node_count {
-      if is_cause(tasks, all.things, from, node) { has_edge(all.edges, node, from) }
-    }
-  }
-
-  delays = Graph.from_edges(all.edges.node_count, pairs) else panic("the quota bounds a graph")
-  prove every from in 0..delays.node_count {
-    every to in 0..delays.node_count { has_edge(delays, from, to) == pairs.has((from, to)) }
-  }
-
-  Counter { delays, task_count: tasks.size, is_marked: List.filled(delays.node_count, false) }
-}
-
-// Leaves out the things that delay nobody.
-fn Counter.things_held_by(self, holders: [Int]) -> List<Int> {
-  claim are_held_by(result, holders, @delays)
-
-  things = holders.flat_map(holder => @delays.successors(holder).map(thing => Int(thing)))
-  things.filter(thing => not @delays.successors(thing).is_empty())
-}
-
-fn Counter.delays_a_task(self, holder: Int) -> Bool {
-  @delays.successors(holder).any(thing => not @delays.successors(thing).is_empty())
-}
-
-fn Counter.count(edit self, things: [Int]) -> Size {
-  claim result == reached_count(@delays, things, @task_count)
-  claim identical(@delays, old @delays) and @task_count == old @task_count
-
-  if @known.get(things) is some(count) { return count }
-
-  // allow(slow-guard): the search visits each of `things` anyway.
-  reached = @delays.mark_reached(edit @is_marked, things, (_, _) => true)
-  proof search_counts(@delays, things, reached, @task_count)
-  for node in reached { @is_marked[node] = false }
-
-  total = reached.count(node => node < @task_count)
-  @known[things] = total
-  total
 }

@@ -2,13 +2,15 @@
 part of blockers
 
 // Whether a task delays any other can be told without a search.
-proof fn delays_a_task_is_right(counter: Counter, things: [Name], tasks: [Task]) {
-  require is_delay_graph(counter.delays, things, tasks)
+proof fn delays_a_task_is_right(delay_graph: DelayGraph, things: [Name], tasks: [Task]) {
+  require is_delay_graph(delay_graph.edges, things, tasks)
   claim every at in 0..tasks.size {
-    if counter.delays_a_task(at) returns answer { answer == (total_of(:holders([at]), tasks) > 0) }
+    if delay_graph.delays_a_task(at) returns answer {
+      answer == (total_of(:holders([at]), tasks) > 0)
+    }
   } by {
     a_pileup_has_a_first_task(:holders([at]), tasks)
-    two_edges_are_blame(counter, things, tasks, at)
+    two_edges_are_blame(delay_graph, things, tasks, at)
   }
 }
 
@@ -18,11 +20,13 @@ spec fn is_blamed(source: Source, tasks: [Task]) -> Bool {
   }
 }
 
-proof fn two_edges_are_blame(counter: Counter, things: [Name], tasks: [Task], at: Int) {
-  require is_delay_graph(counter.delays, things, tasks), 0 <= at < tasks.size
-  claim if counter.delays_a_task(at) returns answer { answer == is_blamed(:holders([at]), tasks) }
+proof fn two_edges_are_blame(delay_graph: DelayGraph, things: [Name], tasks: [Task], at: Int) {
+  require is_delay_graph(delay_graph.edges, things, tasks), 0 <= at < tasks.size
+  claim if delay_graph.delays_a_task(at) returns answer {
+    answer == is_blamed(:holders([at]), tasks)
+  }
 
-  delays = counter.delays
+  delays = delay_graph.edges
   prove every thing in delays.successors(at) {
     has_edge(delays, at, thing)
       and (delays.successors(thing).is_empty()

@@ -26,59 +26,64 @@ spec fn is_cause(tasks: [Task], things: [Name], from: Int, to: Int) -> Bool {
     or (things.get(from - tasks.size) is some(thing) and blames(to, thing, tasks))
 }
 
-proof fn unheld_is_right(all: WaitGraph, tasks: [Task], at: Int) {
-  require all.describes(tasks), 0 <= at < all.things.size
-  claim all.edges.successors(tasks.size + at).is_empty() == not is_held(all.things[at], tasks)
+proof fn unheld_is_right(wait_graph: WaitGraph, tasks: [Task], at: Int) {
+  require wait_graph.describes(tasks), 0 <= at < wait_graph.things.size
+  claim wait_graph.edges.successors(tasks.size + at).is_empty()
+    == not is_held(wait_graph.things[at], tasks)
 
   node = tasks.size + at
 
-  if all.edges.successors(node).first() is some(to) { prove has_edge(all.edges, node, to) }
+  if wait_graph.edges.successors(node).first() is some(to) {
+    prove has_edge(wait_graph.edges, node, to)
+  }
 }
 
-proof fn held_against_is_right(all: WaitGraph, tasks: [Task], waiter: Int, at: Int) {
-  require all.describes(tasks), 0 <= waiter < tasks.size, 0 <= at < all.things.size
-  claim if all.is_held_against(waiter, tasks.size + at) returns answer {
-    answer == is_held_against(waiter, all.things[at], tasks)
+proof fn held_against_is_right(wait_graph: WaitGraph, tasks: [Task], waiter: Int, at: Int) {
+  require wait_graph.describes(tasks), 0 <= waiter < tasks.size, 0 <= at < wait_graph.things.size
+  claim if wait_graph.is_held_against(waiter, tasks.size + at) returns answer {
+    answer == is_held_against(waiter, wait_graph.things[at], tasks)
   }
 
   node = tasks.size + at
-  prove every to in all.edges.successors(node) { has_edge(all.edges, node, to) }
+  prove every to in wait_graph.edges.successors(node) { has_edge(wait_graph.edges, node, to) }
 }
 
-proof fn unshared_is_right(all: WaitGraph, delays: Graph, tasks: [Task], at: Int) {
-  require all.describes(tasks), is_delay_graph(delays, all.things, tasks), 0 <= at < all.things.size
-  claim if delays_its_only_holder(all, delays, tasks.size + at) returns answer {
-    answer == is_blamed_by_only_holder(all.things[at], tasks)
+proof fn unshared_is_right(wait_graph: WaitGraph, delays: Graph, tasks: [Task], at: Int) {
+  require wait_graph.describes(tasks),
+    is_delay_graph(delays, wait_graph.things, tasks),
+    0 <= at < wait_graph.things.size
+  claim if delays_its_only_holder(wait_graph, delays, tasks.size + at) returns answer {
+    answer == is_blamed_by_only_holder(wait_graph.things[at], tasks)
   }
 
   node = tasks.size + at
-  thing = all.things[at]
+  thing = wait_graph.things[at]
   prove every holder in 0..tasks.size {
-    if all.is_held_against(holder, node) returns answer {
+    if wait_graph.is_held_against(holder, node) returns answer {
       answer == is_held_against(holder, thing, tasks)
     }
   } by {
-    held_against_is_right(all, tasks, holder, at)
+    held_against_is_right(wait_graph, tasks, holder, at)
   }
 }
 
-proof fn needs_no_holder_is_right(all: WaitGraph, tasks: [Task], at: Int) {
-  require all.describes(tasks), 0 <= at < tasks.size, tasks[at].awaits is not none
-  claim if needs_no_holder(all, at) returns answer { answer == could_go_on(at, tasks) }
+proof fn needs_no_holder_is_right(wait_graph: WaitGraph, tasks: [Task], at: Int) {
+  require wait_graph.describes(tasks), 0 <= at < tasks.size, tasks[at].awaits is not none
+  claim if needs_no_holder(wait_graph, at) returns answer { answer == could_go_on(at, tasks) }
 
   count = tasks.size
-  prove every p in 0..all.things.size {
-    if all.is_held_against(at, count + p) returns answer {
-      answer == is_held_against(at, all.things[p], tasks)
+  prove every p in 0..wait_graph.things.size {
+    if wait_graph.is_held_against(at, count + p) returns answer {
+      answer == is_held_against(at, wait_graph.things[p], tasks)
     }
   } by {
-    held_against_is_right(all, tasks, at, p)
+    held_against_is_right(wait_graph, tasks, at, p)
   }
 
-  prove every to in all.edges.successors(at) {
-    has_edge(all.edges, at, to)
-      and count <= to < count + all.things.size
-      and is_awaiting(tasks[at], all.things[to - count])
+  prove every to in wait_graph.edges.successors(at) {
+    has_edge(wait_graph.edges, at, to)
+      and count <= to < count + wait_graph.things.size
+      and is_awaiting(tasks[at], wait_graph.things[to - count])
   }
 }
 
@@ -189,7 +194,7 @@ proof fn search_gives_the_total(
   }
 }
 
-// What `Counter.things_held_by` returns.
+// What `DelayGraph.things_held_by` returns.
 spec fn are_held_by(starts: [Int], holders: [Int], delays: Graph) -> Bool {
   (every node in starts {
     any holder in holders { has_edge(delays, holder, node) }
@@ -229,11 +234,13 @@ proof fn only_awaited_things_delay(delays: Graph, things: [Name], tasks: [Task],
   }
 }
 
-proof fn running_is_right(all: WaitGraph, tasks: [Task], at: Int) {
-  require all.describes(tasks), 0 <= at < tasks.size
-  claim all.edges.successors(at).is_empty() == (tasks[at].awaits is none)
+proof fn running_is_right(wait_graph: WaitGraph, tasks: [Task], at: Int) {
+  require wait_graph.describes(tasks), 0 <= at < tasks.size
+  claim wait_graph.edges.successors(at).is_empty() == (tasks[at].awaits is none)
 
-  if all.edges.successors(at).first() is some(to) { prove has_edge(all.edges, at, to) }
+  if wait_graph.edges.successors(at).first() is some(to) {
+    prove has_edge(wait_graph.edges, at, to)
+  }
 
   if tasks[at].awaits is some(wait) {
     prove any thing in wait.of { is_awaiting(tasks[at], thing) }
