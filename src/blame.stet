@@ -91,6 +91,15 @@ spec fn is_running_root(at: Int, tasks: [Task]) -> Bool {
   tasks.get(at) is some(task) and task.awaits is none and total_of(:holders([at]), tasks) > 0
 }
 
+// Whether `running` has just the running roots, in order.
+spec fn are_running_roots(running: [Int], tasks: [Task]) -> Bool {
+  (every at in running { is_running_root(at, tasks) })
+    and (every at in 0..tasks.size { not is_running_root(at, tasks) or running.has(at) })
+    and every j in 0..running.size {
+      every i in 0..j { running[i] < running[j] }
+    }
+}
+
 spec fn is_root_of(service: Text, at: Int, sightings: [Sighting]) -> Bool {
   sightings.get(at) is some(each)
     and each.latest.service == service

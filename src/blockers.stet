@@ -64,104 +64,16 @@ pub fn find(
 
   tasks = sightings.map(each => each.task)
   wait_graph = WaitGraph.of(tasks, all_positions(tasks.size))
-  var delay_graph = DelayGraph.of(wait_graph, tasks), blockers = List<Blocker>()
-  spec delays = delay_graph.edges
-  for position, deadlock in found {
-    invariant identical(delay_graph.edges, delays) and delay_graph.task_count == tasks.size
-    invariant every blocker in blockers { is_right(blocker, tasks, found) }
-    invariant every blocker in blockers { is_grouped(blocker.root, sightings, grouping) }
-    invariant every at in 0..position { lists_deadlock(blockers, at) }
+  var delay_graph = DelayGraph.of(wait_graph, tasks)
+  running = running_roots(tasks, delay_graph)
 
-    things = delay_graph.things_held_by(deadlock.positions)
-    proof total_of_holders(delays, wait_graph.things, tasks, deadlock.positions, things)
-    blockers.push(Blocker { root: :deadlock(position), delayed: delay_graph.count(things) })
-  }
+  var blockers = deadlock_blockers(found, edit delay_graph)
+  blockers.append(match grouping {
+    :by_task => task_blockers(running, wait_graph, edit delay_graph)
+    :by_service => service_blockers(running, sightings, edit delay_graph)
+  })
 
-  if grouping is :by_service {
-    proof delays_a_task_is_right(delay_graph, wait_graph.things, tasks)
-    services = running_roots_by_service(sightings, delay_graph)
-
-    // One task may be behind several of a service's, so their own totals can't just be added up.
-    for name, folded in services {
-      invariant identical(delay_graph.edges, delays) and delay_graph.task_count == tasks.size
-      invariant every blocker in blockers { is_right(blocker, tasks, found) }
-      invariant every blocker in blockers { is_grouped(blocker.root, sightings, grouping) }
-      invariant every at in 0..found.size { lists_deadlock(blockers, at) }
-      invariant every at, each in sightings {
-        not is_running_root(at, tasks)
-          or _rest.has(each.latest.service)
-          or lists_task(blockers, at, grouping)
-      }
-
-      things = delay_graph.things_held_by(folded)
-      proof total_of_holders(delays, wait_graph.things, tasks, folded, things)
-      blockers.push(Blocker { root: :service(name, folded), delayed: delay_graph.count(things) })
-    }
-  }
-
-  for node in 0..wait_graph.edges.node_count {
-    invariant identical(delay_graph.edges, delays) and delay_graph.task_count == tasks.size
-    invariant every blocker in blockers { is_right(blocker, tasks, found) }
-    invariant every blocker in blockers { is_grouped(blocker.root, sightings, grouping) }
-    invariant every at in 0..found.size { lists_deadlock(blockers, at) }
-    invariant every at in 0..tasks.size {
-      (at >= node and grouping is :by_task)
-        or not is_running_root(at, tasks)
-        or lists_task(blockers, at, grouping)
-    }
-
-    invariant every at, thing in wait_graph.things {
-      tasks.size + at >= node or is_held(thing, tasks) or lists_thing(blockers, thing)
-    }
-
-    invariant every at, thing in wait_graph.things {
-      tasks.size + at >= node
-        or not is_blamed_by_only_holder(thing, tasks)
-        or lists_unshared(blockers, thing)
-    }
-
-    proof {
-      if node < tasks.size {
-        running_is_right(wait_graph, tasks, node)
-      } else {
-        unheld_is_right(wait_graph, tasks, node - tasks.size)
-        unshared_is_right(wait_graph, delays, tasks, node - tasks.size)
-      }
-    }
-
-    if node < wait_graph.task_count {
-      if grouping is :by_service or not wait_graph.edges.successors(node).is_empty() { continue }
-      things = delay_graph.things_held_by([node])
-      proof total_of_holders(delays, wait_graph.things, tasks, [node], things)
-      root = Root.running(node, things.map(thing => wait_graph.thing_name(thing)).sorted())
-      blockers.push(Blocker { root, delayed: delay_graph.count(things) })
-    } else {
-      root: Root = if is_unheld(wait_graph, node) {
-        :unheld(wait_graph.thing_name(node))
-      } else if delays_its_only_holder(wait_graph, delay_graph.edges, node) {
-        :unshared(wait_graph.thing_name(node))
-      } else {
-        continue
-      }
-
-      proof search_gives_the_total(
-        delays,
-        wait_graph.things,
-        tasks,
-        :thing(wait_graph.things[node - tasks.size]),
-        [node],
-      )
-      blockers.push(Blocker { root, delayed: delay_graph.count([node]) })
-    }
-  }
-
-  prove every thing: Name {
-    if not wait_graph.things.has(thing) { total_of(:thing(thing), tasks) == 0 }
-  } by {
-    if not wait_graph.things.has(thing) {
-      only_awaited_things_delay(delays, wait_graph.things, tasks, thing)
-    }
-  }
+  blockers.append(thing_blockers(wait_graph, edit delay_graph))
 
   proof only_waiting_tasks_count(tasks)
   proof a_group_with_a_root_delays_a_task(tasks)
@@ -196,36 +108,150 @@ pub proof fn only_running_tasks_are_folded(
   }
 }
 
-// The positions of the running tasks that delay a task, under the names of their services.
-fn running_roots_by_service(
+// The positions of the running tasks that delay a task. Both groupings start from these.
+fn running_roots(tasks: [Task], delay_graph: DelayGraph) -> List<Int> {
+  proved require identical(delay_graph.tasks, tasks)
+  claim are_running_roots(result, tasks)
+
+  proof delays_a_task_is_right(delay_graph, delay_graph.things, tasks)
+  all_positions(tasks.size).filter(at => tasks[at].awaits is none and delay_graph.delays_a_task(at))
+}
+
+fn deadlock_blockers(found: [Deadlock], edit delay_graph: DelayGraph) -> List<Blocker> {
+  spec tasks = old delay_graph.tasks
+  proved require every deadlock in found {
+    every at in deadlock.positions { 0 <= at < delay_graph.tasks.size }
+  }
+
+  claim result.size == found.size
+  claim every at, blocker in result {
+    blocker.root == :deadlock(at)
+      and blocker.delayed == total_of(:holders(found[at].positions), tasks)
+  }
+
+  List.filled_by(found.size, at => {
+    Blocker { root: :deadlock(at), delayed: delay_graph.count_behind(found[at].positions) }
+  })
+}
+
+fn task_blockers(
+  running: [Int],
+  wait_graph: WaitGraph,
+  edit delay_graph: DelayGraph,
+) -> List<Blocker> {
+  spec tasks = old delay_graph.tasks
+  proved require are_running_roots(running, delay_graph.tasks)
+  claim every at in running { lists_task(result, at, :by_task) }
+  claim result.size == running.size
+  claim every i, blocker in result {
+    blocker.root is :running(at, _)
+      and at == running[i]
+      and blocker.delayed == total_of(:holders([at]), tasks)
+  }
+
+  running.map(at => {
+    things = delay_graph.things_held_by([at])
+    proof total_of_holders(delay_graph.edges, delay_graph.things, tasks, [at], things)
+    awaited = things.map(thing => wait_graph.thing_name(thing)).sorted()
+    Blocker { root: :running(at, awaited), delayed: delay_graph.count(things) }
+  })
+}
+
+fn service_blockers(
+  running: [Int],
   sightings: [Sighting],
-  delay_graph: DelayGraph,
-) -> Map<Text, List<Int>> {
-  spec known = tasks_of(sightings)
-  proved require every at in 0..known.size {
-    if delay_graph.delays_a_task(at) returns answer {
-      answer == (total_of(:holders([at]), known) > 0)
+  edit delay_graph: DelayGraph,
+) -> List<Blocker> {
+  spec tasks = old delay_graph.tasks
+  proved require identical(delay_graph.tasks, tasks_of(sightings))
+    and are_running_roots(running, delay_graph.tasks)
+  claim every blocker in result {
+    blocker.root is :service(name, folded)
+      and are_roots_of(name, folded, sightings, sightings.size)
+      and blocker.delayed == total_of(:holders(folded), tasks)
+  }
+
+  claim every at in running { lists_task(result, at, :by_service) }
+
+  services = running.group_by(at => copy sightings[at].latest.service)
+  prove every name, folded in services { are_roots_of(name, folded, sightings, sightings.size) }
+
+  var blockers = List<Blocker>()
+  for name, folded in services {
+    invariant every blocker in blockers {
+      blocker.root is :service(service, group)
+        and are_roots_of(service, group, sightings, sightings.size)
+        and blocker.delayed == total_of(:holders(group), tasks)
+    }
+
+    invariant every at in running {
+      _rest.has(sightings[at].latest.service) or lists_task(blockers, at, :by_service)
+    }
+
+    // One task may be behind several of a service's, so their own totals can't just be added up.
+    blockers.push(Blocker {
+      root: :service(name, folded),
+      delayed: delay_graph.count_behind(folded),
+    })
+  }
+
+  blockers
+}
+
+fn thing_blockers(wait_graph: WaitGraph, edit delay_graph: DelayGraph) -> List<Blocker> {
+  spec tasks = old delay_graph.tasks
+  proved require wait_graph.describes(delay_graph.tasks)
+    and identical(wait_graph.things, delay_graph.things)
+  claim every blocker in result {
+    blocker.root is :unheld(_) | :unshared(_) and is_right(blocker, tasks, [])
+  }
+
+  claim every thing: Name {
+    is_held(thing, tasks) or lists_thing(result, thing) or total_of(:thing(thing), tasks) == 0
+  }
+
+  claim every thing: Name {
+    not is_blamed_by_only_holder(thing, tasks) or lists_unshared(result, thing)
+  }
+
+  var blockers = List<Blocker>()
+  for at, thing in wait_graph.things {
+    invariant every blocker in blockers {
+      blocker.root is :unheld(_) | :unshared(_) and is_right(blocker, tasks, [])
+    }
+
+    invariant every done in wait_graph.things[..at] {
+      is_held(done, tasks) or lists_thing(blockers, done)
+    }
+
+    invariant every done in wait_graph.things[..at] {
+      not is_blamed_by_only_holder(done, tasks) or lists_unshared(blockers, done)
+    }
+
+    node = wait_graph.task_count + at
+    proof unheld_is_right(wait_graph, tasks, at)
+    proof unshared_is_right(wait_graph, delay_graph.edges, tasks, at)
+    root: Root = if is_unheld(wait_graph, node) {
+      :unheld(thing)
+    } else if delays_its_only_holder(wait_graph, delay_graph.edges, node) {
+      :unshared(thing)
+    } else {
+      continue
+    }
+
+    proof search_gives_the_total(delay_graph.edges, wait_graph.things, tasks, :thing(thing), [node])
+    blockers.push(Blocker { root, delayed: delay_graph.count([node]) })
+  }
+
+  prove every thing: Name {
+    if not wait_graph.things.has(thing) { total_of(:thing(thing), tasks) == 0 }
+  } by {
+    if not wait_graph.things.has(thing) {
+      only_awaited_things_delay(delay_graph.edges, wait_graph.things, tasks, thing)
     }
   }
 
-  claim every name, folded in result { are_roots_of(name, folded, sightings, sightings.size) }
-  claim every at, each in sightings {
-    not is_running_root(at, known) or result.has(each.latest.service)
-  }
-
-  var services = Map<Text, List<Int>>()
-  for at, each in sightings {
-    invariant every name, folded in services { are_roots_of(name, folded, sightings, at) }
-    invariant every done in 0..at {
-      not is_running_root(done, known) or services.has(sightings[done].latest.service)
-    }
-
-    if each.task.awaits is none and delay_graph.delays_a_task(at) {
-      services.get_or_insert(each.latest.service, []).push(at)
-    }
-  }
-
-  services
+  blockers
 }
 
 fn is_unheld(wait_graph: WaitGraph, thing: Size) -> Bool {

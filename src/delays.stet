@@ -7,7 +7,12 @@ type DelayGraph {
   task_count: Size,
   is_marked: List<Bool>,                // all false between searches
   known: Map<List<Int>, Size> = Map(),  // The many readers of one lock need only one search.
+
+  // What the graph was made from, so that claims can speak of it.
+  tasks: ProofOnly<List<Task>>,
+  things: ProofOnly<List<Name>>,
 }
+  claim is_delay_graph(@edges, @things, @tasks) and @task_count == @tasks.size
   claim @task_count <= @edges.node_count and @is_marked.size == @edges.node_count
   claim every mark in @is_marked { not mark }
   claim every things, total in @known { total == reached_count(@edges, things, @task_count) }
@@ -26,7 +31,7 @@ fn needs_no_holder(wait_graph: WaitGraph, task: Size) -> Bool {
 // it awaits. Any other task is put down to the held ones.
 fn DelayGraph.of(wait_graph: WaitGraph, tasks: [Task]) -> DelayGraph {
   proved require wait_graph.describes(tasks)
-  claim is_delay_graph(result.edges, wait_graph.things, tasks) and result.task_count == tasks.size
+  claim identical(result.tasks, tasks) and identical(result.things, wait_graph.things)
 
   blames_unheld = List.filled_by(tasks.size, task => needs_no_holder(wait_graph, task))
   prove every at, task in tasks {
@@ -77,7 +82,13 @@ fn DelayGraph.of(wait_graph: WaitGraph, tasks: [Task]) -> DelayGraph {
     every to in 0..edges.node_count { has_edge(edges, from, to) == pairs.has((from, to)) }
   }
 
-  DelayGraph { edges, task_count: tasks.size, is_marked: List.filled(edges.node_count, false) }
+  DelayGraph {
+    edges,
+    task_count: tasks.size,
+    is_marked: List.filled(edges.node_count, false),
+    tasks: proof_only(tasks),
+    things: proof_only(wait_graph.things),
+  }
 }
 
 // Leaves out the things that delay nobody.
@@ -90,6 +101,16 @@ fn DelayGraph.things_held_by(self, holders: [Int]) -> List<Int> {
 
 fn DelayGraph.delays_a_task(self, holder: Int) -> Bool {
   @edges.successors(holder).any(thing => not @edges.successors(thing).is_empty())
+}
+
+// How many tasks are behind any of these, with each counted once.
+fn DelayGraph.count_behind(edit self, holders: [Int]) -> Size {
+  proved require every holder in holders { 0 <= holder < @tasks.size }
+  claim result == total_of(:holders(holders), @tasks)
+
+  things = @things_held_by(holders)
+  proof total_of_holders(@edges, @things, @tasks, holders, things)
+  @count(things)
 }
 
 fn DelayGraph.count(edit self, things: [Int]) -> Size {

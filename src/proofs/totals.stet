@@ -233,16 +233,3 @@ proof fn only_awaited_things_delay(delays: Graph, things: [Name], tasks: [Task],
     nothing_is_missed(delays, [], [], node, steps.count)
   }
 }
-
-proof fn running_is_right(wait_graph: WaitGraph, tasks: [Task], at: Int) {
-  require wait_graph.describes(tasks), 0 <= at < tasks.size
-  claim wait_graph.edges.successors(at).is_empty() == (tasks[at].awaits is none)
-
-  if wait_graph.edges.successors(at).first() is some(to) {
-    prove has_edge(wait_graph.edges, at, to)
-  }
-
-  if tasks[at].awaits is some(wait) {
-    prove any thing in wait.of { is_awaiting(tasks[at], thing) }
-  }
-}
