@@ -178,12 +178,6 @@ fn service_blockers(
 
   var blockers = List<Blocker>()
   for name, folded in services {
-    invariant every blocker in blockers {
-      blocker.root is :service(service, group)
-        and are_roots_of(service, group, sightings, sightings.size)
-        and blocker.delayed == total_of(:holders(group), tasks)
-    }
-
     invariant every at in running {
       _rest.has(sightings[at].latest.service) or lists_task(blockers, at, :by_service)
     }
@@ -216,10 +210,6 @@ fn thing_blockers(wait_graph: WaitGraph, edit delay_graph: DelayGraph) -> List<B
 
   var blockers = List<Blocker>()
   for at, thing in wait_graph.things {
-    invariant every blocker in blockers {
-      blocker.root is :unheld(_) | :unshared(_) and is_right(blocker, tasks, [])
-    }
-
     invariant every done in wait_graph.things[..at] {
       is_held(done, tasks) or lists_thing(blockers, done)
     }

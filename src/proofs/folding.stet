@@ -57,15 +57,6 @@ proof fn a_pileup_has_a_first_task(source: Source, tasks: [Task]) {
   } by {
     a_chain_has_a_first_task(source, at, tasks, links.count)
   }
-
-  direct = Steps { count: 0 }
-  prove every at in 0..tasks.size {
-    every thing: Name {
-      if blames(at, thing, tasks) and keeps(source, thing, tasks) {
-        is_behind(source, at, tasks, direct.count) and is_delayed(source, at, tasks)
-      }
-    }
-  }
 }
 
 proof fn a_group_with_a_root_delays_a_task(tasks: [Task]) {
