@@ -77,6 +77,15 @@ pub fn find(
 
   proof only_waiting_tasks_count(tasks)
   proof a_group_with_a_root_delays_a_task(tasks)
+
+  // A running root's blocker always delays a task, so it isn't dropped. Saying so speeds up the
+  // proof.
+  prove every at in running {
+    lists_task(blockers.filter(each => each.delayed > 0), at, grouping)
+  } by {
+    cases grouping
+  }
+
   blockers.retain(blocker => blocker.delayed > 0)
   prove every at in 0..tasks.size {
     if is_running_root(at, tasks) { lists_task(blockers, at, grouping) }

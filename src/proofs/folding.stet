@@ -32,6 +32,16 @@ proof fn two_edges_are_blame(delay_graph: DelayGraph, things: [Name], tasks: [Ta
       and (delays.successors(thing).is_empty()
         or has_edge(delays, thing, delays.successors(thing)[0]))
   }
+
+  // Naming the waiter and the thing keeps this proof quick.
+  prove every thing in delays.successors(at) {
+    if delays.successors(thing).first() is some(waiter) {
+      waiter < tasks.size
+        and things.get(thing - tasks.size) is some(name)
+        and blames(waiter, name, tasks)
+        and keeps(:holders([at]), name, tasks)
+    }
+  }
 }
 
 proof fn a_chain_has_a_first_task(source: Source, at: Int, tasks: [Task], links: Int) {
