@@ -182,7 +182,7 @@ fn service_blockers(
 
   claim every at in running { lists_task(result, at, :by_service) }
 
-  services = running.group_by(at => copy sightings[at].latest.service)
+  services = running.group_by(at => sightings[at].latest.service[..])
   prove every name, folded in services { are_roots_of(name, folded, sightings, sightings.size) }
 
   var blockers = List<Blocker>()
