@@ -8,11 +8,11 @@ None.
    Late, repeated or reordered snapshots never confirm waits that didn't all exist at one moment.
 2. A task with an available alternative is never called deadlocked, and nor is an upgrade on account
    of its own holds.
-3. No deadlock is missed. One that lasts, among services that quote new receipts, is confirmed in the
-   end with all of its members, whatever comes and goes around it, and even beside a service that
-   gets no answers. It only gives way to a confirmed one that shares a task with it, and has a member
-   that isn't known to have been seen since it formed. A cost that keeps changing never delays or
-   undoes a confirmation.
+3. No deadlock is missed. One that lasts, among services that quote new receipts, is confirmed in
+   the end with all of its members, whatever comes and goes around it, and even beside a service
+   that gets no answers. It only gives way to a confirmed one that shares a task with it, and has a
+   member that isn't known to have been seen since it formed. A cost that keeps changing never
+   delays or undoes a confirmation.
 4. Every waiting task is traced to at least one root blocker, and counts once in a blocker's total,
    however many paths connect them. In `blockers by service` a service is one blocker, which stands
    for just those of its running tasks that `blockers` lists.
@@ -35,9 +35,9 @@ None.
 - Changing `upgrade` makes a new wait, even with the same `id`.
 - Only the receipt in a service's latest snapshot counts. If that's missing, or from before the
   deadlock formed, a confirmed deadlock is suspected again until a later one is quoted.
-- A receipt lapses at the moment that README.md gives, even in a snapshot that's already kept, though
-  not in the evidence of a wait's first sighting. Only accepted snapshots raise a service's highest
-  receipt, and a new `boot` doesn't reset it.
+- A receipt lapses at the moment that README.md gives, even in a snapshot that's already kept,
+  though not in the evidence of a wait's first sighting. Only accepted snapshots raise a service's
+  highest receipt, and a new `boot` doesn't reset it.
 - A receipt that this run of the server didn't issue counts as none. After a restart, deadlocks have
   to be confirmed again.
 
@@ -65,14 +65,14 @@ None.
   isn't reported gets one `no such task` line.
 
 ### Refusals and expiry
-- An expired service's tasks take no entries, and any `boot` and `seq` are accepted from it. The hour
-  for which it's remembered counts from the check that expired it, and not from its snapshot. A
+- An expired service's tasks take no entries, and any `boot` and `seq` are accepted from it. The
+  hour for which it's remembered counts from the check that expired it, and not from its snapshot. A
   refused snapshot neither ends nor extends that hour.
 - A refusal as `full` of a service that isn't kept is remembered for `--expiry`, and only if fewer
   than 1,000 services have one. It marks the line in `services` if an older snapshot is then
   accepted. The warning, and kept services, have no such limit.
-- Near the process's memory limit, snapshots are dropped until services expire. One that's refused as
-  `full` then gives its warning, but may not mark its line in `services`.
+- Near the process's memory limit, snapshots are dropped until services expire. One that's refused
+  as `full` then gives its warning, but may not mark its line in `services`.
 - The warning of a lower `boot` lasts for `--expiry` even if its service is accepted meanwhile.
 - A line of `services` can say both that it quoted no receipt and that a newer one was refused, in
   that order.

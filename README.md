@@ -1,44 +1,114 @@
 # Who Is Waiting on Whom
 
-Services send UDP snapshots of what each of their tasks holds and awaits. This server joins them
-into one graph. Operators ask it, over TCP, for the root blockers, how many tasks each is delaying,
-the evidence for every deadlock, which tasks to end, and who would then go on.
+When hundreds of tasks are stuck across many services, this server finds the few that matter. Each
+service sends it snapshots, over UDP, of what its tasks hold and await. Operators then ask it, over
+TCP, what is at the root of a pileup, which tasks are deadlocked, and which of them to end. It only
+confirms a deadlock once later snapshots show that the same waits have lasted.
+
+## Running it
+
+Build the server and start it, with one address for snapshots and one for operators:
 
     stet build
     tmp/main --snapshots 127.0.0.1:7400 --operators 127.0.0.1:7401
 
-It keeps everything in memory, and drops the tasks of a service that has been silent for 30 s
-(`--expiry 2m` changes that). Neither port asks who is calling, so keep them on a trusted network.
+It keeps everything in memory, and drops the tasks of a service that has been silent for 30 s. You
+can change that time with an option such as `--expiry 2m`, down to `1s`. Neither port asks who is
+calling, so keep them on a trusted network.
 
 ## Try it
 
-With the server running, this plays two services whose tasks are deadlocked, in bash:
+Start the server as above, and paste this into bash in another terminal. It plays four services. Two
+web requests are waiting for a query, which is waiting for a migration. Meanwhile the shop and the
+bank each hold what the other needs.
 
 ```bash
-exec 3<>/dev/udp/127.0.0.1/7400
-report() {  # SERVICE SEQ RECEIPT HOLDS AWAITS
-  task='{"name":"job","holds":["'$4'"],"awaits":{"id":1,"needs":"all","of":["'$5'"]}}'
-  echo '{"service":"'$1'","boot":1,"seq":'$2',"after":"'$3'","tasks":['$task']}' >&3
+exec 3<>/dev/udp/127.0.0.1/7400 4<>/dev/tcp/127.0.0.1/7401
+boot=$(date +%s)
+
+running() { echo '{"name":"'$1'","holds":["'$2'"]}'; }  # TASK HOLDS
+waiting() {  # TASK HOLDS AWAITS
+  echo '{"name":"'$1'","holds":["'$2'"],"awaits":{"id":1,"needs":"all","of":["'$3'"]}}'
+}
+report() {  # SERVICE RECEIPT TASKS. It prints the new receipt.
+  echo '{"service":"'$1'","boot":'$boot',"seq":'$seq',"after":"'$2'","tasks":['$3']}' >&3
   head -1 <&3 | cut -d' ' -f2
 }
-for seq in 1 2 3; do
-  shop=$(report shop $seq "$shop" cart ledger)
-  bank=$(report bank $seq "$bank" ledger cart)
-done
-exec 4<>/dev/tcp/127.0.0.1/7401
-echo deadlocks >&4; sed '/^end$/q' <&4
+round() {
+  seq=$1
+  db=$(report db "$db" "$(running migrate schema),$(waiting query pool schema)")
+  web=$(report web "$web" "$(waiting get1 page1 pool),$(waiting get2 page2 pool)")
+  shop=$(report shop "$shop" "$(waiting job cart ledger)")
+  bank=$(report bank "$bank" "$(waiting job ledger cart)")
+}
+ask() { echo "> $1"; echo "$1" >&4; sed '/^end$/q' <&4; }
+
+round 1; ask blockers
+round 2; round 3; ask blockers; ask deadlocks; ask victims
 ```
 
+It prints this, though with other times:
+
+    > blockers
+    3 delayed by task db/migrate, which holds schema
+    2 delayed by suspected deadlock bank/job (2 tasks)
+    end
+    > blockers
+    3 delayed by task db/migrate, which holds schema
+    2 delayed by confirmed deadlock bank/job (2 tasks)
+    end
+    > deadlocks
     confirmed deadlock bank/job (2 tasks)
       bank/job awaits all of cart (wait 1)
-        first seen in snapshot 1 (receipt 2 at 2027-01-07T15:20:00.102396Z)
-        seen again in snapshot 3 (receipt 6 at 2027-01-07T15:20:00.116421Z, taken after receipt 4)
+        first seen in snapshot 1 (receipt 4 at 2027-01-07T15:20:00.102396Z)
+        seen again in snapshot 3 (receipt 12 at 2027-01-07T15:20:00.136421Z, taken after receipt 8)
       shop/job awaits all of ledger (wait 1)
-        first seen in snapshot 1 (receipt 1 at 2027-01-07T15:20:00.100743Z)
-        seen again in snapshot 3 (receipt 5 at 2027-01-07T15:20:00.113892Z, taken after receipt 3)
+        first seen in snapshot 1 (receipt 3 at 2027-01-07T15:20:00.100743Z)
+        seen again in snapshot 3 (receipt 11 at 2027-01-07T15:20:00.133892Z, taken after receipt 7)
       cart is held by shop/job
       ledger is held by bank/job
     end
+    > victims
+    confirmed deadlock bank/job (2 tasks): for a cost of 1, end bank/job
+    end
+
+The migration is the root of the pileup, since it delays the query and both requests. The deadlock
+is only suspected after one round, because the two waits might never have existed at the same time.
+The server answers each snapshot with a *receipt*, which the service quotes in its next one. Those
+show that both waits lasted, so the deadlock is then confirmed.
+
+## What you can rely on
+
+These things are proved, for every input:
+- A blocker's total counts each task that it delays once, however many paths connect them, and the
+  largest total comes first.
+- A listed deadlock is confirmed exactly when receipts show that each member was seen again after
+  all of their waits had arrived.
+- An old snapshot never replaces a newer one that's kept.
+
+These are checked each time that a report is worked out, and the checks are proved:
+- No task with an available alternative is called deadlocked.
+- Ending a deadlock's victims leaves no deadlock among its other members.
+
+It is only tested that no deadlock is missed, that every waiting task is traced to a root, and that
+the victims are those that the rules below give. Reading snapshots and writing replies are only
+tested too. [The last section](#whats-proved-and-whats-tested-in-full) has the whole list.
+
+## Limits
+
+- The server keeps at most 100,000 entries. Each service, task and mention of a thing is one.
+- Snapshots that arrive in one large burst can be lost with no warning. Services should spread them
+  out, and not all report at the same instant. On Linux, `net.core.rmem_max` sets the room for a
+  burst, up to the 16 MB that the server asks for.
+- A report shows the state from when it began. So a slow `victims` can name tasks whose deadlock has
+  since ended.
+- Operators who don't read large replies can make the server busy for others. A report also runs on
+  after its operator hangs up.
+- A service that reports under several names gets a line for each in `blockers by service`.
+- A long list of victims may not fit in one `without` line, which has at most 4,096 bytes.
+
+The rest of this page is for reference. It says what services send, what operators can ask, how much
+time and memory that takes, and exactly what is proved.
 
 ## For services
 
@@ -72,7 +142,7 @@ A name is 1 to 200 visible ASCII characters, and no list may have one twice. The
 |-|-|
 | `ok RECEIPT` | Accepted. Quote the receipt in later snapshots |
 | `stale` | A snapshot at least as new was already accepted |
-| `full` | It would take the server past 100,000 entries. Each service, task and mention of a thing is one |
+| `full` | It would take the server past 100,000 entries |
 | `bad REASON` | It's malformed, has an unknown field, or is wrapped in `[ ]` |
 
 One UTF-8 byte-order mark at the very start of a datagram is ignored. A datagram that doesn't then
@@ -81,8 +151,8 @@ begin with `{` or `[`, after any white space, gets no answer.
 **Receipts are what rule out stale snapshots.** A deadlock is only *suspected* until each of its
 tasks is seen, unchanged, in a snapshot that was taken after all of their waits had reached the
 server. A snapshot's arriving late doesn't show that, but the receipt that it quotes does, with no
-need for clocks to agree. Confirming takes two or three snapshots from each service. The waits of
-a service that never quotes a receipt are never confirmed.
+need for clocks to agree. Confirming takes two or three snapshots from each service. The tasks of
+a service that never quotes a receipt count in `blockers`, but their deadlocks are only suspected.
 
 Keep quoting new ones. Once the highest receipt that a service has quoted hasn't risen for longer
 than `--expiry`, its snapshots count as quoting none, until one quotes a higher receipt. Otherwise a
@@ -90,8 +160,8 @@ service that gets no more answers could hide a newer deadlock behind its own.
 
 ## For operators
 
-Send a line of at most 4,096 bytes, and read up to the line `end`. After a line that begins `error:`,
-the connection closes.
+Send a line of at most 4,096 bytes, and read up to the line `end`. After a line that begins
+`error:`, the connection closes. It also closes after a longer line, or after 15 minutes of silence.
 
 | Command | Reply |
 |-|-|
@@ -118,10 +188,11 @@ kept.
 A lower `boot` may mean that the service restarted after its clock was set back. Its old tasks are
 then reported until it expires. But a late datagram from before a restart gives this warning too.
 
-**A service that hangs takes its tasks, and any deadlock of theirs, out of the reports.** So one that
-expires with at least one task is remembered for an hour, or until a snapshot from it is accepted.
-Only the 1,000 whose snapshots were accepted last are remembered. While there are any, each reply has
-one more warning, after the others, which names the last of them and gives its snapshot's age:
+**A service that hangs takes its tasks, and any deadlock of theirs, out of the reports.** So one
+that expires with at least one task is remembered for an hour, or until a snapshot from it is
+accepted. Only the 1,000 whose snapshots were accepted last are remembered. While there are any,
+each reply has one more warning, after the others, which names the last of them and gives its
+snapshot's age:
 
     warning: b expired with 1 task, in snapshot 3 (34s ago), and so did 2 more
 
@@ -129,8 +200,8 @@ one more warning, after the others, which names the last of them and gives its s
 
     b: expired with 1 task, in snapshot 3 (34s ago)
 
-Any other line of a report that would begin `error:` or `warning:`, as for a service of that name, is
-indented by a space.
+Any other line of a report that would begin `error:` or `warning:`, as for a service of that name,
+is indented by a space.
 
 A root blocker is a running task, a deadlock, or an awaited thing that nobody reports holding:
 
@@ -186,10 +257,10 @@ answer:
 
 For a suspected deadlock, `victims` says `end nothing yet`. For a confirmed one, it makes a first
 choice:
-- It ranks the members from dearest to cheapest, by `cost`. Of equal costs, the wait first seen under
-  the earlier receipt is dearer, and then the earlier by service and task.
-- Going down that ranking, it spares each member, unless there would be a deadlock among it and those
-  already spared. The others are the victims, and the cost is their total.
+- It ranks the members from dearest to cheapest, by `cost`. Of equal costs, the wait first seen
+  under the earlier receipt is dearer, and then the earlier by service and task.
+- Going down that ranking, it spares each member, unless there would be a deadlock among it and
+  those already spared. The others are the victims, and the cost is their total.
 - But if ending one member alone would do, and costs no more than that total, it chooses only the
   cheapest such member.
 
@@ -199,8 +270,8 @@ It then makes a second choice, and names that only if it costs strictly less tha
 - It ranks the members by cost divided by load, exactly, highest first. Ties keep the first ranking.
 - Going down that ranking, it spares members in the same way.
 
-**The answer can still cost far more than the cheapest possible.** It also goes by the members' holds
-alone, so those that are spared may still be blocked by other tasks, or deadlocked with them.
+**The answer can still cost far more than the cheapest possible.** It also goes by the members'
+holds alone, so those that are spared may still be blocked by other tasks, or deadlocked with them.
 `without` shows that.
 
 In `without`, the named tasks let go of all that they hold, whether they're running or waiting. A
@@ -208,33 +279,35 @@ waiting task goes on once a thing that it awaits has become unheld, and unheld t
 wait. It then finishes and lets go too. Every other task stays as reported, so a running one keeps
 what it holds. The count is out of the waiting tasks that weren't named.
 
-A name splits at its first `/`, and counts once if it's repeated. One that isn't reported gets a line
-`no such task NAME` before the count, and the others still count.
+A name splits at its first `/`, and counts once if it's repeated. One that isn't reported gets a
+line `no such task NAME` before the count, and the others still count.
 
-### Time and memory
+## Time and memory
 
 At the full quota, most reports take under a second, though `victims` can take 35 s on a tangled
 deadlock of 20,000 to 25,000 tasks. A contrived graph can take over a minute, and then the report is
-stopped. Snapshots are taken in meanwhile, however many operators are asking.
+stopped, and the operator gets an error and no part of the answer. Snapshots are taken in meanwhile,
+however many operators are asking.
 
 A report first reserves 0.6 to 2 KB for each entry, by the length of the names, and waits up to 30 s
 for that before it says `error: the server is busy`. For a full quota, allow the server 256 MB if
 names are no longer than a UUID, and 400 MB otherwise.
 
-## What's proved, and what's tested
+## What's proved and what's tested, in full
 
-Proved, of `blockers`:
+These things are proved of `blockers`:
 - A root's total is the number of tasks that it delays, directly or through other tasks, with each
   counted once however many paths connect them.
-- Every running task, unheld thing and listed deadlock that delays a task is ranked, with the largest
-  total first. So is a thing that its only holder is waiting to upgrade, if no other task is in that
-  holder's way.
+- Every running task, unheld thing and listed deadlock that delays a task is ranked, with the
+  largest total first. So is a thing that its only holder is waiting to upgrade, if no other task is
+  in that holder's way.
 
-Here a task is *delayed* by the holders of the things that it awaits. But if unheld things could meet
-its wait, it's delayed by those things instead. So a task that needs both a held lock and an unheld
-`dns` counts for the lock's holder, and not for `dns`. src/blame.stet has the exact definition.
+Here a task is *delayed* by the holders of the things that it awaits. But if unheld things could
+meet its wait, it's delayed by those things instead. So a task that needs both a held lock and an
+unheld `dns` counts for the lock's holder, and not for `dns`. src/blame.stet has the exact
+definition.
 
-Proved, of `blockers by service`:
+These are proved of `blockers by service`:
 - Every running task that delays a task is folded into a blocker for its own service, and no other
   task is.
 - A service's total is the number of tasks that any of those delay, with each counted once. So it's
@@ -246,10 +319,10 @@ For both commands, the proofs take the list of deadlocks as given. That no block
 the order of equal totals, what N leaves out, and the things that a running task is said to hold are
 only tested.
 
-Proved, of confirming a deadlock:
+These are proved of confirming a deadlock:
 - A listed deadlock counts as confirmed exactly when the receipts show that each member's latest
-  snapshot was taken after every member's wait first arrived. So one snapshot is never enough and, if
-  services fill in `after` and `id` as above, no member's wait ended before another's began.
+  snapshot was taken after every member's wait first arrived. So one snapshot is never enough and,
+  if services fill in `after` and `id` as above, no member's wait ended before another's began.
 - The snapshots in which a task was "first seen" and "seen again" were really accepted since the
   server started. Both came from one boot of the task's own service, and listed it with the same
   holds and the same wait.
@@ -260,7 +333,7 @@ Proved, of confirming a deadlock:
 - A recognized receipt counts as none exactly while the highest that its service has quoted hasn't
   risen for longer than `--expiry`.
 
-Proved, of what's kept:
+These are proved of what's kept:
 - A well-formed snapshot is stale exactly when it isn't newer than the one that's kept. If it is
   newer, it's accepted unless it would take the server past 100,000 entries. A refusal changes
   no task, receipt or expiry.
@@ -272,10 +345,10 @@ Proved, of what's kept:
   `--expiry`, even if they're still sending ones that are refused. Running it every second is only
   tested.
 - A service that expires with tasks is remembered for an hour, unless a snapshot from it is accepted
-  or 1,000 that were accepted later are remembered. No more than 1,000 ever are, and none that's kept
-  or that expired with no tasks. The warning and the lines in `services` are only tested.
+  or 1,000 that were accepted later are remembered. No more than 1,000 ever are, and none that's
+  kept or that expired with no tasks. The warning and the lines in `services` are only tested.
 
-Proved, of `victims`:
+This is proved of `victims`:
 - The victims never cost more than the first choice. That each choice follows its rule is only
   tested.
 
@@ -284,17 +357,17 @@ even good snapshots, with no answer and no warning. The proofs also assume the c
 libraries. Reading JSON, passing what's kept to a report (lapsed receipts included), and the text of
 answers and reports are only tested.
 
-Checked each time that a report is worked out, by checks that are proved. If one failed, the operator
-would get an error in place of the report:
+These are checked each time that a report is worked out, by checks that are proved. If one failed,
+the operator would get an error in place of the report:
 - No member of a deadlock, suspected or confirmed, has an available alternative. Its wait can't be
   met until a member lets go of something, and for an upgrade that has to be another member.
 - Ending a deadlock's victims leaves no deadlock among its other members. Victims are members, and
   are chosen exactly when the deadlock is confirmed.
 - In `without`, each task is just one of ended, going on and remaining, and none goes on while it
-  still needs something that a remaining task holds. Looking up the names and adding up the reply are
-  only tested.
+  still needs something that a remaining task holds. Looking up the names and adding up the reply
+  are only tested.
 
-Only tested:
+These are only tested:
 - That no deadlock is missed, that a deadlock's members all wait on each other, that no task is in
   two deadlocks, and that every waiting task has a root. These are compared with plain models on
   random graphs of up to 80 tasks, with upgrades and with both confirmed and suspected deadlocks.
@@ -309,10 +382,11 @@ Only tested:
 - That a bad snapshot is refused and doesn't stop the server, what `null` means in each place, which
   datagrams get an answer, and the options.
 - That reports tell of just the refusals that services were answered with, and that a flood of
-  refusals or expiries doesn't make memory grow (test/refusals.py).
+  refusals or expiries doesn't make memory grow (test/refusals.py and test/expiry.py).
 - That every report warns of the services that expired with tasks, compared with a plain model over
   hours of services that come and go.
 - That an operator is cut off for a long line or 15 minutes of silence, and is told when the server
-  is busy or a report was stopped. That stop is tested with a limit far shorter than the real minute.
+  is busy or a report was stopped. That stop is tested with a limit far shorter than the real
+  minute.
 - The built server at its quota and with many operators (test/load.py), and under limits on its
   memory (test/memory.py).
